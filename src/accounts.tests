@@ -1,6 +1,6 @@
 import keys
 import server/scenarios { anonymous }
-import ./scene { join, admin, with_server }
+import ./scene { admin, join, with_server, with_token }
 
 with scenarios
 with Keys, keys.KeyChecks = scene.test_keys()
@@ -15,5 +15,26 @@ test "only an admin adds accounts, and each name once" {
 
     expect admin().post("/accounts", body).status() == 201
     expect admin().post("/accounts", body).text_at("code") == "name_taken"
+  })
+}
+
+test "an admin changes a role, and a new token ends the last one" {
+  with_server(() => {
+    sina = join("sina", "learner")
+    id = admin().get("/accounts").int_at("items.0.id")
+    expect sina.put("/accounts/{id}/role", `{"role":"admin"}`).status() == 403
+    expect admin().put("/accounts/{id}/role", `{"role":"admin"}`).status() == 204
+    expect sina.get("/accounts").text_at("items.0.role") == "admin"
+
+    token = admin().post("/accounts/{id}/token", "").text_at("token")
+    expect sina.get("/accounts").status() == 401
+    expect with_token("sina", token).get("/accounts").status() == 200
+  })
+}
+
+test "the first admin can't be demoted or given a second token" {
+  with_server(() => {
+    expect admin().put("/accounts/1/role", `{"role":"learner"}`).status() == 404
+    expect admin().post("/accounts/1/token", "").status() == 404
   })
 }
