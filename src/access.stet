@@ -1,12 +1,14 @@
 // Who is calling, and which rows they may reach. A statement takes each table from one of these
 // functions, so a handler can't forget whose rows it may use.
 
+import error
 import json { Json }
 import keys
 import sql { Row }
 import server/auth
-import server/http { Staff }
+import server/http { SignedIn, Staff }
 import server/tables
+import server/verbs
 
 // ## Callers
 
@@ -36,6 +38,35 @@ pub fn sign_in(request: http.SignInRequest, admin_token: keys.Key) -> auth.SignI
   })
 }
 
+// Someone who writes the course, which a reviewer may do too.
+pub check Volunteer { pub readonly id: Int, pub readonly is_reviewer: Bool }
+
+pub Volunteer is verbs.Caller<Text> {
+  checks = ["volunteer"]
+
+  fn admit(take by: SignedIn<Text>, _given: (), edit _tx: verbs.NoDatabase) -> Volunteer {
+    is_reviewer = by.role == Int(Role.reviewer)
+    if not is_reviewer and by.role != Int(Role.volunteer) { fail error.forbidden() }
+    Volunteer { id: account_id(by), is_reviewer }
+  }
+}
+
+// A fluent speaker. An admin needn't be one, so isn't let in.
+pub check Reviewer { pub readonly id: Int }
+
+pub Reviewer is verbs.Caller<Text> {
+  checks = ["reviewer"]
+
+  fn admit(take by: SignedIn<Text>, _given: (), edit _tx: verbs.NoDatabase) -> Reviewer {
+    if by.role != Int(Role.reviewer) { fail error.forbidden() }
+    Reviewer { id: account_id(by) }
+  }
+}
+
+fn account_id(caller: SignedIn<Text>) -> Int {
+  caller.id.to_int() else panic("sign_in names a caller by their account's id")
+}
+
 // ## Tables
 
 pub type Accounts {}
@@ -49,3 +80,13 @@ Accounts is tables.OfMember {
 pub fn accounts(admin: Staff<Text>) -> sql.Writable<Accounts, sql.Everyone> {
   Accounts.whole().for_staff(admin).where("id <> {admin_id}")
 }
+
+pub type Entries {}
+Entries is tables.Shared { name = "entry" }
+
+pub fn entries() -> sql.Rows<Entries> { Entries.rows().read_only() }
+
+pub fn entries_to_add(_: Volunteer) -> sql.Writable<Entries, sql.Everyone> { Entries.rows() }
+
+// Approved sentences show an entry's meaning, so changing one takes a reviewer.
+pub fn entries_to_correct(_: Reviewer) -> sql.Writable<Entries, sql.Everyone> { Entries.rows() }

@@ -1,5 +1,6 @@
 // The tables, and the rules that the database keeps whichever route writes to them.
 import server/db
+import server/db_rules
 
 pub type Migrations {}
 
@@ -18,6 +19,24 @@ pub Migrations is db.Schema {
           token_hash bytea unique);
         insert into account (name, role) values ('admin', 'admin')
         """,
+    ),
+    db.step(
+      "create_entry",
+      """
+        create table entry (
+          id bigserial primary key,
+          headword text not null,
+          spelling text not null,
+          first_word text not null generated always as (split_part(spelling, ' ', 1)) stored,
+          meaning text not null,
+          unique (spelling, meaning));
+        create index entry_by_first_word on entry (first_word)
+        """,
+    ),
+    db_rules.on_update(
+      "headword_is_final",
+      "entry",
+      "new.headword = old.headword and new.spelling = old.spelling",
     ),
   ]
 }

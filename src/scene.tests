@@ -2,7 +2,7 @@
 import json
 import keys { FakeKeys }
 import server/db { Schema }
-import server/scenarios { TestClient, as_user }
+import server/scenarios { Reply, TestClient, as_user }
 import server/test_db
 import ./database
 import ./main
@@ -25,4 +25,24 @@ pub fn admin() -> TestClient { with_token("admin", admin_token) }
 pub fn join(name: Str, role: Str) -> TestClient {
   body = json.object().put("name", name).put("role", role).finish()
   with_token(name, admin().post("/accounts", body).text_at("token"))
+}
+
+// A volunteer and a reviewer, who build a course.
+pub data Team { volunteer: TestClient, reviewer: TestClient }
+
+pub fn team() -> Team {
+  Team { volunteer: join("vai", "volunteer"), reviewer: join("rosa", "reviewer") }
+}
+
+pub fn post_entry(by: TestClient, headword: Str, meaning: Str) -> Reply {
+  by.post("/entries", json.object().put("headword", headword).put("meaning", meaning).finish())
+}
+
+pub fn Team.entry(self, headword: Str, meaning: Str) -> Int {
+  post_entry(@volunteer, headword, meaning).int_at("id")
+}
+
+// One field of each of a page's items.
+pub fn column(page: Reply, field: Str) -> List<Text> {
+  List.filled_by(page.int_at("items.size"), i => page.text_at("items.{i}.{field}"))
 }

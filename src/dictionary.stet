@@ -1,0 +1,67 @@
+// The dictionary. An entry is one sense of a word or a phrase, and is the unit that's learned.
+import error
+import json { Json }
+import sql { Row }
+import unicode
+import server/db { Page, Tx }
+import server/http { Created, SignedIn }
+import server/owned
+import server/verbs { Verbs }
+import ./access { Reviewer, Volunteer }
+import ./spelling
+
+pub fn add_routes(edit router: http.Router<Text>) {
+  router.read("GET /entries", list_entries)
+  router.read("GET /entries/:id", show_entry)
+  router.change("POST /entries", add_entry)
+  router.change("PUT /entries/:id/meaning", correct_meaning)
+  router.change("DELETE /entries/:id", remove_entry)
+}
+
+pub data Entry is Json, Row { id: Int, headword: Text, meaning: Text }
+
+type Headword = Text
+  where it.char_count() <= 100 and spelling.is_wording(it),
+    "needs a word, at most 100 characters, and none that are invisible"
+
+type Meaning = Text
+  where it.char_count() <= 200 and not unicode.trim(it).is_empty(),
+    "can't be blank, or over 200 characters"
+
+data Filter is http.Query { spelled: Headword? = none }
+
+fn list_entries(_: SignedIn<Text>, filter: Filter, paging: owned.Wanted<100>) -> Page<Entry> {
+  var rows = access.entries()
+  if filter.spelled is some(word) { rows = rows.where("spelling = {spelling.key(word)}") }
+  db.page<Entry>(rows, "id", paging.page())
+}
+
+fn show_entry(_: SignedIn<Text>, id: Int) -> Entry {
+  error.found(db.find<Entry>(access.entries(), id))
+}
+
+data NewEntry is Json { headword: Headword, meaning: Meaning }
+
+fn add_entry(volunteer: Volunteer, edit tx: Tx, new: NewEntry) -> Created<Entry> {
+  entry = tx.execute_one<Entry>("""
+    insert into {access.entries_to_add(volunteer)} (headword, spelling, meaning)
+    values ({new.headword}, {spelling.key(new.headword)}, {unicode.trim(new.meaning)})
+    on conflict (spelling, meaning) do nothing returning *
+    """)
+    else fail error.conflict("that entry is already recorded", code: "duplicate")
+  Created(entry)
+}
+
+data NewMeaning is Json { meaning: Meaning }
+
+// The unique key refuses a meaning that another entry of this spelling has, with a 409.
+fn correct_meaning(reviewer: Reviewer, edit tx: Tx, id: Int, new: NewMeaning) -> Entry {
+  error.found(tx.execute_one<Entry>("""
+    update {access.entries_to_correct(reviewer)} set meaning = {unicode.trim(new.meaning)}
+    where id = {id} returning *
+    """))
+}
+
+fn remove_entry(reviewer: Reviewer, edit tx: Tx, id: Int) {
+  tx.must_change("delete from {access.entries_to_correct(reviewer)} where id = {id}")
+}

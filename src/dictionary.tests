@@ -1,0 +1,61 @@
+import keys
+import server/scenarios
+import ./scene { admin, column, join, post_entry, with_server }
+
+with scenarios
+with Keys, keys.KeyChecks = scene.test_keys()
+
+test "words that differ by a mark are different entries, even with one meaning" {
+  with_server(() => {
+    team = scene.team()
+    words = ["tama", "tamā", "ai", "ʻai", "aʻi"]
+    for word in words { _ = team.entry(word, "something") }
+    for word in words {
+      found = team.volunteer.get("/entries?spelled={word.percent_encode()}")
+      expect column(found, "headword") == [word]
+    }
+  })
+}
+
+test "a headword is kept as it was typed, and found however it's typed" {
+  with_server(() => {
+    team = scene.team()
+    id = team.entry("'A\u{304}iga", "family")
+    expect team.volunteer.get("/entries/{id}").text_at("headword") == "'A\u{304}iga"
+    expect team.volunteer.get("/entries?spelled={"ʻāiga".percent_encode()}").int_at("items.0.id")
+      == id
+    expect post_entry(team.volunteer, "ʻāiga", " family").text_at("code") == "duplicate"
+    expect post_entry(team.volunteer, "ʻāiga", "relative").status() == 201
+  })
+}
+
+test "an entry needs a word and a meaning" {
+  with_server(() => {
+    volunteer = join("vai", "volunteer")
+    for headword in ["", " ?", "ta\u{200b}ma", "a".repeat(101)] {
+      expect post_entry(volunteer, headword, "child").text_at("field") == "headword"
+    }
+
+    expect post_entry(volunteer, "tama", " ").text_at("field") == "meaning"
+    expect post_entry(volunteer, "tama", "a\u{0}").status() == 400
+  })
+}
+
+test "volunteers add entries, and only reviewers correct or remove them" {
+  with_server(() => {
+    (team, learner) = (scene.team(), join("lea", "learner"))
+    for outsider in [learner, admin()] { expect post_entry(outsider, "fale", "x").status() == 403 }
+
+    (id, _) = (team.entry("fale", "horse"), team.entry("fale", "building"))
+    for other in [learner, admin(), team.volunteer] {
+      expect other.put("/entries/{id}/meaning", `{"meaning":"house"}`).status() == 403
+      expect other.delete("/entries/{id}").status() == 403
+    }
+
+    expect team.reviewer.put("/entries/{id}/meaning", `{"meaning":"building"}`).status() == 409
+    expect team.reviewer.put("/entries/{id}/meaning", `{"meaning":"house"}`).status() == 200
+    expect learner.get("/entries/{id}").text_at("meaning") == "house"
+    expect team.reviewer.delete("/entries/{id}").status() == 204
+    expect learner.get("/entries/{id}").status() == 404
+  })
+}
