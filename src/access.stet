@@ -90,3 +90,25 @@ pub fn entries_to_add(_: Volunteer) -> sql.Writable<Entries, sql.Everyone> { Ent
 
 // Approved sentences show an entry's meaning, so changing one takes a reviewer.
 pub fn entries_to_correct(_: Reviewer) -> sql.Writable<Entries, sql.Everyone> { Entries.rows() }
+
+pub type Sentences {}
+
+Sentences is tables.Shared {
+  name = "sentence"
+  fixed = ["author_id"]
+}
+
+pub fn all_sentences(_: Volunteer) -> sql.Rows<Sentences> { Sentences.rows().read_only() }
+
+// A volunteer writes their own sentences, and a reviewer anyone's.
+pub fn sentences_to_write(volunteer: Volunteer) -> sql.Writable<Sentences, sql.Everyone> {
+  if volunteer.is_reviewer { return Sentences.rows() }
+  Sentences.rows().restrict_to("author_id = {volunteer.id}")
+}
+
+pub type Links {}
+Links is tables.Shared { name = "link" }
+
+pub fn links() -> sql.Rows<Links> { Links.rows().read_only() }
+
+pub fn links_to_write(_: Volunteer) -> sql.Writable<Links, sql.Everyone> { Links.rows() }

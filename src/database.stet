@@ -38,5 +38,36 @@ pub Migrations is db.Schema {
       "entry",
       "new.headword = old.headword and new.spelling = old.spelling",
     ),
+    db.step(
+      "create_sentence",
+      """
+        create table sentence (
+          id bigserial primary key,
+          author_id bigint not null references account,
+          text text not null,
+          spelling text not null,
+          translation text not null);
+        create unique index sentence_is_new on sentence (md5(spelling), md5(translation));
+        create table link (
+          sentence_id bigint not null references sentence on delete cascade,
+          position bigint not null,
+          entry_id bigint not null references entry,
+          text text not null,
+          usage text not null check (usage in ('everyday', 'respectful')),
+          primary key (sentence_id, position));
+        create index link_by_entry on link (entry_id)
+        """,
+    ),
+    // Apart from its pauses, a sentence is spelled just as its entries are.
+    db_rules.always(
+      "links_spell_sentence",
+      "sentence",
+      """
+        replace(spelling, ' , ', ' ') = (
+          select string_agg(replace(entry.spelling, ' , ', ' '), ' ' order by link.position)
+          from link join entry on entry.id = link.entry_id
+          where link.sentence_id = sentence.id)
+        """,
+    ),
   ]
 }

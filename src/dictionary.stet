@@ -63,5 +63,10 @@ fn correct_meaning(reviewer: Reviewer, edit tx: Tx, id: Int, new: NewMeaning) ->
 }
 
 fn remove_entry(reviewer: Reviewer, edit tx: Tx, id: Int) {
+  if tx.one<Int>("select entry_id from {access.links()} where entry_id = {id} limit 1")
+      is not none {
+    fail error.conflict("a sentence is linked to this entry", code: "in_use")
+  }
+
   tx.must_change("delete from {access.entries_to_correct(reviewer)} where id = {id}")
 }

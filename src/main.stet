@@ -13,12 +13,14 @@ import ./access { Role }
 import ./accounts
 import ./database
 import ./dictionary
+import ./sentences
 
 fn add_routes(edit router: http.Router<Text>) {
   // A write that's sent twice meets a unique key or a revision, so it needs no key of its own.
   router.ignore_idempotency_keys()
   accounts.add_routes(edit router)
   dictionary.add_routes(edit router)
+  sentences.add_routes(edit router)
   router.health("/healthz", () => true)
 }
 

@@ -1,5 +1,5 @@
 // Helpers for tests that run the real server beside an empty database.
-import json
+import json { Json }
 import keys { FakeKeys }
 import server/db { Schema }
 import server/scenarios { Reply, TestClient, as_user }
@@ -40,6 +40,17 @@ pub fn post_entry(by: TestClient, headword: Str, meaning: Str) -> Reply {
 
 pub fn Team.entry(self, headword: Str, meaning: Str) -> Int {
   post_entry(@volunteer, headword, meaning).int_at("id")
+}
+
+data LinkBody is Json { entry_id: Int, usage: Text = "everyday" }
+
+pub fn sentence_body(text: Str, entries: [Int]) -> json.Writer {
+  links = entries.map(entry_id => LinkBody { entry_id })
+  json.object().put("text", text).put("translation", "In English: {text}").put("links", links)
+}
+
+pub fn post_sentence(by: TestClient, text: Str, entries: [Int]) -> Reply {
+  by.post("/sentences", sentence_body(text, entries).finish())
 }
 
 // One field of each of a page's items.

@@ -76,6 +76,9 @@ pub fn keys(text: Str) -> List<Text> { tokens(text).map(token => token.key) }
 // made needs a migration.
 pub fn key(text: Str) -> Text { keys(text).join(" ") }
 
+// The keys that `key` joined.
+pub fn keys_in(joined: Str) -> List<Text> { joined.split(' ').map(part => copy part) }
+
 // An invisible character would make two words that look the same differ.
 pub fn is_visible(text: Str) -> Bool {
   text.char_list().all(c => unicode.category(c) != :control and not unicode.is_default_ignorable(c))

@@ -1,0 +1,81 @@
+// Volunteers contribute sentences.
+import error
+import format
+import json { Json }
+import sql { Row }
+import unicode
+import server/db { Page, Tx }
+import server/http { Created }
+import server/owned
+import server/verbs { Verbs }
+import ./access { Volunteer }
+import ./links { Link, NewLink }
+import ./spelling
+
+pub fn add_routes(edit router: http.Router<Text>) {
+  router.query("GET /sentences", list_sentences)
+  router.query("GET /sentences/:id", show_sentence)
+  router.change("POST /sentences", add_sentence)
+}
+
+pub data Sentence is Json, Row { id: Int, text: Text, translation: Text, author_id: Int }
+
+pub data Linked is Json { sentence: format.Flat<Sentence>, links: List<Link> }
+
+pub fn with_links(edit tx: Tx, sentence: Sentence) -> Linked {
+  Linked {
+    sentence: format.Flat(sentence),
+    links: links.load(edit tx, [sentence.id]).of(sentence.id),
+  }
+}
+
+data Filter is http.Query { entry_id: Int? = none }
+
+fn list_sentences(
+  volunteer: Volunteer,
+  edit tx: Tx,
+  filter: Filter,
+  paging: owned.Wanted<100>,
+) -> Page<Linked> {
+  var rows = access.all_sentences(volunteer)
+  if filter.entry_id is some(entry_id) {
+    rows = rows.where(
+      "id in (select link.sentence_id from {access.links()} where link.entry_id = {entry_id})"
+    )
+  }
+
+  page = tx.page<Sentence>(rows, "id", paging.page())
+  found = links.load(edit tx, page.items.map(sentence => sentence.id))
+  items = page.items.map(sentence => Linked {
+    sentence: format.Flat(sentence),
+    links: found.of(sentence.id),
+  })
+
+  Page { items, next: page.next }
+}
+
+fn show_sentence(volunteer: Volunteer, edit tx: Tx, id: Int) -> Linked {
+  sentence = error.found(tx.find<Sentence>(access.all_sentences(volunteer), id))
+  with_links(edit tx, sentence)
+}
+
+pub type Samoan = Text
+  where it.char_count() <= 1000 and spelling.is_wording(it),
+    "needs a word, at most 1000 characters, and none that are invisible"
+
+type Translation = Text
+  where it.char_count() <= 2000 and not unicode.trim(it).is_empty(),
+    "can't be blank, or over 2000 characters"
+
+data NewSentence is Json { text: Samoan, translation: Translation, links: List<NewLink> }
+
+fn add_sentence(volunteer: Volunteer, edit tx: Tx, new: NewSentence) -> Created<Linked> {
+  sentence = tx.execute_one<Sentence>("""
+    insert into {access.sentences_to_write(volunteer)} (author_id, text, spelling, translation)
+    values ({volunteer.id}, {new.text}, {spelling.key(new.text)}, {new.translation})
+    on conflict do nothing returning *
+    """)
+    else fail error.conflict("that sentence is already recorded", code: "duplicate")
+  links.save(edit tx, volunteer, sentence.id, new.text, new.links)
+  Created(with_links(edit tx, sentence))
+}

@@ -1,0 +1,68 @@
+import keys
+import server/scenarios
+import ./scene { column, join, post_sentence, with_server }
+
+with scenarios
+with Keys, keys.KeyChecks = scene.test_keys()
+
+test "a sentence comes back as it was typed, with each link's words and usage" {
+  with_server(() => {
+    team = scene.team()
+    (le, maota) = (team.entry("le", "the"), team.entry("maota", "house"))
+    phrase = team.entry("tālofa lava", "hello")
+    text = "Ta\u{304}lofa  lava, le MAOTA!"
+    body = """
+      \{"text": "{text}", "translation": "Greetings to the house!", "links": [
+        \{"entry_id": {phrase}, "usage": "everyday"},
+        \{"entry_id": {le}, "usage": "everyday"},
+        \{"entry_id": {maota}, "usage": "respectful"}]}
+      """
+    expect join("lea", "learner").post("/sentences", body).status() == 403
+
+    id = team.volunteer.post("/sentences", body).int_at("id")
+    found = team.reviewer.get("/sentences/{id}")
+    expect found.text_at("text") == text and found.int_at("links.size") == 3
+    expect found.text_at("links.0.text") == "Ta\u{304}lofa  lava"
+    expect found.text_at("links.0.usage") == "everyday"
+    expect found.text_at("links.2.usage") == "respectful"
+    expect found.text_at("links.2.meaning") == "house"
+    expect team.volunteer.post("/sentences", body).text_at("code") == "duplicate"
+  })
+}
+
+test "a sentence is refused unless its links spell all of it" {
+  with_server(() => {
+    team = scene.team()
+    (le, child) = (team.entry("le", "the"), team.entry("tama", "child"))
+    wrong_mark = post_sentence(team.volunteer, "Le, tamā", [le, child])
+    expect wrong_mark.status() == 400 and wrong_mark.contains("link 2 isn't spelled like word 2")
+    expect post_sentence(team.volunteer, "le tama", [le]).text_at("code") == "unlinked_word"
+    expect post_sentence(team.volunteer, "le tama", []).text_at("code") == "unlinked_word"
+    expect post_sentence(team.volunteer, "le", [le, child]).text_at("code") == "extra_link"
+    expect post_sentence(team.volunteer, "le", [999]).text_at("code") == "no_such_entry"
+    expect post_sentence(team.volunteer, "?", []).text_at("field") == "text"
+    expect team.volunteer.get("/sentences").int_at("items.size") == 0
+  })
+}
+
+test "a recorded phrase can't be linked word by word" {
+  with_server(() => {
+    team = scene.team()
+    words = [team.entry("fale", "house"), team.entry("ʻaiga", "meal")]
+    phrase = team.entry("fale ʻaiga", "restaurant")
+    expect post_sentence(team.volunteer, "Fale 'aiga", words).text_at("code") == "split_phrase"
+    expect post_sentence(team.volunteer, "Fale 'aiga", [phrase]).status() == 201
+    expect post_sentence(team.volunteer, "Fale, 'aiga", words).status() == 201
+  })
+}
+
+test "an entry's sentences can be listed, and keep it from being removed" {
+  with_server(() => {
+    team = scene.team()
+    (yes, no) = (team.entry("ioe", "yes"), team.entry("leai", "no"))
+    _ = post_sentence(team.volunteer, "Ioe.", [yes])
+    _ = post_sentence(team.volunteer, "Leai, leai.", [no, no])
+    expect column(team.volunteer.get("/sentences?entry_id={no}"), "text") == ["Leai, leai."]
+    expect team.reviewer.delete("/entries/{no}").text_at("code") == "in_use"
+  })
+}
