@@ -106,6 +106,10 @@ pub fn sentences_to_write(volunteer: Volunteer) -> sql.Writable<Sentences, sql.E
   Sentences.rows().restrict_to("author_id = {volunteer.id}")
 }
 
+pub fn sentences_to_review(_: Reviewer) -> sql.Writable<Sentences, sql.Everyone> {
+  Sentences.rows()
+}
+
 pub type Links {}
 Links is tables.Shared { name = "link" }
 

@@ -69,5 +69,33 @@ pub Migrations is db.Schema {
           where link.sentence_id = sentence.id)
         """,
     ),
+    db.step(
+      "add_review",
+      """
+        alter table sentence
+          add status text not null default 'pending'
+            check (status in ('pending', 'approved', 'returned')),
+          add revision bigint not null default 1,
+          add reviewer_id bigint references account,
+          add note text,
+          add constraint approved_by_someone check (status <> 'approved' or reviewer_id is not null);
+        create index sentence_by_status on sentence (status, id)
+        """,
+    ),
+    // What a reviewer approved can't change, unless the sentence goes back for review.
+    db_rules.on_update(
+      "changed_sentence_is_pending",
+      "sentence",
+      """
+        (new.text = old.text and new.translation = old.translation and new.revision = old.revision)
+          or (new.status = 'pending' and new.revision > old.revision)
+        """,
+    ),
+    db_rules.on_insert(
+      "new_link_is_pending",
+      "link",
+      "exists (select 1 from sentence where id = new.sentence_id and status = 'pending')",
+    ),
+    db_rules.on_update("link_is_final", "link", "false"),
   ]
 }

@@ -13,6 +13,7 @@ import ./access { Role }
 import ./accounts
 import ./database
 import ./dictionary
+import ./reviews
 import ./sentences
 
 fn add_routes(edit router: http.Router<Text>) {
@@ -21,6 +22,7 @@ fn add_routes(edit router: http.Router<Text>) {
   accounts.add_routes(edit router)
   dictionary.add_routes(edit router)
   sentences.add_routes(edit router)
+  reviews.add_routes(edit router)
   router.health("/healthz", () => true)
 }
 

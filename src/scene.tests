@@ -53,6 +53,23 @@ pub fn post_sentence(by: TestClient, text: Str, entries: [Int]) -> Reply {
   by.post("/sentences", sentence_body(text, entries).finish())
 }
 
+pub fn approve(by: TestClient, id: Int, revision: Int = 1) -> Reply {
+  by.post("/sentences/{id}/approve", json.object().put("revision", revision).finish())
+}
+
+pub fn send_back(by: TestClient, id: Int, revision: Int = 1) -> Reply {
+  body = json.object().put("revision", revision).put("note", "Nobody says this.").finish()
+  by.post("/sentences/{id}/return", body)
+}
+
+pub fn Team.pending(self, text: Str, entries: [Int]) -> Int {
+  post_sentence(@volunteer, text, entries).int_at("id")
+}
+
+pub fn Team.approved(self, text: Str, entries: [Int]) -> Int {
+  approve(@reviewer, @pending(text, entries)).int_at("id")
+}
+
 // One field of each of a page's items.
 pub fn column(page: Reply, field: Str) -> List<Text> {
   List.filled_by(page.int_at("items.size"), i => page.text_at("items.{i}.{field}"))

@@ -18,7 +18,27 @@ pub fn add_routes(edit router: http.Router<Text>) {
   router.change("POST /sentences", add_sentence)
 }
 
-pub data Sentence is Json, Row { id: Int, text: Text, translation: Text, author_id: Int }
+pub type Status = pending | approved | returned
+pub Status is Json
+pub Status is Row
+
+pub data Sentence is Json, Row {
+  id: Int,
+  text: Text,
+  translation: Text,
+  author_id: Int,
+  status: Status,
+  revision: Int,
+  reviewer_id: Int?,
+  note: Text?,  // Why it was returned.
+}
+
+// A request names the revision that its sender saw, so nobody acts on words that they haven't read.
+pub fn Sentence.check_revision(self, seen: Int) {
+  if seen != @revision {
+    fail error.conflict("the sentence is now at revision {@revision}", code: "stale_revision")
+  }
+}
 
 pub data Linked is Json { sentence: format.Flat<Sentence>, links: List<Link> }
 
@@ -29,7 +49,7 @@ pub fn with_links(edit tx: Tx, sentence: Sentence) -> Linked {
   }
 }
 
-data Filter is http.Query { entry_id: Int? = none }
+data Filter is http.Query { status: Status? = none, entry_id: Int? = none }
 
 fn list_sentences(
   volunteer: Volunteer,
@@ -38,6 +58,7 @@ fn list_sentences(
   paging: owned.Wanted<100>,
 ) -> Page<Linked> {
   var rows = access.all_sentences(volunteer)
+  if filter.status is some(status) { rows = rows.where("status = {status}") }
   if filter.entry_id is some(entry_id) {
     rows = rows.where(
       "id in (select link.sentence_id from {access.links()} where link.entry_id = {entry_id})"

@@ -1,0 +1,54 @@
+// Reviewers approve sentences, or return them to their authors.
+import error
+import json { Json }
+import unicode
+import server/db { Tx }
+import server/http
+import server/verbs { Verbs }
+import ./access { Reviewer }
+import ./sentences { Linked, Sentence }
+
+pub fn add_routes(edit router: http.Router<Text>) {
+  router.change("POST /sentences/:id/approve", approve_sentence)
+  router.change("POST /sentences/:id/return", return_sentence)
+}
+
+data Approval is Json { revision: Int }
+
+fn approve_sentence(reviewer: Reviewer, edit tx: Tx, id: Int, approval: Approval) -> Linked {
+  rows = access.sentences_to_review(reviewer)
+  sentence = error.found(tx.find_for_update<Sentence>(rows, id))
+  sentence.check_revision(approval.revision)
+
+  // Otherwise one reviewer could overrule another's objection without having seen it.
+  if sentence.status == :returned {
+    fail error.conflict("the sentence was returned, and has to be sent again", code: "returned")
+  }
+
+  approved = Sentence { ..copy sentence, status: :approved, reviewer_id: reviewer.id }
+  tx.save(rows, sentence, approved)
+  sentences.with_links(edit tx, approved)
+}
+
+type Note = Text
+  where it.char_count() <= 2000 and not unicode.trim(it).is_empty(),
+    "can't be blank, or over 2000 characters"
+
+data Objection is Json { revision: Int, note: Note }
+
+// This also takes back an approval.
+fn return_sentence(reviewer: Reviewer, edit tx: Tx, id: Int, objection: Objection) -> Linked {
+  rows = access.sentences_to_review(reviewer)
+  sentence = error.found(tx.find_for_update<Sentence>(rows, id))
+  sentence.check_revision(objection.revision)
+
+  returned = Sentence {
+    ..copy sentence,
+    status: :returned,
+    reviewer_id: reviewer.id,
+    note: objection.note,
+  }
+
+  tx.save(rows, sentence, returned)
+  sentences.with_links(edit tx, returned)
+}
