@@ -53,6 +53,10 @@ pub fn post_sentence(by: TestClient, text: Str, entries: [Int]) -> Reply {
   by.post("/sentences", sentence_body(text, entries).finish())
 }
 
+pub fn revise(by: TestClient, id: Int, text: Str, entries: [Int], revision: Int = 1) -> Reply {
+  by.put("/sentences/{id}", sentence_body(text, entries).put("revision", revision).finish())
+}
+
 pub fn approve(by: TestClient, id: Int, revision: Int = 1) -> Reply {
   by.post("/sentences/{id}/approve", json.object().put("revision", revision).finish())
 }

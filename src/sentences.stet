@@ -7,6 +7,7 @@ import unicode
 import server/db { Page, Tx }
 import server/http { Created }
 import server/owned
+import server/row
 import server/verbs { Verbs }
 import ./access { Volunteer }
 import ./links { Link, NewLink }
@@ -16,6 +17,8 @@ pub fn add_routes(edit router: http.Router<Text>) {
   router.query("GET /sentences", list_sentences)
   router.query("GET /sentences/:id", show_sentence)
   router.change("POST /sentences", add_sentence)
+  router.change("PUT /sentences/:id", revise_sentence)
+  router.change("DELETE /sentences/:id", remove_sentence)
 }
 
 pub type Status = pending | approved | returned
@@ -99,4 +102,30 @@ fn add_sentence(volunteer: Volunteer, edit tx: Tx, new: NewSentence) -> Created<
     else fail error.conflict("that sentence is already recorded", code: "duplicate")
   links.save(edit tx, volunteer, sentence.id, new.text, new.links)
   Created(with_links(edit tx, sentence))
+}
+
+data Revision is Json {
+  revision: Int,
+  text: Samoan,
+  translation: Translation,
+  links: List<NewLink>,
+}
+
+// Any change sends the sentence back for review.
+fn revise_sentence(volunteer: Volunteer, edit tx: Tx, id: Int, new: Revision) -> Linked {
+  rows = access.sentences_to_write(volunteer)
+  error.found(tx.find_for_update<Sentence>(rows, id)).check_revision(new.revision)
+
+  sentence = row.required(tx.execute_one<Sentence>("""
+    update {rows}
+    set text = {new.text}, spelling = {spelling.key(new.text)}, translation = {new.translation},
+      status = 'pending', revision = revision + 1, reviewer_id = null, note = null
+    where id = {id} returning *
+    """))
+  links.save(edit tx, volunteer, id, new.text, new.links)
+  with_links(edit tx, sentence)
+}
+
+fn remove_sentence(volunteer: Volunteer, edit tx: Tx, id: Int) {
+  tx.must_change("delete from {access.sentences_to_write(volunteer)} where id = {id}")
 }

@@ -1,6 +1,6 @@
 import keys
 import server/scenarios
-import ./scene { column, join, post_sentence, with_server }
+import ./scene { column, join, post_sentence, revise, with_server }
 
 with scenarios
 with Keys, keys.KeyChecks = scene.test_keys()
@@ -64,5 +64,31 @@ test "an entry's sentences can be listed, and keep it from being removed" {
     _ = post_sentence(team.volunteer, "Leai, leai.", [no, no])
     expect column(team.volunteer.get("/sentences?entry_id={no}"), "text") == ["Leai, leai."]
     expect team.reviewer.delete("/entries/{no}").text_at("code") == "in_use"
+  })
+}
+
+test "only its author or a reviewer changes a sentence" {
+  with_server(() => {
+    (team, other) = (scene.team(), join("tasi", "volunteer"))
+    yes = team.entry("ioe", "yes")
+    id = team.pending("Ioe.", [yes])
+    expect revise(other, id, "Ioe!", [yes]).status() == 404
+    expect other.delete("/sentences/{id}").status() == 404
+    expect revise(team.reviewer, id, "Ioe!", [yes]).int_at("revision") == 2
+    expect revise(team.volunteer, id, "Ioe?", [yes]).text_at("code") == "stale_revision"
+    expect team.volunteer.delete("/sentences/{id}").status() == 204
+    expect team.reviewer.delete("/entries/{yes}").status() == 204
+  })
+}
+
+test "a revision that's refused changes nothing" {
+  with_server(() => {
+    team = scene.team()
+    (yes, no) = (team.entry("ioe", "yes"), team.entry("leai", "no"))
+    (id, _) = (team.approved("Ioe.", [yes]), team.pending("Leai.", [no]))
+    before = team.volunteer.get("/sentences/{id}").body
+    expect revise(team.volunteer, id, "Ioe, leai.", [yes]).status() == 400
+    expect revise(team.volunteer, id, "Leai.", [no]).status() == 409
+    expect team.volunteer.get("/sentences/{id}").body == before
   })
 }
