@@ -8,6 +8,8 @@ import server/http { Created, SignedIn }
 import server/owned
 import server/verbs { Verbs }
 import ./access { Reviewer, Volunteer }
+import ./links
+import ./sentences
 import ./spelling
 
 pub fn add_routes(edit router: http.Router<Text>) {
@@ -28,10 +30,14 @@ type Meaning = Text
   where it.char_count() <= 200 and not unicode.trim(it).is_empty(),
     "can't be blank, or over 200 characters"
 
-data Filter is http.Query { spelled: Headword? = none }
+data Filter is http.Query { spelled: Headword? = none, in_text: sentences.Samoan? = none }
 
 fn list_entries(_: SignedIn<Text>, filter: Filter, paging: owned.Wanted<100>) -> Page<Entry> {
-  var rows = access.entries()
+  var rows = match filter.in_text {
+    some(text) => links.entries_in(spelling.keys(text))
+    none => access.entries()
+  }
+
   if filter.spelled is some(word) { rows = rows.where("spelling = {spelling.key(word)}") }
   db.page<Entry>(rows, "id", paging.page())
 }

@@ -59,3 +59,15 @@ test "volunteers add entries, and only reviewers correct or remove them" {
     expect learner.get("/entries/{id}").status() == 404
   })
 }
+
+test "a volunteer can look up the entries that a sentence might be linked to" {
+  with_server(() => {
+    team = scene.team()
+    for word in ["le", "lē", "fale", "fale ʻaiga", "fale ʻai", "fale oloa", "ʻāiga", "ale"] {
+      _ = team.entry(word, "something")
+    }
+
+    found = team.volunteer.get("/entries?in_text={"Le fale 'aiga.".percent_encode()}")
+    expect column(found, "headword") == ["le", "fale", "fale ʻaiga"]
+  })
+}
