@@ -110,6 +110,15 @@ pub fn sentences_to_review(_: Reviewer) -> sql.Writable<Sentences, sql.Everyone>
   Sentences.rows()
 }
 
+// The sentences that a phrase may send back, when this volunteer records it.
+pub fn sentences_to_return(volunteer: Volunteer) -> sql.Writable<Sentences, sql.Everyone> {
+  if volunteer.is_reviewer {
+    Sentences.rows()
+  } else {
+    Sentences.rows().where("status = 'pending'")
+  }
+}
+
 pub type Links {}
 Links is tables.Shared { name = "link" }
 

@@ -9,6 +9,7 @@ import server/owned
 import server/verbs { Verbs }
 import ./access { Reviewer, Volunteer }
 import ./links
+import ./phrases
 import ./sentences
 import ./spelling
 
@@ -55,6 +56,7 @@ fn add_entry(volunteer: Volunteer, edit tx: Tx, new: NewEntry) -> Created<Entry>
     on conflict (spelling, meaning) do nothing returning *
     """)
     else fail error.conflict("that entry is already recorded", code: "duplicate")
+  phrases.return_split_sentences(edit tx, volunteer, entry.id, entry.headword)
   Created(entry)
 }
 
