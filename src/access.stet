@@ -125,3 +125,29 @@ Links is tables.Shared { name = "link" }
 pub fn links() -> sql.Rows<Links> { Links.rows().read_only() }
 
 pub fn links_to_write(_: Volunteer) -> sql.Writable<Links, sql.Everyone> { Links.rows() }
+
+// Anyone with an account may learn, and sees only their own progress.
+pub type Questions {}
+
+Questions is tables.OfMember {
+  name = "question"
+  member_column = "learner_id"
+}
+
+pub fn own_questions(learner: SignedIn<Text>) -> sql.Writable<Questions> {
+  Questions.writable(learner.owner())
+}
+
+pub type Known {}
+
+Known is tables.OfMember {
+  name = "known"
+  member_column = "learner_id"
+}
+
+pub fn known(learner: SignedIn<Text>) -> sql.Rows<Known> { Known.readable(learner.owner()) }
+
+// package.stet lets only questions.stet call this.
+pub fn known_to_change(learner: SignedIn<Text>) -> sql.Writable<Known> {
+  Known.writable(learner.owner())
+}

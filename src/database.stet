@@ -97,5 +97,25 @@ pub Migrations is db.Schema {
       "exists (select 1 from sentence where id = new.sentence_id and status = 'pending')",
     ),
     db_rules.on_update("link_is_final", "link", "false"),
+    db.step(
+      "create_question",
+      """
+        create table question (
+          id bigserial primary key,
+          learner_id bigint not null references account,
+          entry_id bigint not null references entry on delete cascade,
+          choices text[] not null,
+          right_choice bigint not null,
+          is_answered boolean not null default false,
+          choice bigint,
+          unique (learner_id, entry_id));
+        create index question_by_entry on question (entry_id);
+        create table known (
+          learner_id bigint not null references account,
+          entry_id bigint not null references entry on delete cascade,
+          primary key (learner_id, entry_id));
+        create index known_by_entry on known (entry_id)
+        """,
+    ),
   ]
 }

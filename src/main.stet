@@ -13,6 +13,7 @@ import ./access { Role }
 import ./accounts
 import ./database
 import ./dictionary
+import ./questions
 import ./reviews
 import ./sentences
 
@@ -23,6 +24,7 @@ fn add_routes(edit router: http.Router<Text>) {
   dictionary.add_routes(edit router)
   sentences.add_routes(edit router)
   reviews.add_routes(edit router)
+  questions.add_routes(edit router)
   router.health("/healthz", () => true)
 }
 

@@ -74,6 +74,25 @@ pub fn Team.approved(self, text: Str, entries: [Int]) -> Int {
   approve(@reviewer, @pending(text, entries)).int_at("id")
 }
 
+pub fn ask(learner: TestClient, entry_id: Int) -> Reply {
+  learner.post("/questions", json.object().put("entry_id", entry_id).finish())
+}
+
+pub fn choices(question: Reply) -> List<Text> {
+  json.decode<List<Text>>(question.json_at("choices"))
+}
+
+pub fn answer(learner: TestClient, question: Reply, meaning: Str) -> Reply {
+  choice = choices(question).find(meaning) else panic("that isn't one of the choices")
+  body = json.object().put("choice", choice).finish()
+  learner.post("/questions/{question.int_at("id")}/answer", body)
+}
+
+pub fn learn(learner: TestClient, entry_id: Int) {
+  meaning = learner.get("/entries/{entry_id}").text_at("meaning")
+  expect answer(learner, ask(learner, entry_id), meaning).json_at("is_right") == "true"
+}
+
 // One field of each of a page's items.
 pub fn column(page: Reply, field: Str) -> List<Text> {
   List.filled_by(page.int_at("items.size"), i => page.text_at("items.{i}.{field}"))

@@ -1,0 +1,99 @@
+// A learner is asked what an entry means, and their latest answer says whether they know it. They
+// may be asked about any entry, so someone who has some Samoan needn't start from nothing.
+import error
+import json { Json }
+import sql { Row }
+import server/db { Page, Tx }
+import server/http { Created, SignedIn }
+import server/owned
+import server/row
+import server/verbs { Verbs }
+import ./access
+import ./dictionary { Entry }
+import ./spelling
+
+pub fn add_routes(edit router: http.Router<Text>) {
+  router.change("POST /questions", ask_question)
+  router.change("POST /questions/:id/answer", answer_question)
+  router.read("GET /known", list_known)
+}
+
+const wrong_choices = 3
+
+data NewQuestion is Json { entry_id: Int }
+data Asked is Json { id: Int, entry_id: Int, headword: Text, choices: List<Text> }
+
+// This replaces the learner's last question about the entry, so an old one can't undo a newer one.
+fn ask_question(learner: SignedIn<Text>, edit tx: Tx, new: NewQuestion) -> Created<Asked> {
+  entry = error.found(tx.find<Entry>(access.entries(), new.entry_id))
+  var choices = wrong_meanings(edit tx, entry)
+  right_choice = Random.below(choices.size + 1)
+  choices.insert(right_choice, entry.meaning)
+
+  questions = access.own_questions(learner)
+  tx.execute("delete from {questions} where entry_id = {entry.id}")
+  id = row.required(tx.execute_one<Int>("""
+    insert into {questions} (entry_id, choices, right_choice)
+    values ({entry.id}, {choices}::text[], {right_choice}) returning id
+    """))
+  Created(Asked { id, entry_id: entry.id, headword: entry.headword, choices })
+}
+
+// Another sense of the same spelling would be a right answer too, so none of those is offered.
+fn wrong_meanings(edit tx: Tx, entry: Entry) -> List<Text> {
+  key = spelling.key(entry.headword)
+  senses = tx.all<Text>("select lower(meaning) from {access.entries()} where spelling = {key}")
+  tx.all<Text>("""
+    select meaning from {access.entries()} where lower(meaning) <> all({senses})
+    group by meaning order by random() limit {wrong_choices}
+    """)
+}
+
+data Question is Row {
+  id: Int,
+  entry_id: Int,
+  choices: List<Text>,
+  right_choice: Int,
+  is_answered: Bool,
+  choice: Int?,
+}
+
+// `choice` has to be sent, and null means "I don't know".
+data Answer is Json { choice: Int?? }
+data Marked is Json { is_right: Bool, right_choice: Int }
+
+fn answer_question(learner: SignedIn<Text>, edit tx: Tx, id: Int, answer: Answer) -> Marked {
+  choice = error.check_field("choice", answer.choice, "is needed")
+  questions = access.own_questions(learner)
+  question = error.found(tx.find_for_update<Question>(questions, id))
+  if choice is some(index) and not (0 <= index < question.choices.size) {
+    fail error.with_field(error.bad_request("isn't one of the choices"), "choice")
+  }
+
+  is_right = choice == some(question.right_choice)
+  if not question.is_answered {
+    tx.save(questions, question, Question { ..copy question, is_answered: true, choice })
+    set_known(edit tx, learner, question.entry_id, is_right)
+  } else if choice != question.choice {
+    // The first reply gave the right choice away.
+    fail error.conflict("that question already has an answer", code: "answered")
+  }
+
+  Marked { is_right, right_choice: question.right_choice }
+}
+
+fn set_known(edit tx: Tx, learner: SignedIn<Text>, entry_id: Int, is_known: Bool) {
+  known = access.known_to_change(learner)
+  if is_known {
+    tx.execute(
+      "insert into {known} (entry_id) values ({entry_id}) on conflict (entry_id) do nothing"
+    )
+  } else {
+    tx.execute("delete from {known} where entry_id = {entry_id}")
+  }
+}
+
+fn list_known(learner: SignedIn<Text>, paging: owned.Wanted<100>) -> Page<Entry> {
+  rows = access.entries().where("id in (select known.entry_id from {access.known(learner)})")
+  db.page<Entry>(rows, "id", paging.page())
+}

@@ -1,0 +1,94 @@
+import keys
+import tasks
+import server/scenarios
+import ./scene { answer, ask, choices, column, join, learn, with_server }
+
+with scenarios
+with Keys, keys.KeyChecks = scene.test_keys()
+
+test "the latest answer says whether an entry is known" {
+  with_server(() => {
+    (team, lea) = (scene.team(), join("lea", "learner"))
+    (father, _) = (team.entry("tamā", "father"), team.entry("tama", "child"))
+    learn(lea, father)
+    expect column(lea.get("/known"), "headword") == ["tamā"]
+
+    question = ask(lea, father)
+    expect column(lea.get("/known"), "headword") == ["tamā"]
+    marked = answer(lea, question, "child")
+    expect marked.json_at("is_right") == "false"
+    expect choices(question)[marked.int_at("right_choice")] == "father"
+    expect lea.get("/known").int_at("items.size") == 0
+
+    learn(lea, father)
+    path = "/questions/{ask(lea, father).int_at("id")}/answer"
+    for body in [`{}`, `{"choice":2}`, `{"choice":-1}`] {
+      expect lea.post(path, body).status() == 400
+    }
+
+    expect lea.post(path, `{"choice":null}`).json_at("is_right") == "false"
+    expect lea.get("/known").int_at("items.size") == 0
+  })
+}
+
+test "a question counts once, and only until it's replaced" {
+  with_server(() => {
+    (team, lea) = (scene.team(), join("lea", "learner"))
+    (yes, _) = (team.entry("ioe", "yes"), team.entry("leai", "no"))
+    (first, second) = (ask(lea, yes), ask(lea, yes))
+    expect answer(lea, first, "yes").status() == 404
+    expect answer(lea, second, "no").status() == 200 and answer(lea, second, "no").status() == 200
+    expect answer(lea, second, "yes").text_at("code") == "answered"
+    expect lea.get("/known").int_at("items.size") == 0
+  })
+}
+
+test "nobody answers for another learner" {
+  with_server(() => {
+    (team, lea, manu) = (scene.team(), join("lea", "learner"), join("manu", "learner"))
+    (yes, _) = (team.entry("ioe", "yes"), team.entry("leai", "no"))
+    learn(lea, yes)
+    expect answer(manu, ask(lea, yes), "no").status() == 404
+    expect manu.get("/known").int_at("items.size") == 0
+    expect answer(manu, ask(manu, yes), "no").status() == 200
+    expect lea.get("/known").int_at("items.size") == 1
+  })
+}
+
+test "just one choice is right, and it's not always in one place" {
+  with_server(() => {
+    (team, lea) = (scene.team(), join("lea", "learner"))
+    price = team.entry("tau", "price")
+    others = [("tau", "weather"), ("tau o le aso", "Weather"), ("totogi", "Price")]
+    wrong = [("fale", "house"), ("maota", "house"), ("taʻu", "tell"), ("ioe", "yes")]
+    for (headword, meaning) in others { _ = team.entry(headword, meaning) }
+    for (headword, meaning) in wrong { _ = team.entry(headword, meaning) }
+
+    asked = List.filled_by(16, _ => choices(ask(lea, price)))
+    expect asked.all(offered => offered.sorted() == ["house", "price", "tell", "yes"])
+    expect asked.any(offered => offered.find("price") != asked[0].find("price"))
+  })
+}
+
+test "of two answers that are sent at once, one counts" {
+  with_server(() => {
+    (team, lea) = (scene.team(), join("lea", "learner"))
+    (yes, _) = (team.entry("ioe", "yes"), team.entry("leai", "no"))
+    expect tasks.map_index(2, _ => ask(lea, yes).status()) == [201, 201]
+
+    question = ask(lea, yes)
+    statuses = tasks.map_index(2, i => answer(lea, question, ["yes", "no"][i]).status())
+    expect statuses.sorted() == [200, 409]
+    expect (lea.get("/known").int_at("items.size") == 1) == (statuses[0] == 200)
+  })
+}
+
+test "an answer can be sent again when its reply is lost" {
+  with_server(() => {
+    (team, lea) = (scene.team(), join("lea", "learner"))
+    question = ask(lea, team.entry("ioe", "yes"))
+    _ = simulate(only: [:lost_reply], () => answer(lea, question, "yes"))
+    expect answer(lea, question, "yes").json_at("is_right") == "true"
+    expect lea.get("/known").int_at("items.size") == 1
+  })
+}
