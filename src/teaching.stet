@@ -1,0 +1,156 @@
+// Decides what a learner is taught next. Entries are given by their ids.
+import sql { Row }
+
+// All that the rules need of a sentence. An entry is listed as often as it's used.
+pub data Outline is Row { id: Int, is_approved: Bool, entries: List<Int> }
+
+// The sentence is approved, and `entry` is the only one in it that isn't known.
+pub spec fn teaches(sentence: Outline, known: Set<Int>, entry: Int) -> Bool {
+  sentence.is_approved and is_only_new(sentence, known, entry)
+}
+
+pub spec fn is_only_new(sentence: Outline, known: Set<Int>, entry: Int) -> Bool {
+  sentence.entries.has(entry)
+    and not known.has(entry)
+    and every other in sentence.entries { other == entry or known.has(other) }
+}
+
+// Learning `entry` leaves this approved sentence with at most one new entry, so that it can then be
+// read or taught.
+spec fn opens(sentence: Outline, known: Set<Int>, entry: Int) -> Bool {
+  sentence.is_approved
+    and sentence.entries.has(entry)
+    and not known.has(entry)
+    and every a in sentence.entries {
+      every b in sentence.entries {
+        a == b or a == entry or b == entry or known.has(a) or known.has(b)
+      }
+    }
+}
+
+spec fn reading_opened(sentences: [Outline], known: Set<Int>, entry: Int) -> Int {
+  sentences.count(sentence => opens(sentence, known, entry))
+}
+
+// The distinct entries of a sentence that aren't known.
+pub type NewEntries = zero | one(Int) | two(Int, Int) | more
+
+spec fn are_new(found: NewEntries, entries: [Int], known: Set<Int>) -> Bool {
+  match found {
+    :zero => every entry in entries { known.has(entry) }
+    :one(a) => entries.has(a)
+      and not known.has(a)
+      and every entry in entries { entry == a or known.has(entry) }
+    :two(a, b) => a != b
+      and entries.has(a)
+      and entries.has(b)
+      and not known.has(a)
+      and not known.has(b)
+      and every entry in entries { entry == a or entry == b or known.has(entry) }
+    :more => any a in entries {
+      any b in entries {
+        any c in entries {
+          a != b
+            and b != c
+            and a != c
+            and not known.has(a)
+            and not known.has(b)
+            and not known.has(c)
+        }
+      }
+    }
+  }
+}
+
+pub fn Outline.new_entries(self, known: Set<Int>) -> NewEntries {
+  claim are_new(result, @entries, known)
+
+  var found: NewEntries = :zero
+  for at, entry in @entries {
+    invariant found is not :more and are_new(found, @entries[..at], known)
+
+    if known.has(entry) { continue }
+    match found {
+      :zero => found = :one(entry)
+      :one(a) => if entry != a { found = :two(a, entry) }
+      :two(a, b) => if entry != a and entry != b { return :more }
+      :more => {}
+    }
+  }
+
+  found
+}
+
+// The entry that this sentence can teach, if there is one.
+pub fn Outline.taught(self, known: Set<Int>) -> Int? {
+  claim every entry: Int { (result == some(entry)) == teaches(self, known, entry) }
+
+  if @is_approved and @new_entries(known) is :one(entry) { entry } else { none }
+}
+
+// How many sentences each entry opens. One that opens none is left out.
+pub fn count_opened(sentences: [Outline], known: Set<Int>) -> Map<Int, Int> {
+  claim every entry: Int {
+    (result.get(entry) else 0) == reading_opened(sentences, known, entry)
+  }
+
+  var counts = Map<Int, Int>()
+  for at, sentence in sentences {
+    invariant every entry: Int {
+      (counts.get(entry) else 0) == reading_opened(sentences[..at], known, entry)
+    }
+
+    if not sentence.is_approved { continue }
+    match sentence.new_entries(known) {
+      :one(a) => counts.increment(a)
+      :two(a, b) => {
+        counts.increment(a)
+        counts.increment(b)
+      }
+      :zero | :more => {}
+    }
+  }
+
+  counts
+}
+
+pub data Plan { entry: Int, opens: Int, sentences: List<Outline> }
+
+const sentences_per_lesson = 5
+
+// Picks the entry that opens the most reading, or the oldest if several do, and its shortest
+// sentences.
+pub fn plan_lesson(sentences: [Outline], known: Set<Int>) -> Plan? {
+  claim if result is some(plan) {
+    not plan.sentences.is_empty() and every sentence in plan.sentences {
+      sentences.has(sentence) and teaches(sentence, known, plan.entry)
+    }
+  }
+
+  // The learner never meets a second new entry, and never spends a lesson on a known one.
+  claim if result is some(plan) {
+    not known.has(plan.entry) and every sentence in plan.sentences {
+      every entry in sentence.entries { known.has(entry) or entry == plan.entry }
+    }
+  }
+
+  // If anything can be taught there's a lesson, and no other would open more reading.
+  claim every sentence in sentences {
+    every entry: Int {
+      if teaches(sentence, known, entry) {
+        result is some(plan) and reading_opened(sentences, known, entry) <= plan.opens
+      }
+    }
+  }
+
+  claim if result is some(plan) { plan.opens == reading_opened(sentences, known, plan.entry) }
+
+  counts = count_opened(sentences, known)
+  teachable = sentences.filter_map(sentence => sentence.taught(known))
+  entry = try teachable.min_by(each => (-(counts.get(each) else 0), each))
+
+  var chosen = sentences.filter(sentence => sentence.taught(known) == some(entry))
+  chosen.sort_by(sentence => (sentence.entries.size, sentence.id))
+  chosen.truncate(sentences_per_lesson)
+  Plan { entry, opens: counts.get(entry) else 0, sentences: chosen }
+}
