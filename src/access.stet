@@ -98,6 +98,11 @@ Sentences is tables.Shared {
   fixed = ["author_id"]
 }
 
+// All that a learner may be shown.
+pub fn approved_sentences() -> sql.Rows<Sentences> {
+  Sentences.rows().where("status = 'approved'").read_only()
+}
+
 pub fn all_sentences(_: Volunteer) -> sql.Rows<Sentences> { Sentences.rows().read_only() }
 
 // A volunteer writes their own sentences, and a reviewer anyone's.

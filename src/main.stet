@@ -13,6 +13,7 @@ import ./access { Role }
 import ./accounts
 import ./database
 import ./dictionary
+import ./lessons
 import ./questions
 import ./reviews
 import ./sentences
@@ -25,6 +26,7 @@ fn add_routes(edit router: http.Router<Text>) {
   sentences.add_routes(edit router)
   reviews.add_routes(edit router)
   questions.add_routes(edit router)
+  lessons.add_routes(edit router)
   router.health("/healthz", () => true)
 }
 

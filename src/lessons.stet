@@ -1,0 +1,63 @@
+// What a learner is shown: a lesson with one new entry, and the sentences that they can now read.
+import json { Json }
+import sql { Row }
+import server/db { Page, Tx }
+import server/http { SignedIn }
+import server/owned
+import server/row
+import server/verbs { Verbs }
+import ./access
+import ./dictionary { Entry }
+import ./links { Link }
+import ./teaching { Outline }
+
+pub fn add_routes(edit router: http.Router<Text>) {
+  router.query("GET /lesson", next_lesson)
+  router.query("GET /reading", list_reading)
+}
+
+data Wording is Row { id: Int, text: Text, translation: Text }
+data Reading is Json { id: Int, text: Text, translation: Text, links: List<Link> }
+
+fn with_links(edit tx: Tx, sentences: [Wording]) -> List<Reading> {
+  found = links.load(edit tx, sentences.map(sentence => sentence.id))
+  sentences.map(sentence => Reading {
+    id: sentence.id,
+    text: sentence.text,
+    translation: sentence.translation,
+    links: found.of(sentence.id),
+  })
+}
+
+data Lesson is Json { entry: Entry, opens: Int, sentences: List<Reading> }
+data Next { lesson: Lesson? }
+Next is Json { writes_null = true }
+
+// Nothing is stored ahead, so a lesson always follows the latest answers and reviews.
+fn next_lesson(learner: SignedIn<Text>, edit tx: Tx) -> Next {
+  known = Set.of(tx.all<Int>("select entry_id from {access.known(learner)}"))
+  outlines = tx.all<Outline>("""
+    select id, status = 'approved' as is_approved, array_agg(entry_id) as entries
+    from {access.approved_sentences()} join {access.links()} on link.sentence_id = sentence.id
+    group by id, status
+    """)
+  plan = teaching.plan_lesson(outlines, known) else return Next { lesson: none }
+
+  ids = plan.sentences.map(sentence => sentence.id)
+  chosen = tx.all<Wording>("""
+    select * from {access.approved_sentences()} where id = any({ids})
+    order by array_position({ids}::bigint[], id)
+    """)
+  entry = row.required(tx.find<Entry>(access.entries(), plan.entry))
+  Next { lesson: Lesson { entry, opens: plan.opens, sentences: with_links(edit tx, chosen) } }
+}
+
+fn list_reading(learner: SignedIn<Text>, edit tx: Tx, paging: owned.Wanted<100>) -> Page<Reading> {
+  readable = access.approved_sentences().where("""
+    not exists (
+      select 1 from {access.links()} where link.sentence_id = sentence.id
+        and not exists (select 1 from {access.known(learner)} where known.entry_id = link.entry_id))
+    """)
+  page = tx.page<Wording>(readable, "id", paging.page())
+  Page { items: with_links(edit tx, page.items), next: page.next }
+}
