@@ -23,6 +23,17 @@ pub fn add_routes(edit router: http.Router<Text>) {
 
 pub data Entry is Json, Row { id: Int, headword: Text, meaning: Text }
 
+pub type ById { entries: Map<Int, Entry> }
+
+pub fn load(edit tx: Tx, ids: [Int]) -> ById {
+  found = tx.all<Entry>("select * from {access.entries()} where id = any({ids})")
+  ById { entries: Map.of(found, entry => (entry.id, entry)) }
+}
+
+pub fn ById.of(self, id: Int) -> Entry {
+  @entries.get(id) else panic("the id is from the snapshot that these were loaded in")
+}
+
 type Headword = Text
   where it.char_count() <= 100 and spelling.is_wording(it),
     "needs a word, at most 100 characters, and none that are invisible"

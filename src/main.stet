@@ -13,6 +13,7 @@ import ./access { Role }
 import ./accounts
 import ./database
 import ./dictionary
+import ./gaps
 import ./lessons
 import ./questions
 import ./reviews
@@ -27,6 +28,7 @@ fn add_routes(edit router: http.Router<Text>) {
   reviews.add_routes(edit router)
   questions.add_routes(edit router)
   lessons.add_routes(edit router)
+  gaps.add_routes(edit router)
   router.health("/healthz", () => true)
 }
 

@@ -1,0 +1,72 @@
+// Tells volunteers which sentences still need to be written, and which entries to build them from.
+import json { Json }
+import server/db { Tx }
+import server/http
+import server/verbs { Verbs }
+import ./access { Volunteer }
+import ./dictionary { Entry }
+import ./reach { Nearest }
+import ./teaching { Outline }
+
+pub fn add_routes(edit router: http.Router<Text>) {
+  router.query("GET /gaps", list_gaps)
+  router.query("GET /reachable", list_reachable)
+}
+
+type Limit = Int where 1 <= it <= 100
+
+// These lists are worked out afresh for each request, so they're paged by position.
+data Window is http.Query { offset: Size = 0, limit: Limit = 100 }
+
+fn Window.of<T>(self, items: [T]) -> [T] { items[min(@offset, items.size)..].first_items(@limit) }
+
+// What it would take to reach an entry: approving a sentence that's waiting, or writing one.
+type Need = review | sentence
+
+data NearestSentence { id: Int, is_approved: Bool, blockers: List<Entry> }
+data Gap { entry: Entry, opens: Int, need: Need, nearest: NearestSentence? }
+data Gaps is Json { total: Int, items: List<Gap> }
+
+fn list_gaps(volunteer: Volunteer, edit tx: Tx, window: Window) -> Gaps {
+  sentences = outlines(edit tx, volunteer)
+  reached = reach.reachable(sentences)
+  gaps = reach.gaps(tx.all<Int>("select id from {access.entries()}"), sentences, reached)
+
+  shown = window.of(gaps)
+  ids = shown.map(gap => gap.entry)
+  nearest = reach.nearest(Set.of(ids), sentences, reached)
+  entries = dictionary.load(edit tx, ids + nearest.values().flat_map(near => near.blockers))
+  items = shown.map(gap => describe(gap, nearest.get(gap.entry), entries))
+  Gaps { total: gaps.size, items }
+}
+
+fn describe(gap: reach.Gap, nearest: Nearest?, entries: dictionary.ById) -> Gap {
+  Gap {
+    entry: entries.of(gap.entry),
+    opens: gap.opens,
+    need: if nearest is some(near) and near.blockers.is_empty() { :review } else { :sentence },
+    nearest: nearest.map(found => NearestSentence {
+      id: found.sentence,
+      is_approved: found.is_approved,
+      blockers: found.blockers.map(id => entries.of(id)),
+    }),
+  }
+}
+
+data Reachable is Json { total: Int, items: List<Entry> }
+
+fn list_reachable(volunteer: Volunteer, edit tx: Tx, window: Window) -> Reachable {
+  reached = reach.reachable(outlines(edit tx, volunteer)).keys().sorted()
+  ids = window.of(reached)
+  entries = dictionary.load(edit tx, ids)
+  Reachable { total: reached.size, items: ids.map(id => entries.of(id)) }
+}
+
+// The approved sentences, and those that are waiting for review.
+fn outlines(edit tx: Tx, volunteer: Volunteer) -> List<Outline> {
+  tx.all<Outline>("""
+    select id, status = 'approved' as is_approved, array_agg(entry_id order by position) as entries
+    from {access.all_sentences(volunteer)} join {access.links()} on link.sentence_id = sentence.id
+    where status <> 'returned' group by id, status order by id
+    """)
+}
