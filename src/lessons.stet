@@ -53,10 +53,11 @@ fn next_lesson(learner: SignedIn<Text>, edit tx: Tx) -> Next {
 }
 
 fn list_reading(learner: SignedIn<Text>, edit tx: Tx, paging: owned.Wanted<100>) -> Page<Reading> {
+  // Postgres hashes a `not in` once. With `not exists`, it can go over all that's known for each link.
   readable = access.approved_sentences().where("""
     not exists (
       select 1 from {access.links()} where link.sentence_id = sentence.id
-        and not exists (select 1 from {access.known(learner)} where known.entry_id = link.entry_id))
+        and link.entry_id not in (select known.entry_id from {access.known(learner)}))
     """)
   page = tx.page<Wording>(readable, "id", paging.page())
   Page { items: with_links(edit tx, page.items), next: page.next }

@@ -27,8 +27,13 @@ fn add_routes(edit router: http.Router<Text>) {
   sentences.add_routes(edit router)
   reviews.add_routes(edit router)
   questions.add_routes(edit router)
-  lessons.add_routes(edit router)
-  gaps.add_routes(edit router)
+
+  // These go over the whole course.
+  router.with(http.Options { cpu: 2s }, group => {
+    lessons.add_routes(edit group)
+    gaps.add_routes(edit group)
+  })
+
   router.health("/healthz", () => true)
 }
 
