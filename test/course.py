@@ -1,0 +1,192 @@
+#!/usr/bin/env python3
+"""Builds a course through the real server, with several callers at once, and checks its lessons and
+gaps against a plain model. Then sends the largest requests that the limits allow.
+
+For a larger course, set ENTRIES and SENTENCES.
+"""
+import collections
+import http.client
+import json
+import os
+import random
+import subprocess
+import tempfile
+import threading
+import time
+import urllib.parse
+from concurrent.futures import ThreadPoolExecutor
+
+ENTRIES = int(os.environ.get("ENTRIES", 500))
+SENTENCES = int(os.environ.get("SENTENCES", 1500))
+ADMIN = "the-admin-token-for-this-script"
+
+local = threading.local()
+slowest = collections.defaultdict(float)
+
+
+def call(token, method, path, body=None):
+    if not hasattr(local, "connection"):
+        local.connection = http.client.HTTPConnection("127.0.0.1", int(os.environ["PORT"]))
+    headers = {"authorization": f"Bearer {token}", "content-type": "application/json"}
+    data = None if body is None else json.dumps(body, ensure_ascii=False).encode()
+    began = time.monotonic()
+    local.connection.request(method, path, data, headers)
+    response = local.connection.getresponse()
+    text = response.read()
+    route = method + " " + "/".join(":id" if p.isdigit() else p for p in path.split("?")[0].split("/"))
+    slowest[route] = max(slowest[route], time.monotonic() - began)
+    assert response.status < 300, (method, path[:80], response.status, text)
+    return json.loads(text) if text else None
+
+
+def wait_until_up(server):
+    for _ in range(600):
+        assert server.poll() is None, "the server ended"
+        try:
+            return call(ADMIN, "GET", "/accounts")
+        except ConnectionError:
+            del local.connection
+            time.sleep(0.1)
+    raise AssertionError("the server didn't start")
+
+
+def join(name, role):
+    return call(ADMIN, "POST", "/accounts", {"name": name, "role": role})["token"]
+
+
+def at_once(action, items):
+    with ThreadPoolExecutor(4) as pool:
+        return list(pool.map(action, items))
+
+
+def word(number):
+    """Neighboring numbers give words that differ only by a mark."""
+    syllables = [c + v for c in "flmnpstv" for v in "aeiou"]
+    text, number = ["a", "ā", "ʻa", "ʻā"][number % 4], number // 4
+    while number:
+        text, number = text + syllables[number % 40], number // 40
+    return text
+
+
+def add_entry(volunteer, headword, meaning):
+    return call(volunteer, "POST", "/entries", {"headword": headword, "meaning": meaning})["id"]
+
+
+def add_sentence(volunteer, text, translation, entries):
+    links = [{"entry_id": entry, "usage": "respectful"} for entry in entries]
+    body = {"text": text, "translation": translation, "links": links}
+    return call(volunteer, "POST", "/sentences", body)["id"]
+
+
+def approve(reviewer, sentence):
+    call(reviewer, "POST", f"/sentences/{sentence}/approve", {"revision": 1})
+
+
+def learn(learner, entry):
+    meaning = call(learner, "GET", f"/entries/{entry}")["meaning"]
+    question = call(learner, "POST", "/questions", {"entry_id": entry})
+    answer = {"choice": question["choices"].index(meaning)}
+    assert call(learner, "POST", f"/questions/{question['id']}/answer", answer)["is_right"]
+
+
+def build_course(volunteer, reviewer):
+    """Returns the entries' ids, and the set of entries in each approved sentence."""
+    rng = random.Random(1)
+    ids = at_once(lambda n: add_entry(volunteer, word(n), f"meaning {n}"), range(ENTRIES))
+    weights = [1 / (n + 1) for n in range(ENTRIES)]
+    drafts = [rng.choices(range(ENTRIES), weights, k=rng.randint(1, 12)) for _ in range(SENTENCES)]
+
+    def contribute(at):
+        entries = [ids[n] for n in drafts[at]]
+        sentence = add_sentence(volunteer, " ".join(map(word, drafts[at])), f"No. {at}", entries)
+        if at % 10 == 0:
+            return None
+        approve(reviewer, sentence)
+        return sentence, set(entries)
+
+    return ids, dict(filter(None, at_once(contribute, range(SENTENCES))))
+
+
+def teachable(approved, known):
+    return {min(entries - known) for entries in approved.values() if len(entries - known) == 1}
+
+
+def take_lessons(learner, approved):
+    known = set()
+    for _ in range(10):
+        lesson = call(learner, "GET", "/lesson")["lesson"]
+        entry = lesson["entry"]["id"]
+        assert lesson["sentences"]
+        for sentence in lesson["sentences"]:
+            assert {link["entry_id"] for link in sentence["links"]} == approved[sentence["id"]]
+            assert approved[sentence["id"]] - known == {entry}
+
+        near = [entries - known for entries in approved.values() if len(entries - known) <= 2]
+        opens = collections.Counter(each for new in near for each in new)
+        assert lesson["opens"] == opens[entry] == max(opens[e] for e in teachable(approved, known))
+        learn(learner, entry)
+        known.add(entry)
+
+    reading = [sentence["id"] for sentence in call(learner, "GET", "/reading")["items"]]
+    assert reading == sorted(id for id, entries in approved.items() if entries <= known)[:100]
+
+
+def check_gaps(volunteer, ids, approved):
+    reached = set()
+    while more := teachable(approved, reached):
+        reached |= more
+
+    listed = []
+    while page := call(volunteer, "GET", f"/gaps?offset={len(listed)}")["items"]:
+        listed += [gap["entry"]["id"] for gap in page]
+    assert listed and sorted(listed) == sorted(set(ids) - reached)
+    assert call(volunteer, "GET", "/reachable")["total"] == len(reached)
+
+
+def send_largest(volunteer, reviewer):
+    """Fills a page with sentences of 500 words, whose entries have the longest meanings."""
+    letters = [chr(0x20000 + n) for n in range(500)]  # Each takes four bytes.
+    ids = [add_entry(volunteer, letter, letter * 200) for letter in letters]
+    text = " ".join(letters) + "."
+    for letter in letters[:100]:
+        approve(reviewer, add_sentence(volunteer, text, letter * 2000, ids))
+
+    assert len(call(volunteer, "GET", f"/sentences?entry_id={ids[0]}")["items"]) == 100
+    assert call(volunteer, "GET", "/entries?in_text=" + urllib.parse.quote(text))["items"]
+    total = call(volunteer, "GET", "/gaps")["total"]
+    last = call(volunteer, "GET", f"/gaps?offset={total - 100}")["items"]
+    assert [len(gap["nearest"]["blockers"]) for gap in last] == [499] * 100
+
+    learner = join("patient", "learner")
+    for entry in ids[1:]:
+        learn(learner, entry)
+    assert call(learner, "GET", "/lesson")["lesson"]
+    learn(learner, ids[0])
+    assert len(call(learner, "GET", "/reading")["items"]) == 100
+
+    add_entry(volunteer, "".join(letters[:100]), "".join(letters[:200]))
+    add_entry(reviewer, " ".join(letters[:50]), "a long phrase")
+    assert len(call(volunteer, "GET", "/sentences?status=returned")["items"]) == 100
+
+
+def main():
+    log = tempfile.TemporaryFile("w+")
+    settings = {**os.environ, "ADMIN_TOKEN": ADMIN}
+    server = subprocess.Popen([os.environ["PROGRAM"]], env=settings, stderr=log)
+    try:
+        wait_until_up(server)
+        volunteer, reviewer = join("vai", "volunteer"), join("rosa", "reviewer")
+        ids, approved = build_course(volunteer, reviewer)
+        at_once(lambda n: take_lessons(join(f"learner {n}", "learner"), approved), range(4))
+        check_gaps(volunteer, ids, approved)
+        send_largest(volunteer, reviewer)
+    finally:
+        server.terminate()
+        server.wait()
+        log.seek(0)
+        print("".join(line for line in log if " audit: " not in line), end="")
+        for route, seconds in slowest.items():
+            print(f"{route}: at most {seconds * 1000:.0f} ms")
+
+
+main()
