@@ -1,7 +1,7 @@
 import keys
 import server/access_test { Customer }
 import server/scenarios { kill, start }
-import ./scene { admin, ask, join, learn, revise, with_server }
+import ./scene { admin, ask, join, learn, sentence_body, with_server }
 
 with scenarios
 with Keys, keys.KeyChecks = scene.test_keys()
@@ -34,8 +34,15 @@ fn set_up_learner(name: Str) -> Customer {
     entry
   })
 
-  draft = team.pending("upu{number}!?".repeat(3), [entries[0], entries[0], entries[0]])
-  expect revise(team.reviewer, draft, "upu{number} upu{number + 1}", entries[..2]).status() == 200
+  // The test copies these requests, since it can't make up links that spell a sentence.
+  for usage in ["everyday", "respectful"] {
+    body = sentence_body("upu{number} upu{number + 1}", entries[..2])
+    draft = team.volunteer.post("/sentences", body.finish().replace("everyday", usage)).int_at("id")
+    revision = sentence_body("upu{number + 1} upu{number}", [entries[1], entries[0]])
+    revised = revision.put("revision", 1).finish().replace("everyday", usage)
+    expect team.reviewer.put("/sentences/{draft}", revised).status() == 200
+    expect team.reviewer.delete("/sentences/{draft}").status() == 204
+  }
 
   for entry in entries[..2] { learn(learner, entry) }
   _ = ask(learner, entries[2])
