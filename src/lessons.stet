@@ -53,7 +53,8 @@ fn next_lesson(learner: SignedIn<Text>, edit tx: Tx) -> Next {
 }
 
 fn list_reading(learner: SignedIn<Text>, edit tx: Tx, paging: owned.Wanted<100>) -> Page<Reading> {
-  // Postgres hashes a `not in` once. With `not exists`, it can go over all that's known for each link.
+  // Postgres hashes a `not in` once. With `not exists`, it can go over all that's known for each
+  // link.
   readable = access.approved_sentences().where("""
     not exists (
       select 1 from {access.links()} where link.sentence_id = sentence.id

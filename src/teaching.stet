@@ -6,11 +6,8 @@ pub data Outline is Row { id: Int, is_approved: Bool, entries: List<Int> }
 
 // The sentence is approved, and `entry` is the only one in it that isn't known.
 pub spec fn teaches(sentence: Outline, known: Set<Int>, entry: Int) -> Bool {
-  sentence.is_approved and is_only_new(sentence, known, entry)
-}
-
-pub spec fn is_only_new(sentence: Outline, known: Set<Int>, entry: Int) -> Bool {
-  sentence.entries.has(entry)
+  sentence.is_approved
+    and sentence.entries.has(entry)
     and not known.has(entry)
     and every other in sentence.entries { other == entry or known.has(other) }
 }
