@@ -15,3 +15,34 @@
 5. Only my own answers change what I know, and each question counts once.
 6. Of the entries that I could learn next, I'm taught the one that opens the most reading.
 7. The volunteers' list has every entry that a beginner can't reach, and no other.
+
+## Other rules
+**Spelling**
+- The case of the letters A to Z doesn't matter, with or without a mark, and nor does whether ā is typed as one character or two.
+- ʻ ʼ ' ‘ ’ ` and ´ are all the glottal stop, wherever they stand. So quote speech with double quotes.
+- A word ends at a space or at common punctuation, including a hyphen. Anything else, such as a digit, is part of it. Invisible characters are refused.
+- A phrase only spans punctuation where its headword has some, so "faʻa-Sāmoa" can be recorded as one entry.
+
+**Entries**
+- One spelling may have several entries, with different meanings, and each is learned by itself.
+- A link's words are spelled as its entry's headword is. So a plural form, a name or a number needs an entry of its own.
+- A headword can't be changed. Removing an entry also removes it from what learners know.
+- Correcting a meaning leaves its sentences approved. A question that was already asked keeps its choices.
+
+**Sentences**
+- A sentence is sent with all of its links. One with the same words, pauses and translation as another is refused.
+- Links that split a recorded phrase are refused. Where two phrases overlap, either may be linked.
+- Recording a phrase returns the sentences that split it. If one of those is approved, only a reviewer may record it.
+- Any revision makes a sentence pending again. A returned one has to be sent again before it can be approved.
+- An approval outlasts its reviewer's role. An admin neither writes nor approves sentences.
+
+**Learning**
+- Seeing a lesson changes nothing. A right answer makes an entry known, and any other makes it unknown, whichever usage it was met in.
+- A learner may be asked about any entry, so someone who has some Samoan can skip ahead. Nothing stops them from looking the answer up.
+- The wrong choices are other entries' meanings, but never one of the same spelling's. A very small dictionary gives fewer than four choices.
+- A new question about an entry replaces that learner's last. Sending the same answer again changes nothing, and a different one is refused.
+- Of entries that open equally much, the oldest is taught first. Its sentences with the fewest links come first.
+
+**Sizes**
+- In characters, a name or a headword has up to 100, a meaning 200, a sentence 1,000, and a translation or a note 2,000. A request's body has up to 64 KiB.
+- There are no quotas, since an admin hands out every account.

@@ -20,7 +20,8 @@ import ./reviews
 import ./sentences
 
 fn add_routes(edit router: http.Router<Text>) {
-  // A write that's sent twice meets a unique key or a revision, so it needs no key of its own.
+  // No write needs a key. One that's sent twice meets a unique index or a revision, or does no
+  // harm.
   router.ignore_idempotency_keys()
   accounts.add_routes(edit router)
   dictionary.add_routes(edit router)
