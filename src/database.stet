@@ -117,5 +117,39 @@ pub Migrations is db.Schema {
         create index known_by_entry on known (entry_id)
         """,
     ),
+    // `key_of` is a second statement of `spelling.key`. Postgres may know an older Unicode than the
+    // server does, and so decompose a newer character differently. So `is_spelled` compares Latin
+    // letters and their marks exactly, and of anything past U+036F, only where it stands.
+    db.step(
+      "create_is_spelled",
+      """
+        create function key_of(wording text) returns text immutable return translate(
+          normalize(
+            btrim(
+              regexp_replace(
+                regexp_replace(
+                  translate(wording, '.;:!?…-–—/"“”«»()[]', repeat(',', 19)),
+                  '[\\t-\\r \\u0085\\u00a0\\u1680\\u2000-\\u200a\\u2028\\u2029\\u202f\\u205f\\u3000]+',
+                  ' ', 'g'),
+                ' ?,[ ,]*', ' , ', 'g'),
+              ' ,'),
+            nfd),
+          'ABCDEFGHIJKLMNOPQRSTUVWXYZʼ''‘’`´',
+          'abcdefghijklmnopqrstuvwxyzʻʻʻʻʻʻ');
+        create function latin_part(key text) returns text immutable return
+          regexp_replace(key, '[\\u0300-\\u036f]*[^\\u0001-\\u036f][^\\u0001-\\u02ff]*', '?', 'g');
+        create function is_spelled(wording text, key text) returns boolean immutable return
+          latin_part(key_of(wording)) = latin_part(key)
+        """,
+    ).ignorable(),
+    // The rules about links go by these keys, and learners read the words.
+    db.step(
+      "add_headword_is_spelled",
+      "alter table entry add constraint headword_is_spelled check (is_spelled(headword, spelling))",
+    ).ignorable(),
+    db.step(
+      "add_text_is_spelled",
+      "alter table sentence add constraint text_is_spelled check (is_spelled(text, spelling))",
+    ).ignorable(),
   ]
 }

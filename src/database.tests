@@ -4,6 +4,7 @@ import sql
 import server/scenarios
 import server/test_db
 import ./scene { with_server }
+import ./spelling
 
 with scenarios
 with Keys, keys.KeyChecks = scene.test_keys()
@@ -65,5 +66,69 @@ test "no sentence is left without some or all of its links" {
         """,
     )
     expect team.volunteer.get("/sentences/{id}").int_at("links.size") == 2
+  })
+}
+
+test "a stored spelling is that of the words that a learner reads" {
+  with_server(() => {
+    team = scene.team()
+    _ = team.pending("Ioe, tamā.", [team.entry("ioe", "yes"), team.entry("tamā", "father")])
+    for text in [
+      "Ioe, tama.", "Ioe, tāma.", "ʻIoe, tamā.", "Ioe tamā.", "Ioe, le tamā.", "Ioe.", "",
+      "Ioe, tamá.", "Ioe, ꞌtamā.",
+    ] {
+      expect_breaks("text_is_spelled", "update sentence set text = {text}, revision = 2")
+    }
+
+    expect refusal("update sentence set text = 'IOE! Tamā?', revision = 2") is none
+    for (headword, key) in [("tamā", "tama"), ("ʻai", "ai"), ("aʻi", "ʻai"), ("le fale", "le")] {
+      expect_breaks(
+        "headword_is_spelled",
+        "insert into entry (headword, spelling, meaning) values ({headword}, {key}, 'something')",
+      )
+    }
+  })
+}
+
+// Where the two disagreed, an honest request would fail with 500.
+fn database_agrees(text: Str) -> Bool {
+  with db.Pool = db.new_pool(), db.Db = test_db.of_scene() {
+    db.one<Bool>("select is_spelled({text}, {spelling.key(text)})") == some(true)
+  }
+}
+
+test "the database and the server agree on the key of every character" {
+  set_time_limit(120s)
+  with_server(() => {
+    // Between these two marks, a third is moved unless Unicode gives it no order.
+    for first in 1..0x11_0000 by 0x1000 {
+      var text = ""
+      for code in first..first + 0x1000 {
+        if Char.of(u32(code)) is some(c) { text.add("a\u{304}{c}\u{323}") }
+      }
+
+      expect database_agrees(text)
+    }
+  })
+}
+
+table Piece  | text: Str {
+  letter     | "T"
+  long_vowel | "Ā"
+  long_mark  | "\u{304}"
+  apostrophe | "’"
+  space      | " "
+  wide_space | "\u{2003}"
+  comma      | ","
+  dash       | "—"
+  greek      | "ᾱ"
+  newer      | "\u{105c9}"
+}
+
+test "the database and the server agree on where words and pauses are" (texts: List<List<Piece>>) {
+  with_server(() => {
+    for pieces in texts {
+      expect database_agrees(pieces.map(piece => piece.text).join(""))
+    }
   })
 }
