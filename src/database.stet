@@ -151,5 +151,71 @@ pub Migrations is db.Schema {
       "add_text_is_spelled",
       "alter table sentence add constraint text_is_spelled check (is_spelled(text, spelling))",
     ).ignorable(),
+    // A second statement of `linking.splits`. It counts in words, so `words_of` joins each pause to
+    // the word before it. `ends` has the number of each link's last word.
+    db.step(
+      "create_splits",
+      """
+        create function words_of(key text) returns text[] immutable return
+          string_to_array(replace(key, ' , ', ', '), ' ');
+        create function splits(linked_id bigint, key text, phrase text) returns boolean
+        language plpgsql stable as $$
+        declare
+          words text[] := words_of(key);
+          size int := cardinality(words_of(phrase));
+          ends int[] := array(
+            select sum(cardinality(words_of(entry.spelling))) over (order by link.position)
+            from link join entry on entry.id = link.entry_id
+            where link.sentence_id = linked_id order by link.position);
+        begin
+          return exists (
+            select 1 from unnest(0 || ends) with ordinality as opening (skipped, number)
+            where skipped + size = any(ends[number + 1:])
+              and rtrim(array_to_string(words[skipped + 1:skipped + size], ' '), ',')
+                = array_to_string(words_of(phrase), ' '));
+        end $$
+        """,
+    ).ignorable(),
+    // No approved sentence splits a recorded phrase. Only an approval or a new phrase could change
+    // that, since the rules above fix the links and the spellings. As a step of db_rules, this
+    // would have all approvals and new sentences take turns. So it's a plain trigger, and when an
+    // approval races a phrase, it relies on both being serializable.
+    db.step(
+      "add_phrase_is_whole",
+      """
+        create function check_phrase_is_whole() returns trigger
+        language plpgsql set enable_seqscan = off set jit = off as $$
+        declare
+          is_split boolean;
+        begin
+          if tg_table_name = 'sentence' then
+            is_split := exists (
+              select 1 from sentence, entry phrase
+              where sentence.id = new.id and sentence.status = 'approved'
+                and phrase.first_word = any(string_to_array(new.spelling, ' '))
+                and phrase.spelling <> phrase.first_word
+                and strpos(new.spelling, phrase.spelling) > 0
+                and splits(sentence.id, sentence.spelling, phrase.spelling));
+          else
+            is_split := exists (
+              select 1 from sentence
+              where status = 'approved'
+                and strpos(' ' || spelling || ' ', ' ' || new.spelling || ' ') > 0
+                and splits(id, spelling, new.spelling));
+          end if;
+          if is_split then
+            raise check_violation using constraint = 'phrase_is_whole',
+              message = 'an approved sentence would split a recorded phrase';
+          end if;
+          return null;
+        end $$;
+        create constraint trigger phrase_is_whole after insert or update on sentence
+          initially deferred for each row when (new.status = 'approved')
+          execute function check_phrase_is_whole();
+        create constraint trigger phrase_is_whole after insert on entry
+          initially deferred for each row when (new.spelling <> new.first_word)
+          execute function check_phrase_is_whole()
+        """,
+    ).ignorable(),
   ]
 }

@@ -1,8 +1,10 @@
 // No route should try these writes, so the tests send them to the database themselves.
 import keys
 import sql
+import tasks
 import server/scenarios
 import server/test_db
+import ./linking
 import ./scene { with_server }
 import ./spelling
 
@@ -129,6 +131,116 @@ test "the database and the server agree on where words and pauses are" (texts: L
   with_server(() => {
     for pieces in texts {
       expect database_agrees(pieces.map(piece => piece.text).join(""))
+    }
+  })
+}
+
+fn record(phrase: Str) -> sql.Statement {
+  "insert into entry (headword, spelling, meaning) values ({phrase}, key_of({phrase}), 'a phrase')"
+}
+
+fn approve_all() -> sql.Statement { "update sentence set status = 'approved', reviewer_id = 3" }
+
+test "no phrase is recorded while an approved sentence splits it" {
+  with_server(() => {
+    team = scene.team()
+    entries = ["ioe", "le", "fale ʻaiga", "tele"].map(headword => team.entry(headword, "something"))
+    id = team.approved("Ioe, le fale ʻaiga tele.", entries)
+    for split in ["ioe, le", "le fale ʻaiga", "fale ʻaiga tele", "ioe, le fale ʻaiga tele"] {
+      expect_breaks("phrase_is_whole", record(split))
+    }
+
+    for whole in [
+      "fale ʻaiga", "le fale", "ʻaiga tele", "ioe le", "lē fale ʻaiga", "le, fale ʻaiga",
+    ] {
+      expect refusal(record(whole)) is none
+    }
+
+    expect scene.send_back(team.reviewer, id).status() == 200
+    expect refusal(record("ioe, le")) is none
+  })
+}
+
+test "no sentence is approved while it splits a recorded phrase" {
+  with_server(() => {
+    team = scene.team()
+    entries = ["le", "fale", "ʻaiga", "ioe"].map(headword => team.entry(headword, "something"))
+    id = team.pending("Le fale ʻaiga, ioe.", entries)
+    expect refusal(record(each("le fale", "fale ʻaiga", "ʻaiga, ioe"))) is none
+    expect_breaks("phrase_is_whole", approve_all())
+    expect team.volunteer.get("/sentences/{id}").text_at("status") == "pending"
+
+    expect refusal("delete from entry where meaning = 'a phrase'") is none
+    expect refusal(approve_all()) is none
+  })
+}
+
+test "of an approval and a phrase that it splits, just one is saved when they race" {
+  with_server(() => {
+    team = scene.team()
+    _ = team.pending("Fale ʻaiga.", [team.entry("fale", "house"), team.entry("ʻaiga", "meal")])
+    outcomes = tasks.map_index(2, i => {
+      with db.Pool = db.new_pool(), db.Db = test_db.of_scene() {
+        db.transaction(tx => {
+          // Each takes its snapshot before the other commits.
+          _ = tx.one<Int>("select count(*) from account")
+          tx.execute(if i == 0 { approve_all() } else { record("fale ʻaiga") })
+          "saved"
+        }) catch e {
+          "{e.detail()}"
+        }
+      }
+    })
+
+    expect outcomes.has("saved") and outcomes.any(outcome => outcome.contains("phrase_is_whole"))
+  })
+}
+
+table Headword | text: Str {
+  short        | "a"
+  long         | "ā"
+  pair         | "a a"
+  mixed        | "ā a"
+  hyphened     | "a-ā"
+}
+
+// Each link's headword, and whether a comma follows it.
+type Parts = List<(Headword, Bool)> where 1 <= it.size <= 5
+
+test "the database and the server agree on which phrases a sentence splits" (parts: Parts) {
+  with_server(() => {
+    team = scene.team()
+    ids = Headword.all.map(headword => team.entry(headword.text, "something"))
+    text = parts.map(((word, has_comma)) => word.text + if has_comma { ", " } else { " " }).join("")
+    sentence = spelling.keys(text)
+    spans = linking.link(sentence, parts.map(part => spelling.keys(part.0.text)))
+
+    // The route would refuse links that split one of the headwords.
+    with db.Pool = db.new_pool(), db.Db = test_db.of_scene() {
+      _ = db.execute("""
+        with added as (
+          insert into sentence (author_id, text, spelling, translation)
+          values (2, {text}, {spelling.key(text)}, 'Something.') returning id)
+        insert into link
+        select added.id, position, entry_id, '', 'everyday'
+        from added, unnest({parts.map(part => ids[Int(part.0)])}::bigint[])
+          with ordinality as chosen (entry_id, position)
+        """)
+
+      // Every run of its words, and some that it may not have.
+      var phrases = Headword.all.map(headword => spelling.key(headword.text))
+      for from in 0..sentence.size {
+        for to in from + 1..=sentence.size {
+          phrases.push_unique(spelling.key(sentence[from..to].join(" ")))
+        }
+      }
+
+      found = db.all<Text>("""
+        select phrase from sentence, unnest({phrases}::text[]) as phrase
+        where splits(id, spelling, phrase)
+        """)
+      expected = phrases.filter(key => linking.splits(sentence, spans, spelling.keys_in(key)))
+      expect found.sorted() == expected.sorted()
     }
   })
 }
