@@ -8,5 +8,5 @@ limits src/main.stet
   // One file says which rows a statement can reach. Plain SQL can reach any.
   only src/access may use server/tables
   only src/phrases may use src/access.sentences_to_return
-  only src/questions may use src/access.known_to_change
+  only src/questions may use src/access.known_to_change, src/access.own_questions
   nobody may use db.unchecked

@@ -139,6 +139,7 @@ Questions is tables.OfMember {
   member_column = "learner_id"
 }
 
+// package.stet lets only questions.stet call this.
 pub fn own_questions(learner: SignedIn<Text>) -> sql.Writable<Questions> {
   Questions.writable(learner.owner())
 }

@@ -217,5 +217,44 @@ pub Migrations is db.Schema {
           execute function check_phrase_is_whole()
         """,
     ).ignorable(),
+    // A learner has one question about an entry, so an answer to it is their latest. A new question
+    // drops that answer and leaves `known` alone, so these are rules about changes.
+    db_rules.on_insert("new_question_is_open", "question", "not new.is_answered").ignorable(),
+    db_rules.on_update(
+      "question_is_answered_once",
+      "question",
+      """
+        new.is_answered and not old.is_answered
+          and new.learner_id = old.learner_id and new.entry_id = old.entry_id
+          and new.choices = old.choices and new.right_choice = old.right_choice
+        """,
+    ).ignorable(),
+    db_rules.on_update(
+      "answer_decides",
+      "question",
+      """
+        (new.choice is not distinct from new.right_choice) = exists (
+          select 1 from known where learner_id = new.learner_id and entry_id = new.entry_id)
+        """,
+    ).ignorable(),
+    db_rules.on_insert(
+      "learned_by_answer",
+      "known",
+      """
+        exists (
+          select 1 from question where learner_id = new.learner_id and entry_id = new.entry_id
+            and is_answered and choice = right_choice)
+        """,
+    ).ignorable(),
+    db_rules.on_delete(
+      "forgotten_by_answer",
+      "known",
+      """
+        not exists (select 1 from entry where id = old.entry_id) or exists (
+          select 1 from question where learner_id = old.learner_id and entry_id = old.entry_id
+            and is_answered and choice is distinct from right_choice)
+        """,
+    ).ignorable(),
+    db_rules.on_update("known_is_final", "known", "false").ignorable(),
   ]
 }

@@ -5,7 +5,7 @@ import tasks
 import server/scenarios
 import server/test_db
 import ./linking
-import ./scene { with_server }
+import ./scene { answer, ask, column, join, learn, with_server }
 import ./spelling
 
 with scenarios
@@ -242,5 +242,93 @@ test "the database and the server agree on which phrases a sentence splits" (par
       expected = phrases.filter(key => linking.splits(sentence, spans, spelling.keys_in(key)))
       expect found.sorted() == expected.sorted()
     }
+  })
+}
+
+test "an entry only becomes known by that learner's right answer about it" {
+  with_server(() => {
+    (team, lea, manu) = (scene.team(), join("lea", "learner"), join("manu", "learner"))
+    (yes, no) = (team.entry("ioe", "yes"), team.entry("leai", "no"))
+    learn(lea, no)
+    learn(manu, yes)
+    grant: sql.Statement = "insert into known select id, {yes} from account where name = 'lea'"
+    expect_breaks("learned_by_answer", grant)
+
+    question = ask(lea, yes)
+    expect_breaks("learned_by_answer", grant)
+    expect answer(lea, question, "no").status() == 200
+    expect_breaks("learned_by_answer", grant)
+    expect_breaks("known_is_final", "update known set entry_id = {yes} where entry_id = {no}")
+    expect column(lea.get("/known"), "headword") == ["leai"]
+  })
+}
+
+test "an entry is only forgotten by that learner's wrong answer about it, or by its removal" {
+  with_server(() => {
+    (team, lea, manu) = (scene.team(), join("lea", "learner"), join("manu", "learner"))
+    (yes, no) = (team.entry("ioe", "yes"), team.entry("leai", "no"))
+    learn(lea, yes)
+    expect answer(lea, ask(lea, no), "yes").status() == 200
+    expect answer(manu, ask(manu, yes), "no").status() == 200
+    expect_breaks("forgotten_by_answer", "delete from known")
+
+    _ = ask(lea, yes)
+    expect_breaks("forgotten_by_answer", "delete from known")
+    expect_breaks("forgotten_by_answer", "with gone as (delete from question) delete from known")
+
+    expect team.reviewer.delete("/entries/{yes}").status() == 204
+    expect test_db.rows("select * from known").is_empty()
+  })
+}
+
+test "an answer isn't saved without its effect" {
+  with_server(() => {
+    (team, lea) = (scene.team(), join("lea", "learner"))
+    (yes, _) = (team.entry("ioe", "yes"), team.entry("leai", "no"))
+    _ = ask(lea, yes)
+    expect_breaks("answer_decides", "update question set is_answered = true, choice = right_choice")
+
+    learn(lea, yes)
+    _ = ask(lea, yes)
+    expect_breaks("answer_decides", "update question set is_answered = true, choice = null")
+    expect_breaks(
+      "answer_decides",
+      "update question set is_answered = true, choice = 1 - right_choice",
+    )
+    expect refusal("update question set is_answered = true, choice = right_choice") is none
+  })
+}
+
+test "a question is answered once, as it was asked" {
+  with_server(() => {
+    (team, lea) = (scene.team(), join("lea", "learner"))
+    (yes, no) = (team.entry("ioe", "yes"), team.entry("leai", "no"))
+    question = ask(lea, yes)
+    changes: List<sql.Fragment<sql.Statement>> = [
+      "learner_id = 1",
+      "entry_id = {no}",
+      "choices = array['no', 'no']",
+      "right_choice = 1 - right_choice",
+    ]
+    for change in changes {
+      expect_breaks("question_is_answered_once", "update question set is_answered = true, {change}")
+    }
+
+    expect answer(lea, question, "no").status() == 200
+    expect_breaks("question_is_answered_once", "update question set is_answered = false")
+    expect_breaks(
+      "question_is_answered_once",
+      """
+        with learned as (insert into known select learner_id, entry_id from question)
+        update question set choice = right_choice
+        """,
+    )
+    expect_breaks(
+      "new_question_is_open",
+      """
+        insert into question (learner_id, entry_id, choices, right_choice, is_answered, choice)
+        select learner_id, {no}, choices, 0, true, 0 from question
+        """,
+    )
   })
 }
