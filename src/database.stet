@@ -256,5 +256,22 @@ pub Migrations is db.Schema {
         """,
     ).ignorable(),
     db_rules.on_update("known_is_final", "known", "false").ignorable(),
+    // Volunteers' routes can write to `status` too. An honest request only meets this if the
+    // reviewer's role is lowered while it runs.
+    db_rules.on_update(
+      "approved_by_reviewer",
+      "sentence",
+      """
+        new.status <> 'approved'
+          or (old.status = 'approved' and new.reviewer_id = old.reviewer_id)
+          or exists (select 1 from account where id = new.reviewer_id and role = 'reviewer')
+        """,
+      message: "only a reviewer may approve a sentence",
+    ).ignorable(),
+    db_rules.on_update(
+      "objection_stands",
+      "sentence",
+      "old.status <> 'returned' or new.status = 'returned' or new.revision > old.revision",
+    ).ignorable(),
   ]
 }

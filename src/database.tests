@@ -5,6 +5,7 @@ import tasks
 import server/scenarios
 import server/test_db
 import ./linking
+import ./main
 import ./scene { answer, ask, column, join, learn, with_server }
 import ./spelling
 
@@ -49,6 +50,40 @@ test "the database keeps an approved sentence as the reviewer saw it" {
     )
     expect refusal("update sentence set translation = 'No.', revision = 2, status = 'pending'")
       is none
+  })
+}
+
+test "only a reviewer approves, and an approval outlasts their role" {
+  with_server(() => {
+    team = scene.team()
+    yes = team.entry("ioe", "yes")
+    (_, waiting) = (team.approved("Ioe.", [yes]), team.pending("Ioe, ioe.", [yes, yes]))
+    expect scene.admin().put("/accounts/3/role", `{"role":"volunteer"}`).status() == 204
+    for account in 1..=3 {
+      expect_breaks(
+        "only a reviewer",
+        "update sentence set status = 'approved', reviewer_id = {account} where id = {waiting}",
+      )
+    }
+
+    expect_breaks("only a reviewer", "update sentence set reviewer_id = 2")
+    expect refusal("update sentence set note = null") is none
+    expect column(team.volunteer.get("/sentences"), "status") == ["approved", "pending"]
+  })
+}
+
+test "a returned sentence stays returned until it's revised" {
+  with_server(() => {
+    team = scene.team()
+    id = team.pending("Ioe.", [team.entry("ioe", "yes")])
+    expect scene.send_back(team.reviewer, id).status() == 200
+    expect_breaks("objection_stands", "update sentence set status = 'approved'")
+    expect_breaks("objection_stands", "update sentence set status = 'pending'")
+    expect_breaks(
+      "changed_sentence_is_pending",
+      "update sentence set status = 'approved', revision = 2",
+    )
+    expect refusal("update sentence set status = 'pending', revision = 2") is none
   })
 }
 
@@ -330,5 +365,28 @@ test "a question is answered once, as it was asked" {
         select learner_id, {no}, choices, 0, true, 0 from question
         """,
     )
+  })
+}
+
+// A course as the first 11 steps stored it, before the rules about phrases, answers and approvals.
+const older_course: Sql = """
+  insert into account (name, role) values ('lea', 'learner');
+  insert into entry (headword, spelling, meaning) values ('’Ai', 'ʻai', 'eat');
+  with added as (
+    insert into sentence (author_id, text, spelling, translation)
+    values (1, '‘Ai!', 'ʻai', 'Eat!') returning id)
+  insert into link select id, 0, 1, '‘Ai', 'everyday' from added;
+  insert into question (learner_id, entry_id, choices, right_choice) values (2, 1, array['eat'], 0);
+  insert into known values (2, 1)
+  """
+
+test "a course that was stored before the newer rules is still served" {
+  test_db.run(main.main, Migrations.steps[..11], inserts: [older_course], () => {
+    token = scene.admin().post("/accounts/2/token", "").text_at("token")
+    (lea, reviewer) = (scene.with_token("lea", token), join("rosa", "reviewer"))
+    expect scene.approve(reviewer, 1).status() == 200
+    expect column(lea.get("/reading"), "text") == ["‘Ai!"]
+    expect lea.post("/questions/1/answer", `{"choice":null}`).status() == 200
+    expect lea.get("/lesson").text_at("lesson.entry.headword") == "’Ai"
   })
 }
