@@ -5,7 +5,7 @@ import server/http
 import server/verbs { Verbs }
 import ./access { Volunteer }
 import ./dictionary { Entry }
-import ./reach { Nearest }
+import ./reach { Advice, Need }
 import ./teaching { Outline }
 
 pub fn add_routes(edit router: http.Router<Text>) {
@@ -20,9 +20,6 @@ data Window is http.Query { offset: Size = 0, limit: Limit = 100 }
 
 fn Window.of<T>(self, items: [T]) -> [T] { items[min(@offset, items.size)..].first_items(@limit) }
 
-// What it would take to reach an entry: approving a sentence that's waiting, or writing one.
-type Need = review | sentence
-
 data NearestSentence { id: Int, is_approved: Bool, blockers: List<Entry> }
 data Gap { entry: Entry, opens: Int, need: Need, nearest: NearestSentence? }
 data Gaps is Json { total: Int, items: List<Gap> }
@@ -32,20 +29,18 @@ fn list_gaps(volunteer: Volunteer, edit tx: Tx, window: Window) -> Gaps {
   reached = reach.reachable(sentences)
   gaps = reach.gaps(tx.all<Int>("select id from {access.entries()}"), sentences, reached)
 
-  shown = window.of(gaps)
-  ids = shown.map(gap => gap.entry)
-  nearest = reach.nearest(Set.of(ids), sentences, reached)
-  entries = dictionary.load(edit tx, ids + nearest.values().flat_map(near => near.blockers))
-  items = shown.map(gap => describe(gap, nearest.get(gap.entry), entries))
-  Gaps { total: gaps.size, items }
+  shown = reach.advise(window.of(gaps), sentences, reached)
+  blockers = shown.filter_map(advice => advice.nearest).flat_map(near => near.blockers)
+  entries = dictionary.load(edit tx, shown.map(advice => advice.gap.entry) + blockers)
+  Gaps { total: gaps.size, items: shown.map(advice => describe(advice, entries)) }
 }
 
-fn describe(gap: reach.Gap, nearest: Nearest?, entries: dictionary.ById) -> Gap {
+fn describe(advice: Advice, entries: dictionary.ById) -> Gap {
   Gap {
-    entry: entries.of(gap.entry),
-    opens: gap.opens,
-    need: if nearest is some(near) and near.blockers.is_empty() { :review } else { :sentence },
-    nearest: nearest.map(found => NearestSentence {
+    entry: entries.of(advice.gap.entry),
+    opens: advice.gap.opens,
+    need: advice.need,
+    nearest: advice.nearest.map(found => NearestSentence {
       id: found.sentence,
       is_approved: found.is_approved,
       blockers: found.blockers.map(id => entries.of(id)),

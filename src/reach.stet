@@ -1,5 +1,5 @@
 // Works out which entries a beginner can reach, by taking lessons until there are none left.
-import ./teaching { Outline, teaches }
+import ./teaching { Outline, reading_opened, teaches }
 
 // No sentence teaches anything to a learner who knows just these entries.
 pub spec fn is_dead_end(sentences: [Outline], known: Set<Int>) -> Bool {
@@ -60,6 +60,13 @@ pub fn gaps(dictionary: [Int], sentences: [Outline], reached: Set<Int>) -> List<
   claim every entry in dictionary { reached.has(entry) or result.any(gap => gap.entry == entry) }
   claim every gap in result { dictionary.has(gap.entry) and not reached.has(gap.entry) }
 
+  // They come in order of what they really open, and none is repeated.
+  claim every gap in result { gap.opens == reading_opened(sentences, reached, gap.entry) }
+  claim every i in 1..result.size { result[i - 1].opens >= result[i].opens }
+  claim every entry: Int {
+    result.count(gap => gap.entry == entry) <= dictionary.count_of(entry)
+  }
+
   counts = teaching.count_opened(sentences, reached)
   dictionary
     .filter(entry => not reached.has(entry))
@@ -71,21 +78,138 @@ pub fn gaps(dictionary: [Int], sentences: [Outline], reached: Set<Int>) -> List<
 // one.
 pub data Nearest { sentence: Int, is_approved: Bool, blockers: List<Int> }
 
+// The distinct entries of a sentence that aren't reached.
+fn unreached_in(sentence: Outline, reached: Set<Int>) -> List<Int> {
+  claim every entry: Int {
+    result.has(entry) == (sentence.entries.has(entry) and not reached.has(entry))
+  }
+
+  claim every entry in result { result.count_of(entry) == 1 }
+
+  Set.of(sentence.entries.filter(entry => not reached.has(entry))).keys()
+}
+
+// `near` stands for this sentence, and names each of its blockers once.
+spec fn describes(near: Nearest, sentence: Outline, reached: Set<Int>, entry: Int) -> Bool {
+  near.sentence == sentence.id
+    and near.is_approved == sentence.is_approved
+    and sentence.entries.has(entry)
+    and (every other in sentence.entries {
+      other == entry or reached.has(other) or near.blockers.has(other)
+    })
+    and every other in near.blockers {
+      other != entry
+        and sentence.entries.has(other)
+        and not reached.has(other)
+        and near.blockers.count_of(other) == 1
+    }
+}
+
 // For each of `wanted` that some sentence uses, the one with the fewest blockers.
-pub fn nearest(wanted: Set<Int>, sentences: [Outline], reached: Set<Int>) -> Map<Int, Nearest> {
+fn nearest(wanted: Set<Int>, sentences: [Outline], reached: Set<Int>) -> Map<Int, Nearest> {
+  claim every entry, near in result {
+    any sentence in sentences { describes(near, sentence, reached, entry) }
+  }
+
+  claim every sentence in sentences {
+    every entry in sentence.entries {
+      if wanted.has(entry) and not reached.has(entry) {
+        result.get(entry) is some(near)
+          and near.blockers.size < unreached_in(sentence, reached).size
+      }
+    }
+  }
+
   var found = Map<Int, Nearest>()
-  for sentence in sentences {
+  for at, sentence in sentences {
+    invariant every earlier in sentences[..at] {
+      every entry in earlier.entries {
+        if wanted.has(entry) and not reached.has(entry) {
+          found.get(entry) is some(near)
+            and near.blockers.size < unreached_in(earlier, reached).size
+        }
+      }
+    }
+
     if not sentence.entries.any(entry => wanted.has(entry)) { continue }
 
-    unreached = Set.of(sentence.entries.filter(entry => not reached.has(entry))).keys()
-    for entry in unreached {
+    spec before = found
+    unreached = unreached_in(sentence, reached)
+    for done, entry in unreached {
+      invariant every other, best in before {
+        found.get(other) is some(near) and near.blockers.size <= best.blockers.size
+      }
+
+      invariant every other in unreached[..done] {
+        if wanted.has(other) {
+          found.get(other) is some(near) and near.blockers.size < unreached.size
+        }
+      }
+
       if not wanted.has(entry) { continue }
       if found.get(entry) is some(best) and best.blockers.size < unreached.size { continue }
 
       blockers = unreached.filter(other => other != entry)
+      prove blockers.size < unreached.size
       found[entry] = Nearest { sentence: sentence.id, is_approved: sentence.is_approved, blockers }
     }
   }
 
   found
+}
+
+// What it would take to reach an entry: approving a sentence that's waiting, or writing one.
+pub type Need = review | sentence
+
+pub data Advice { gap: Gap, need: Need, nearest: Nearest? }
+
+// The sentence is waiting for review, and once it's approved it will teach `entry`.
+spec fn awaits_review(sentence: Outline, reached: Set<Int>, entry: Int) -> Bool {
+  not sentence.is_approved
+    and sentence.entries.has(entry)
+    and every other in sentence.entries { other == entry or reached.has(other) }
+}
+
+// Says what would close each of these gaps. `sentences` has those that are approved or waiting.
+pub fn advise(shown: [Gap], sentences: [Outline], reached: Set<Int>) -> List<Advice> {
+  proved require is_dead_end(sentences, reached), every gap in shown { not reached.has(gap.entry) }
+
+  claim result.size == shown.size and every i, advice in result { advice.gap == shown[i] }
+
+  // Nobody writes a sentence when one that's waiting would do, or waits for one that wouldn't.
+  claim every advice in result {
+    (advice.need == :review)
+      == any sentence in sentences { awaits_review(sentence, reached, advice.gap.entry) }
+  }
+
+  // A gap that needs a review names the sentence to approve.
+  claim every advice in result {
+    if advice.need == :review {
+      advice.nearest is some(near) and any sentence in sentences {
+        sentence.id == near.sentence and awaits_review(sentence, reached, advice.gap.entry)
+      }
+    }
+  }
+
+  // The nearest sentence uses the entry, and its blockers are listed exactly.
+  claim every advice in result {
+    if advice.nearest is some(near) {
+      any sentence in sentences { describes(near, sentence, reached, advice.gap.entry) }
+    }
+  }
+
+  // If any sentence uses the entry there's a nearest, and none has fewer blockers.
+  claim every advice in result {
+    every sentence in sentences {
+      if sentence.entries.has(advice.gap.entry) {
+        advice.nearest is some(near) and near.blockers.size < unreached_in(sentence, reached).size
+      }
+    }
+  }
+
+  found = nearest(Set.of(shown.map(gap => gap.entry)), sentences, reached)
+  shown.map(gap => {
+    near = found.get(gap.entry) else return Advice { gap, need: :sentence, nearest: none }
+    Advice { gap, need: if near.blockers.is_empty() { :review } else { :sentence }, nearest: near }
+  })
 }

@@ -26,15 +26,30 @@ test "the nearest sentence is the first with the fewest blockers" {
 
 type SmallEntry = Int where 0 <= it < 8
 
-test "a beginner who takes every lesson learns just what's reachable" (
-  drawn: List<(Bool, SmallEntry, SmallEntry?, SmallEntry?)>,
-) {
-  sentences = List.filled_by(drawn.size, id => {
+type Drawn = (Bool, SmallEntry, SmallEntry?, SmallEntry?)
+
+fn outlines(drawn: [Drawn]) -> List<Outline> {
+  List.filled_by(drawn.size, id => {
     (is_approved, a, b, c) = drawn[id]
     Outline { id, is_approved, entries: [a, b else a, c else a] }
   })
+}
 
+test "a beginner who takes every lesson learns just what's reachable" (drawn: List<Drawn>) {
+  sentences = outlines(drawn)
   var known = Set<Int>()
   while teaching.plan_lesson(sentences, known) is some(plan) { expect known.add(plan.entry) }
   expect known == reachable(sentences)
+}
+
+test "approving the sentence that a gap waits for closes it" (drawn: List<Drawn>) {
+  sentences = outlines(drawn)
+  reached = reachable(sentences)
+  for advice in advise(gaps(List.filled_by(8, i => i), sentences, reached), sentences, reached) {
+    if advice.need == :review and advice.nearest is some(near) {
+      var reviewed = copy sentences
+      reviewed[near.sentence].is_approved = true
+      expect reachable(reviewed).has(advice.gap.entry)
+    }
+  }
 }

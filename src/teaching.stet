@@ -25,7 +25,7 @@ spec fn opens(sentence: Outline, known: Set<Int>, entry: Int) -> Bool {
     }
 }
 
-spec fn reading_opened(sentences: [Outline], known: Set<Int>, entry: Int) -> Int {
+pub spec fn reading_opened(sentences: [Outline], known: Set<Int>, entry: Int) -> Int {
   sentences.count(sentence => opens(sentence, known, entry))
 }
 
