@@ -1,13 +1,33 @@
 // Links a sentence's words to entries. A volunteer lists the entries in order, and their headwords
 // have to spell the whole sentence, since a word with no entry would be new to a learner and never
 // be counted. Sentences and headwords are both given by their `spelling.keys`.
-import ./spelling { pause }
+import ./spelling { has_inner_pauses, pause }
 
 // The keys of a sentence that one link covers.
 pub data Span { from: Size, to: Size } where from <= to
 
 // `link` is a position in the list of headwords, and `at` is one in the sentence's keys.
 pub type Mismatch = other_word(link: Size, at: Size) | extra_link(link: Size) | unlinked(at: Size)
+
+// Each headword has a span that spells it, they're in order, and they leave out only pauses.
+spec fn fit(spans: [Span], sentence: [Text], headwords: [List<Text>]) -> Bool {
+  spans.size == headwords.size
+    and (every i, span in spans {
+      span.to <= sentence.size and sentence[span.from..span.to] == headwords[i]
+    })
+    and (every j in 0..spans.size {
+      every i in 0..j { spans[i].to <= spans[j].from }
+    })
+    and every at, key in sentence {
+      key == pause or any span in spans { span.from <= at < span.to }
+    }
+}
+
+// These are shaped like the keys of a sentence and of its headwords.
+spec fn are_keys(sentence: [Text], headwords: [List<Text>]) -> Bool {
+  has_inner_pauses(sentence)
+    and every headword in headwords { not headword.is_empty() and has_inner_pauses(headword) }
+}
 
 // Returns the span of each headword.
 pub fn link(sentence: [Text], headwords: [List<Text>]) -> List<Span> {
@@ -31,10 +51,33 @@ pub fn link(sentence: [Text], headwords: [List<Text>]) -> List<Span> {
     }
   }
 
+  // Links are only refused if there's no way at all to fit them.
+  claim if are_keys(sentence, headwords) {
+    every right: List<Span> {
+      if fit(right, sentence, headwords) { succeeds }
+    }
+  }
+
   var spans = List<Span>(), done: Size = 0
   for index, headword in headwords {
     invariant done <= sentence.size and every at in 0..done {
       sentence[at] == pause or any span in spans { span.from <= at < span.to }
+    }
+
+    invariant every right: List<Span> {
+      if are_keys(sentence, headwords) and fit(right, sentence, headwords) {
+        done == end_of(right, index)
+      }
+    }
+
+    prove every right: List<Span> {
+      if are_keys(sentence, headwords) and fit(right, sentence, headwords) {
+        right[index].from
+            == (if done < sentence.size and sentence[done] == pause { done + 1 } else { done })
+          and right[index].from < sentence.size
+      }
+    } by {
+      next_span_is_forced(right, sentence, headwords, index)
     }
 
     from = if done < sentence.size and sentence[done] == pause { done + 1 } else { done }
@@ -49,8 +92,43 @@ pub fn link(sentence: [Text], headwords: [List<Text>]) -> List<Span> {
     done = to
   }
 
+  prove every right: List<Span> {
+    if are_keys(sentence, headwords) and fit(right, sentence, headwords) { done == sentence.size }
+  } by {
+    last_span_ends_sentence(right, sentence, headwords)
+  }
+
   if done < sentence.size { fail Mismatch.unlinked(done) }
   spans
+}
+
+// Where the first `count` spans end.
+spec fn end_of(spans: [Span], count: Int) -> Int {
+  if 0 < count <= spans.size { spans[count - 1].to } else { 0 }
+}
+
+// A span can only begin at the first word after the last span.
+proof fn next_span_is_forced(spans: [Span], sentence: [Text], headwords: [List<Text>], index: Int) {
+  require are_keys(sentence, headwords), fit(spans, sentence, headwords), 0 <= index < spans.size
+  claim end_of(spans, index) <= spans[index].from < sentence.size
+  claim spans[index].from
+    == end_of(spans, index) + if sentence[end_of(spans, index)] == pause { 1 } else { 0 }
+
+  done = end_of(spans, index)
+  from = spans[index].from
+  prove sentence[from] == headwords[index][0]
+  prove sentence[from] != pause
+  prove every span in spans { span.to <= done or from <= span.from }
+  prove every at in done..from { sentence[at] == pause }
+  prove if done + 1 < from { sentence[done] == pause and sentence[done + 1] == pause }
+}
+
+proof fn last_span_ends_sentence(spans: [Span], sentence: [Text], headwords: [List<Text>]) {
+  require are_keys(sentence, headwords), fit(spans, sentence, headwords)
+  claim end_of(spans, spans.size) == sentence.size
+
+  prove every span in spans { span.to <= end_of(spans, spans.size) }
+  prove if not sentence.is_empty() { sentence[sentence.size - 1] != pause }
 }
 
 // Whether several links together spell `phrase`, which should then have been one link. A phrase

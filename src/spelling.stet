@@ -39,6 +39,13 @@ fn key_of_word(word: Str) -> Text {
 // The key of any punctuation between two words. No word has this key.
 pub const pause: Str = ","
 
+// A pause only ever stands between two words.
+pub spec fn has_inner_pauses(found: [Text]) -> Bool {
+  every at, key in found {
+    if key == pause { 0 < at < found.size - 1 and found[at - 1] != pause }
+  }
+}
+
 // A word, or the pause between two. `from` and `to` are its bytes in the text.
 pub data Token { key: Text, from: Size, to: Size }
 
