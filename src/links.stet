@@ -39,9 +39,10 @@ pub fn save(edit tx: Tx, volunteer: Volunteer, sentence_id: Int, text: Str, link
     }
   }
 
+  chars = text.char_list()
   stored = List.filled_by(links.size, position => {
     (link, span) = (links[position], spans[position])
-    words = text[tokens[span.from].from..tokens[span.to - 1].to]
+    words = Text.from_chars(chars[tokens[span.from].from..tokens[span.to - 1].to])
     StoredLink { sentence_id, position, entry_id: link.entry_id, text: words, usage: link.usage }
   })
 

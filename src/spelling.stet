@@ -20,7 +20,28 @@ fn is_punctuation(c: Char) -> Bool {
     or c is '"' | '“' | '”' | '«' | '»' | '(' | ')' | '[' | ']'
 }
 
-// Takes the characters of a word in Unicode's decomposed form, where ā is a and then the long mark.
+// Whether `c` ends a word.
+fn is_break(c: Char) -> Bool {
+  claim if c == long_mark or is_glottal_stop(c) { not result }
+  claim if c is 'ā' | 'ē' | 'ī' | 'ō' | 'ū' | 'Ā' | 'Ē' | 'Ī' | 'Ō' | 'Ū' { not result }
+  claim if c is 'a'..='z' | 'A'..='Z' { not result }
+
+  c.is_space() or is_punctuation(c)
+}
+
+// A word in Unicode's decomposed form, where ā is a and then the long mark.
+fn decomposed(word: [Char]) -> List<Char> { unicode.nfd(Text.from_chars(word)).char_list() }
+
+// Two decomposed words have the same letters and marks in the same places, however they're typed.
+spec fn is_same_word(a: [Char], b: [Char]) -> Bool {
+  a.size == b.size and every i in 0..a.size {
+    (a[i] == long_mark) == (b[i] == long_mark)
+      and is_glottal_stop(a[i]) == is_glottal_stop(b[i])
+      and (is_glottal_stop(a[i]) or a[i].lower_ascii() == b[i].lower_ascii())
+  }
+}
+
+// Takes the characters of a decomposed word.
 fn fold(chars: [Char]) -> List<Char> {
   // No mark is dropped, added or moved.
   claim result.size == chars.size
@@ -30,10 +51,15 @@ fn fold(chars: [Char]) -> List<Char> {
   chars.map(c => if is_glottal_stop(c) { glottal_stop } else { c.lower_ascii() })
 }
 
-fn key_of_word(word: Str) -> Text {
-  var key = ""
-  for c in fold(unicode.nfd(word).char_list()) { key.push_char(c) }
-  key
+fn key_of_word(word: [Char]) -> Text {
+  claim result.char_list() == fold(decomposed(word))
+
+  Text.from_chars(fold(decomposed(word)))
+}
+
+// Words that differ by a mark never share a key, and how a mark was typed doesn't matter.
+pub proof fn marks_tell_words_apart(a: [Char], b: [Char]) {
+  claim (key_of_word(a) == key_of_word(b)) == is_same_word(decomposed(a), decomposed(b))
 }
 
 // The key of any punctuation between two words. No word has this key.
@@ -46,41 +72,104 @@ pub spec fn has_inner_pauses(found: [Text]) -> Bool {
   }
 }
 
-// A word, or the pause between two. `from` and `to` are its bytes in the text.
+// It can be told from its neighbors once they're joined with spaces.
+spec fn is_joinable(key: [u8]) -> Bool { key.size > 0 and not key.has(' ') }
+
+// `from..to` is the whole of one word.
+spec fn is_word(chars: [Char], from: Int, to: Int) -> Bool {
+  0 <= from < to <= chars.size
+    and (from == 0 or is_break(chars[from - 1]))
+    and (to == chars.size or is_break(chars[to]))
+    and every at in from..to { not is_break(chars[at]) }
+}
+
+// A word, or the pause between two. `from` and `to` count the characters of the text.
 pub data Token { key: Text, from: Size, to: Size }
 
 // Returns the words of `text`, with one pause wherever there's punctuation between two of them.
 pub fn tokens(text: Str) -> List<Token> {
+  // Each letter and mark is in a word, and each word is whole and has its own key.
+  claim every at, c in text.char_list() {
+    is_break(c) or any token in result { token.key != pause and token.from <= at < token.to }
+  }
+
+  claim every token in result {
+    token.key == pause
+      or (is_word(text.char_list(), token.from, token.to)
+        and token.key == key_of_word(text.char_list()[token.from..token.to]))
+  }
+
+  claim every token in result { token.from < token.to and is_joinable(token.key) }
+  claim every i in 1..result.size { result[i - 1].to <= result[i].from }
+  claim has_inner_pauses(result.map(token => token.key))
+
+  chars = text.char_list()
+  spans = word_spans(chars)
   var found = List<Token>()
-  for (from, to) in word_spans(text) {
+  for done, (from, to) in spans {
+    invariant if done == 0 {
+      found.is_empty()
+    } else {
+      found.last() is some(last) and last.key != pause and last.to == spans[done - 1].1
+    }
+
+    invariant every span in spans[..done] {
+      any token in found {
+        token.key != pause and token.from == span.0 and token.to == span.1
+      }
+    }
+
+    invariant every i, token in found {
+      if token.key == pause { 0 < i < found.size - 1 and found[i - 1].key != pause }
+    }
+
     gap_from = found.last()?.to else from
-    if text[gap_from..from].char_list().any(c => is_punctuation(c)) {
+    if chars[gap_from..from].any(c => is_punctuation(c)) {
       found.push(Token { key: pause, from: gap_from, to: from })
     }
 
-    found.push(Token { key: key_of_word(text[from..to]), from, to })
+    // A proof can't see into Unicode's tables, so a test tries this on every character.
+    word = key_of_word(chars[from..to])
+    if word.is_empty() or word.has(' ') or word == pause {
+      panic("no word decomposes to nothing, a space or a comma")
+    }
+
+    found.push(Token { key: word, from, to })
   }
 
   found
 }
 
-fn word_spans(text: Str) -> List<(Size, Size)> {
+fn word_spans(chars: [Char]) -> List<(Size, Size)> {
+  claim every span in result { is_word(chars, span.0, span.1) }
+  claim every i in 1..result.size { result[i - 1].1 < result[i].0 }
+  claim every at, c in chars {
+    is_break(c) or any span in result { span.0 <= at < span.1 }
+  }
+
   var spans = List<(Size, Size)>(), from: Size = 0
-  for (at, c) in unicode.char_indices(text) {
-    if c.is_space() or is_punctuation(c) {
+  for at, c in chars {
+    invariant from <= at and (from == 0 or is_break(chars[from - 1]))
+    invariant every i in from..at { not is_break(chars[i]) }
+    invariant every span in spans { span.1 < from }
+    invariant every i in 0..from {
+      is_break(chars[i]) or any span in spans { span.0 <= i < span.1 }
+    }
+
+    if is_break(c) {
       if from < at { spans.push((from, at)) }
-      from = at + c.utf8_size()
+      from = at + 1
     }
   }
 
-  if from < text.size { spans.push((from, text.size)) }
+  if from < chars.size { spans.push((from, chars.size)) }
   spans
 }
 
 pub fn keys(text: Str) -> List<Text> { tokens(text).map(token => token.key) }
 
 // Two texts are spelled the same if they have the same key. It's stored, so a change to how it's
-// made needs a migration.
+// made needs a migration, which also has to change `key_of` in database.stet.
 pub fn key(text: Str) -> Text { keys(text).join(" ") }
 
 // The keys that `key` joined.
@@ -92,4 +181,6 @@ pub fn is_visible(text: Str) -> Bool {
 }
 
 // Whether `text` is fit to be a headword or a sentence.
-pub fn is_wording(text: Str) -> Bool { is_visible(text) and not word_spans(text).is_empty() }
+pub fn is_wording(text: Str) -> Bool {
+  is_visible(text) and not word_spans(text.char_list()).is_empty()
+}

@@ -18,9 +18,25 @@ test "a mark that we don't recognize still keeps a word apart" {
   expect key(each("ʽai", "′ai", "‛ai", "ꞌai", "a¯i", "âi", "ái")) != key("ai")
 }
 
+test "each long vowel decomposes to its vowel and the long mark" {
+  expect Text.from_chars(decomposed("āēīōūĀĒĪŌŪ".char_list()))
+    == "aeiouAEIOU".char_list().map(vowel => "{vowel}{long_mark}").join("")
+}
+
+test "no character of a word decomposes to nothing, a space or a comma" {
+  set_time_limit(120s)
+  for code in 0..0x11_0000 {
+    c = Char.of(u32(code)) else continue
+    if is_break(c) { continue }
+
+    parts = decomposed([c])
+    expect not parts.is_empty() and not parts.has(' ') and not parts.has(',')
+  }
+}
+
 test "a token points at its word as it was typed" {
   text = "‘O le TAMĀ, ‘ea?"
-  expect tokens(text).map(token => copy text[token.from..token.to])
+  expect tokens(text).map(token => Text.from_chars(text.char_list()[token.from..token.to]))
     == ["‘O", "le", "TAMĀ", ", ", "‘ea"]
 }
 
