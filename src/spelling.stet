@@ -99,9 +99,25 @@ pub fn tokens(text: Str) -> List<Token> {
         and token.key == key_of_word(text.char_list()[token.from..token.to]))
   }
 
-  claim every token in result { token.from < token.to and is_joinable(token.key) }
+  claim every token in result {
+    token.from < token.to <= text.char_list().size and is_joinable(token.key)
+  }
+
   claim every i in 1..result.size { result[i - 1].to <= result[i].from }
   claim has_inner_pauses(result.map(token => token.key))
+
+  // Two words have a pause between them just when there's punctuation there.
+  claim every i in 1..result.size {
+    if result[i - 1].key == pause or result[i].key == pause {
+      result[i - 1].to == result[i].from
+    } else {
+      every at in result[i - 1].to..result[i].from { not is_punctuation(text.char_list()[at]) }
+    }
+  }
+
+  claim every token in result {
+    token.key != pause or any at in token.from..token.to { is_punctuation(text.char_list()[at]) }
+  }
 
   chars = text.char_list()
   spans = word_spans(chars)
@@ -166,14 +182,76 @@ fn word_spans(chars: [Char]) -> List<(Size, Size)> {
   spans
 }
 
-pub fn keys(text: Str) -> List<Text> { tokens(text).map(token => token.key) }
+pub fn keys(text: Str) -> List<Text> {
+  claim has_inner_pauses(result) and every each in result { is_joinable(each) }
+
+  tokens(text).map(token => token.key)
+}
 
 // Two texts are spelled the same if they have the same key. It's stored, so a change to how it's
 // made needs a migration, which also has to change `key_of` in database.stet.
-pub fn key(text: Str) -> Text { keys(text).join(" ") }
+pub fn key(text: Str) -> Text {
+  // Joining loses nothing.
+  claim if keys(text).is_empty() {
+    result.is_empty()
+  } else {
+    not result.is_empty() and result.parts(' ') == keys(text)
+  }
+
+  found = keys(text)
+  proof splitting_undoes_joining(found)
+  found.join(" ")
+}
+
+proof fn splitting_undoes_joining(found: [[u8]]) {
+  require every each in found { is_joinable(each) }
+  claim if not found.is_empty() {
+    found.join(" ").size > 0 and found.join(" ").parts(' ') == found
+  }
+
+  if found.last() is some(last) {
+    splitting_undoes_joining(found[..found.size - 1])
+    parts_join(found[..found.size - 1].join(" "), ' ', last)
+  }
+}
 
 // The keys that `key` joined.
-pub fn keys_in(joined: Str) -> List<Text> { joined.split(' ').map(part => copy part) }
+pub fn keys_in(joined: Str) -> List<Text> {
+  claim result == joined.parts(' ')
+
+  joined.split(' ').map(part => copy part)
+}
+
+// The word that a token stands for, decomposed.
+fn Token.word_in(self, text: Str) -> List<Char> { decomposed(text.char_list()[@from..@to]) }
+
+// Rule 4, from the texts as they're typed to the keys that are stored: two texts share a key just
+// when they have the same words, mark for mark, and the same pauses.
+pub fn marks_tell_texts_apart(a: Str, b: Str) -> ProofOnly<Bool> {
+  claim result
+
+  (first, second) = (tokens(a), tokens(b))
+  is_same_key = key(a) == key(b)
+  prove is_same_key == (keys(a) == keys(b))
+  prove every i in 0..min(first.size, second.size) {
+    if first[i].key != pause and second[i].key != pause {
+      (first[i].key == second[i].key) == is_same_word(first[i].word_in(a), second[i].word_in(b))
+    }
+  } by {
+    marks_tell_words_apart(
+      a.char_list()[first[i].from..first[i].to],
+      b.char_list()[second[i].from..second[i].to],
+    )
+  }
+
+  proof_only(
+    is_same_key
+      == (first.size == second.size and every i in 0..first.size {
+        (first[i].key == pause) == (second[i].key == pause)
+          and (first[i].key == pause or is_same_word(first[i].word_in(a), second[i].word_in(b)))
+      })
+  )
+}
 
 // An invisible character would make two words that look the same differ.
 pub fn is_visible(text: Str) -> Bool {
@@ -182,5 +260,7 @@ pub fn is_visible(text: Str) -> Bool {
 
 // Whether `text` is fit to be a headword or a sentence.
 pub fn is_wording(text: Str) -> Bool {
+  claim if keys(text) returns found { not result or not found.is_empty() }
+
   is_visible(text) and not word_spans(text.char_list()).is_empty()
 }

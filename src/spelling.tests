@@ -9,6 +9,12 @@ test "words that differ by a mark have different keys" {
   expect Set.of(words.map(word => key(word))).size == words.size
 }
 
+test "a mark at the edge of a word stays with that word" {
+  texts = ["a a", "aʻ a", "a ʻa", "a ʻ a", "aʻa", "ā a", "a \u{304}a", "a, ʻa", "aʻ, a"]
+  expect Set.of(texts.map(text => key(text))).size == texts.size
+  expect texts.all(text => keys_in(key(text)) == keys(text))
+}
+
 test "case, and how a mark was typed, don't matter" {
   expect key(each("TAMĀ", "Tama\u{304}", "TAMA\u{304}")) == key("tamā")
   expect key(each("'ai", "‘ai", "’Ai", "ʼai", "`ai", "´ai")) == key("ʻai")
