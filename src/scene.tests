@@ -44,9 +44,10 @@ pub fn Team.entry(self, headword: Str, meaning: Str) -> Int {
 
 data LinkBody is Json { entry_id: Int, usage: Text = "everyday" }
 
-pub fn sentence_body(text: Str, entries: [Int]) -> json.Writer {
+pub fn sentence_body(text: Str, entries: [Int], translation: Str? = none) -> json.Writer {
   links = entries.map(entry_id => LinkBody { entry_id })
-  json.object().put("text", text).put("translation", "In English: {text}").put("links", links)
+  english = translation.map(given => copy given) else "In English: {text}"
+  json.object().put("text", text).put("translation", english).put("links", links)
 }
 
 pub fn post_sentence(by: TestClient, text: Str, entries: [Int]) -> Reply {
@@ -93,7 +94,7 @@ pub fn learn(learner: TestClient, entry_id: Int) {
   expect answer(learner, ask(learner, entry_id), meaning).json_at("is_right") == "true"
 }
 
-// One field of each of a page's items.
-pub fn column(page: Reply, field: Str) -> List<Text> {
-  List.filled_by(page.int_at("items.size"), i => page.text_at("items.{i}.{field}"))
+// One field of each of a page's items, or of another list in a reply.
+pub fn column(page: Reply, field: Str, list: Str = "items") -> List<Text> {
+  List.filled_by(page.int_at("{list}.size"), i => page.text_at("{list}.{i}.{field}"))
 }

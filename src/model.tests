@@ -1,0 +1,284 @@
+// Runs generated actions on the server and on a plain model of the rules in NOTES.md, and compares
+// what learners and volunteers are shown after each. It covers the SQL around the proved functions,
+// and shows that the database's rules let honest requests through.
+import keys
+import server/scenarios { Reply, TestClient, kill, start }
+import ./scene { Team, column, join, post_entry, with_server }
+
+with scenarios
+with Keys, keys.KeyChecks = scene.test_keys()
+
+// An entry's meaning is its name here. The phrase is only recorded by an action, so it's the
+// newest.
+table Word | headword: Str {
+  the      | "le"
+  child    | "tama"
+  father   | "tamā"
+  phrase   | "le tama"
+}
+
+table Wording | text: Str {
+  lone        | "Le."
+  repeated    | "Tamā, tamā!"
+  pair        | "Le tamā."
+  split       | "Le tama."
+  whole       | "Le tama, tamā."
+  paused      | "Le, tama tamā."
+}
+
+fn Wording.words(self) -> List<Word> {
+  match self {
+    :lone => [:the]
+    :repeated => [:father, :father]
+    :pair => [:the, :father]
+    :split => [:the, :child]
+    :whole => [:phrase, :father]
+    :paused => [:the, :child, :father]
+  }
+}
+
+type Slot = first | second | third
+type Learner = lea | manu
+
+type Action =
+  | write(Slot, Wording)
+  | publish(Slot, Wording)
+  | approve(Slot)
+  | send_back(Slot)
+  | remove(Slot)
+  | record_phrase(by_reviewer: Bool)
+  | ask(Learner, Word)
+  | answer(Learner, Word, is_right: Bool)
+  | quiz(Learner, Word, is_right: Bool)
+  | restart
+
+type Actions = List<Action> where it.size <= 12
+
+type Status = pending | approved | returned
+data Sentence { id: Int, wording: Wording, revision: Int, status: Status }
+data Question { asked: Reply, was_right: Bool? }
+
+type Model {
+  team: Team,
+  learners: List<TestClient>,
+  ids: Map<Word, Int>,
+  sentences: Map<Slot, Sentence> = Map(),
+  questions: Map<(Learner, Word), Question> = Map(),
+  latest_was_right: Map<(Learner, Word), Bool> = Map(),
+}
+
+// ## Actions
+
+fn Model.act(edit self, action: Action) {
+  match action {
+    :write(slot, wording) => @write(slot, wording)
+    :publish(slot, wording) => {
+      @write(slot, wording)
+      @act(:approve(slot))
+    }
+    :approve(slot) => if edit @sentences.get(slot) is some(sentence) {
+      status = scene.approve(@team.reviewer, sentence.id, sentence.revision).status()
+      expect status == if sentence.status == :returned { 409 } else { 200 }
+      if status == 200 { sentence.status = :approved }
+    }
+    :send_back(slot) => if edit @sentences.get(slot) is some(sentence) {
+      expect scene.send_back(@team.reviewer, sentence.id, sentence.revision).status() == 200
+      sentence.status = :returned
+    }
+    :remove(slot) => if @sentences.swap_remove(slot) is some(sentence) {
+      expect @team.volunteer.delete("/sentences/{sentence.id}").status() == 204
+    }
+    :record_phrase(by_reviewer) => @record_phrase(by_reviewer)
+    :ask(learner, word) => if @ids.get(word) is some(id) {
+      asked = scene.ask(@learners[Int(learner)], id)
+      @questions[(learner, word)] = Question { asked, was_right: none }
+    }
+    :answer(learner, word, is_right) => @answer(learner, word, is_right)
+    :quiz(learner, word, is_right) => {
+      @act(:ask(learner, word))
+      @answer(learner, word, is_right)
+    }
+    :restart => {
+      kill()
+      start([])
+    }
+  }
+}
+
+// Contributes the slot's sentence, or revises it if there is one.
+fn Model.write(edit self, slot: Slot, wording: Wording) {
+  entries = wording.words().map(word => @ids.get(word) else 999)
+  body = scene.sentence_body(wording.text, entries, translation: slot.name)
+  revision = @sentences.get(slot)?.revision else 0
+  reply = match @sentences.get(slot)?.id {
+    some(id) => @team.volunteer.put("/sentences/{id}", body.put("revision", revision).finish())
+    none => @team.volunteer.post("/sentences", body.finish())
+  }
+
+  if wording == :split and @ids.has(:phrase) {
+    expect reply.text_at("code") == "split_phrase"
+  } else if wording == :whole and not @ids.has(:phrase) {
+    expect reply.text_at("code") == "no_such_entry"
+  } else {
+    id = reply.int_at("id")
+    @sentences[slot] = Sentence { id, wording, revision: revision + 1, status: :pending }
+  }
+}
+
+fn Model.record_phrase(edit self, by_reviewer: Bool) {
+  by = if by_reviewer { @team.reviewer } else { @team.volunteer }
+  reply = post_entry(by, Word.phrase.headword, Word.phrase.name)
+  if @ids.has(:phrase) {
+    expect reply.text_at("code") == "duplicate"
+  } else if not by_reviewer and @with_status(:approved).any(each => each.wording == :split) {
+    expect reply.text_at("code") == "needs_reviewer"
+  } else {
+    @ids[:phrase] = reply.int_at("id")
+    for slot in Slot.all {
+      if edit @sentences.get(slot) is some(sentence) and sentence.wording == :split {
+        sentence.status = :returned
+      }
+    }
+  }
+}
+
+fn Model.answer(edit self, learner: Learner, word: Word, is_right: Bool) {
+  edit question = @questions.get((learner, word)) else return
+  offered = scene.choices(question.asked)
+  chosen = offered.first_where(meaning => (meaning == word.name) == is_right)
+    else panic("three entries give a right choice and a wrong one")
+  reply = scene.answer(@learners[Int(learner)], question.asked, chosen)
+  if question.was_right == some(not is_right) {
+    expect reply.text_at("code") == "answered"
+  } else {
+    expect reply.json_at("is_right") == "{is_right}"
+    question.was_right = is_right
+    @latest_was_right[(learner, word)] = is_right
+  }
+}
+
+// ## What the rules say
+
+// The oldest comes first.
+fn Model.with_status(self, status: Status) -> List<Sentence> {
+  @sentences.values().filter(each => each.status == status).sorted_by(each => each.id)
+}
+
+fn Sentence.new_words(self, known: [Word]) -> List<Word> {
+  Word.all.filter(word => @wording.words().has(word) and not known.has(word))
+}
+
+fn Model.teaching(self, word: Word, known: [Word], status: Status = :approved) -> List<Sentence> {
+  @with_status(status).filter(each => each.new_words(known) == [word])
+}
+
+fn Model.opens(self, word: Word, known: [Word]) -> Int {
+  @with_status(:approved)
+    .map(each => each.new_words(known))
+    .count(new => { new.has(word) and new.size <= 2 })
+}
+
+fn Model.next_word(self, known: [Word]) -> Word? {
+  teachable = Word.all.filter(word => not @teaching(word, known).is_empty())
+  teachable.sorted_by(word => -@opens(word, known)).first()
+}
+
+fn meanings(words: [Word]) -> List<Text> { words.map(word => copy word.name) }
+
+fn Model.check_learner(self, learner: Learner) {
+  client = @learners[Int(learner)]
+  known = Word.all.filter(word => @latest_was_right.get((learner, word)) == some(true))
+  expect column(client.get("/known"), "meaning") == meanings(known)
+
+  readable = @with_status(:approved).filter(each => each.new_words(known).is_empty())
+  expect column(client.get("/reading"), "text") == readable.map(each => copy each.wording.text)
+
+  reply = client.get("/lesson")
+  word = @next_word(known) else {
+    expect reply.body == `{"lesson":null}`
+    return
+  }
+
+  expect reply.text_at("lesson.entry.meaning") == word.name
+  expect reply.int_at("lesson.opens") == @opens(word, known)
+  taught = @teaching(word, known).sorted_by(each => each.wording.words().size)
+  expect column(reply, "id", "lesson.sentences") == taught.map(each => "{each.id}")
+  for i, each in taught {
+    expect reply.text_at("lesson.sentences.{i}.text") == each.wording.text
+    expect column(reply, "meaning", "lesson.sentences.{i}.links") == meanings(each.wording.words())
+  }
+}
+
+fn Model.check_gaps(self) {
+  var reached = List<Word>()
+  while @next_word(reached) is some(word) { reached.push(word) }
+  expect column(@team.volunteer.get("/reachable"), "meaning").sorted() == meanings(reached).sorted()
+
+  gaps = @ids.keys().filter(word => not reached.has(word)).sorted_by(word => -@opens(word, reached))
+  reply = @team.volunteer.get("/gaps")
+  expect column(reply, "entry.meaning") == meanings(gaps) and reply.int_at("total") == gaps.size
+  for i, word in gaps {
+    expect reply.int_at("items.{i}.opens") == @opens(word, reached)
+    is_waiting = not @teaching(word, reached, :pending).is_empty()
+    expect reply.text_at("items.{i}.need") == if is_waiting { "review" } else { "sentence" }
+
+    users = (@with_status(:approved) + @with_status(:pending)).filter(each => {
+      each.wording.words().has(word)
+    })
+
+    nearest = users.min_by(each => (each.new_words(reached).size, each.id)) else {
+      expect not reply.json_at("items.{i}").contains("nearest")
+      continue
+    }
+
+    expect reply.int_at("items.{i}.nearest.id") == nearest.id
+    expect reply.json_at("items.{i}.nearest.is_approved") == "{nearest.status == :approved}"
+    blockers = nearest.new_words(reached).filter(other => other != word)
+    expect column(reply, "meaning", "items.{i}.nearest.blockers").sorted()
+      == meanings(blockers).sorted()
+  }
+}
+
+fn play(actions: [Action]) {
+  with_server(() => {
+    team = scene.team()
+    ids = Map.of([Word.the, :child, :father], word => (word, team.entry(word.headword, word.name)))
+    var model = Model { team, learners: Learner.all.map(each => join(each.name, "learner")), ids }
+    for action in actions {
+      model.act(action)
+      for learner in Learner.all { model.check_learner(learner) }
+      model.check_gaps()
+    }
+  })
+}
+
+test "the server agrees with a plain model" (actions: Actions) {
+  set_time_limit(5m)
+  play(actions)
+}
+
+// Generated runs are too short to get this far very often.
+test "the server agrees with the model as a phrase is recorded in a course that's in use" {
+  play([
+    :publish(:first, :lone),
+    :publish(:second, :split),
+    :write(:third, :paused),
+    :quiz(:lea, :the, true),
+    :quiz(:lea, :child, true),
+    :record_phrase(false),
+    :record_phrase(true),
+    :approve(:second),
+    :write(:second, :split),
+    :publish(:second, :whole),
+    :approve(:third),
+    :quiz(:lea, :father, true),
+    :ask(:lea, :father),
+    :quiz(:manu, :father, false),
+    :answer(:manu, :father, true),
+    :quiz(:lea, :phrase, true),
+    :answer(:lea, :father, false),
+    :send_back(:first),
+    :write(:first, :repeated),
+    :remove(:third),
+  ])
+}
