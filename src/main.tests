@@ -1,7 +1,8 @@
 import keys
 import server/access_test { Customer }
 import server/scenarios { kill, start }
-import ./scene { admin, ask, join, learn, sentence_body, with_server }
+import server/two_worlds
+import ./scene { admin, answer, ask, join, learn, sentence_body, with_server }
 
 with scenarios
 with Keys, keys.KeyChecks = scene.test_keys()
@@ -69,4 +70,45 @@ test "each route keeps learners apart, and out of the volunteers' work" {
     :shared("GET /entries/:id"),
     :shared_input("POST /questions", "entry_id"),
   ])
+}
+
+test "nobody else can tell how a learner answered" {
+  set_time_limit(5m)
+  two_worlds.run(with_server, worlds => {
+    (team, lea, manu) = (scene.team(), join("lea", "learner"), join("manu", "learner"))
+    (yes, no) = (team.entry("ioe", "yes"), team.entry("leai", "no"))
+    (_, _) = (team.approved("Ioe.", [yes]), team.approved("Ioe, leai.", [yes, no]))
+    unused = team.entry("moana", "ocean")
+    (question, other) = (ask(lea, yes), ask(lea, unused))
+    _ = worlds.secretly_either(
+      owner: lea,
+      outsiders: [manu, team.reviewer, admin()],
+      () => {
+        _ = answer(lea, other, "ocean")
+        answer(lea, question, "yes")
+      },
+      () => {
+        _ = answer(lea, other, "no")
+        answer(lea, question, "no")
+      },
+    )
+
+    for outsider in [manu, admin(), team.reviewer] { _ = outsider.delete("/entries/{unused}") }
+    for meaning in ["yes", "no"] { expect answer(manu, question, meaning).status() == 404 }
+  })
+}
+
+test "a learner can't tell that a sentence is waiting for review" {
+  set_time_limit(5m)
+  two_worlds.run(with_server, worlds => {
+    (team, beginner, reader) = (scene.team(), join("lea", "learner"), join("manu", "learner"))
+    (yes, no) = (team.entry("ioe", "yes"), team.entry("leai", "no"))
+    _ = team.approved("Ioe.", [yes])
+    for entry in [yes, no] { learn(reader, entry) }
+    _ = worlds.secretly(
+      owner: team.volunteer,
+      outsiders: [beginner, reader],
+      () => scene.post_sentence(team.volunteer, "Ioe, leai.", [yes, no]),
+    )
+  })
 }
