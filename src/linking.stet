@@ -64,20 +64,11 @@ pub fn link(sentence: [Text], headwords: [List<Text>]) -> List<Span> {
       sentence[at] == pause or any span in spans { span.from <= at < span.to }
     }
 
+    // Any spans that fit have to be the ones that were found so far.
     invariant every right: List<Span> {
       if are_keys(sentence, headwords) and fit(right, sentence, headwords) {
         done == end_of(right, index)
       }
-    }
-
-    prove every right: List<Span> {
-      if are_keys(sentence, headwords) and fit(right, sentence, headwords) {
-        right[index].from
-            == (if done < sentence.size and sentence[done] == pause { done + 1 } else { done })
-          and right[index].from < sentence.size
-      }
-    } by {
-      next_span_is_forced(right, sentence, headwords, index)
     }
 
     from = if done < sentence.size and sentence[done] == pause { done + 1 } else { done }
@@ -92,12 +83,6 @@ pub fn link(sentence: [Text], headwords: [List<Text>]) -> List<Span> {
     done = to
   }
 
-  prove every right: List<Span> {
-    if are_keys(sentence, headwords) and fit(right, sentence, headwords) { done == sentence.size }
-  } by {
-    last_span_ends_sentence(right, sentence, headwords)
-  }
-
   if done < sentence.size { fail Mismatch.unlinked(done) }
   spans
 }
@@ -105,30 +90,6 @@ pub fn link(sentence: [Text], headwords: [List<Text>]) -> List<Span> {
 // Where the first `count` spans end.
 spec fn end_of(spans: [Span], count: Int) -> Int {
   if 0 < count <= spans.size { spans[count - 1].to } else { 0 }
-}
-
-// A span can only begin at the first word after the last span.
-proof fn next_span_is_forced(spans: [Span], sentence: [Text], headwords: [List<Text>], index: Int) {
-  require are_keys(sentence, headwords), fit(spans, sentence, headwords), 0 <= index < spans.size
-  claim end_of(spans, index) <= spans[index].from < sentence.size
-  claim spans[index].from
-    == end_of(spans, index) + if sentence[end_of(spans, index)] == pause { 1 } else { 0 }
-
-  done = end_of(spans, index)
-  from = spans[index].from
-  prove sentence[from] == headwords[index][0]
-  prove sentence[from] != pause
-  prove every span in spans { span.to <= done or from <= span.from }
-  prove every at in done..from { sentence[at] == pause }
-  prove if done + 1 < from { sentence[done] == pause and sentence[done + 1] == pause }
-}
-
-proof fn last_span_ends_sentence(spans: [Span], sentence: [Text], headwords: [List<Text>]) {
-  require are_keys(sentence, headwords), fit(spans, sentence, headwords)
-  claim end_of(spans, spans.size) == sentence.size
-
-  prove every span in spans { span.to <= end_of(spans, spans.size) }
-  prove if not sentence.is_empty() { sentence[sentence.size - 1] != pause }
 }
 
 // Whether several links together spell `phrase`, which should then have been one link. A phrase

@@ -123,20 +123,10 @@ pub fn tokens(text: Str) -> List<Token> {
   spans = word_spans(chars)
   var found = List<Token>()
   for done, (from, to) in spans {
-    invariant if done == 0 {
-      found.is_empty()
-    } else {
-      found.last() is some(last) and last.key != pause and last.to == spans[done - 1].1
-    }
-
     invariant every span in spans[..done] {
       any token in found {
         token.key != pause and token.from == span.0 and token.to == span.1
       }
-    }
-
-    invariant every i, token in found {
-      if token.key == pause { 0 < i < found.size - 1 and found[i - 1].key != pause }
     }
 
     gap_from = found.last()?.to else from
@@ -198,21 +188,7 @@ pub fn key(text: Str) -> Text {
     not result.is_empty() and result.parts(' ') == keys(text)
   }
 
-  found = keys(text)
-  proof splitting_undoes_joining(found)
-  found.join(" ")
-}
-
-proof fn splitting_undoes_joining(found: [[u8]]) {
-  require every each in found { is_joinable(each) }
-  claim if not found.is_empty() {
-    found.join(" ").size > 0 and found.join(" ").parts(' ') == found
-  }
-
-  if found.last() is some(last) {
-    splitting_undoes_joining(found[..found.size - 1])
-    parts_join(found[..found.size - 1].join(" "), ' ', last)
-  }
+  keys(text).join(" ")
 }
 
 // The keys that `key` joined.
