@@ -209,6 +209,10 @@ pub fn marks_tell_texts_apart(a: Str, b: Str) -> ProofOnly<Bool> {
   (first, second) = (tokens(a), tokens(b))
   is_same_key = key(a) == key(b)
   prove is_same_key == (keys(a) == keys(b))
+
+  // Equal keys are equal token by token, which leaves just a pair of words to compare.
+  prove is_same_key
+    == (first.size == second.size and every i in 0..first.size { first[i].key == second[i].key })
   prove every i in 0..min(first.size, second.size) {
     if first[i].key != pause and second[i].key != pause {
       (first[i].key == second[i].key) == is_same_word(first[i].word_in(a), second[i].word_in(b))
