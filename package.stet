@@ -7,6 +7,7 @@ limits src/main.stet
 
   // One file says which rows a statement can reach. Plain SQL can reach any.
   only src/access may use server/tables
+  only src/links may use src/access.links_to_write
   only src/phrases may use src/access.sentences_to_return
   only src/questions may use src/access.known_to_change, src/access.own_questions
   nobody may use db.unchecked

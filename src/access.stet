@@ -129,6 +129,7 @@ Links is tables.Shared { name = "link" }
 
 pub fn links() -> sql.Rows<Links> { Links.rows().read_only() }
 
+// package.stet lets only links.stet call this, which checks the links against their sentence.
 pub fn links_to_write(_: Volunteer) -> sql.Writable<Links, sql.Everyone> { Links.rows() }
 
 // Anyone with an account may learn, and sees only their own progress.
