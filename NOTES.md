@@ -34,13 +34,14 @@
 - Links that split a recorded phrase are refused. Where two phrases overlap, either may be linked.
 - Recording a phrase returns the sentences that split it. If one of those is approved, only a reviewer may record it.
 - Any revision makes a sentence pending again. A returned one has to be sent again before it can be approved.
-- An approval outlasts its reviewer's role. An admin neither writes nor approves sentences.
+- An approval outlasts its reviewer's role, but one that's still on its way when the role is lowered may get 409. An admin neither writes nor approves sentences.
 
 **Learning**
 - Seeing a lesson changes nothing. A right answer makes an entry known, and any other makes it unknown, whichever usage it was met in.
 - A learner may be asked about any entry, so someone who has some Samoan can skip ahead. Nothing stops them from looking the answer up.
 - The wrong choices are other entries' meanings, but never one of the same spelling's. A very small dictionary gives fewer than four choices.
 - A new question about an entry replaces that learner's last. Sending the same answer again changes nothing, and a different one is refused.
+- Ids count up, so a question's id shows how many have been asked in all, though not of whom or about what.
 - Of entries that open equally much, the oldest is taught first. Its sentences with the fewest links come first.
 
 **Sizes**

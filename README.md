@@ -1,6 +1,6 @@
 # Sentences With One New Word
 
-An HTTP service for a Samoan course, on Postgres 14 or later. Volunteers write sentences and link them to a dictionary, and fluent reviewers approve them. Each learner is given sentences with exactly one entry that they don't know, and volunteers are told which entries no sentence reaches yet. NOTES.md has the open questions and the finer rules.
+An HTTP service for a Samoan course, on Postgres 14 or later, with a database in UTF-8. Volunteers write sentences and link them to a dictionary, and fluent reviewers approve them. Each learner is given sentences with exactly one entry that they don't know, and volunteers are told which entries no sentence reaches yet. NOTES.md has the open questions and the finer rules.
 
 ## Running it
 
@@ -53,14 +53,32 @@ Each gap has its `entry`, how many approved sentences it `opens` (most first), a
 A list has up to 100 `items`, or `?limit=`. For more, pass its `next` as `?after=`, except that /gaps and /reachable have a `total` and take `?offset=`. A refusal has an `error`, and often a `code` or a `field`.
 
 ## What's proved, and what's tested
-**Proved,** for any sentences and any set of known entries:
-- Each sentence that's picked for a lesson is approved, and has exactly one distinct entry that the learner doesn't know. If there is such a sentence, a lesson is picked, and no entry that could be taught instead opens more reading.
-- The reachable entries are just those that a beginner ends up knowing by taking lessons until none is left, and the gaps are the rest of the dictionary.
-- When links are accepted, each word of the sentence is in exactly one of them, and has the same key as that word of its entry. The check for a split phrase finds just the places where several links together spell it.
-- Evening out a word's case and apostrophes never drops, adds or moves a long vowel mark or a glottal stop, and neither is taken for punctuation.
+The numbers are those of the rules in NOTES.md.
 
-**Checked by the database at every commit:** a sentence's links spell all of it, and its text, translation and links only change while it goes back to pending.
+**Proved,** for any texts, any sentences and any set of known entries:
+- **Lessons (1, 6).** Each sentence that's picked is approved, and has exactly one distinct entry that the learner doesn't know. If there is such a sentence, a lesson is picked, and no entry that could be taught instead opens more reading.
+- **Links (3).** When links are accepted, each word of the sentence is in exactly one of them, and has the same key as that word of its entry. Headwords that spell the sentence in order are always matched to it. The check for a split phrase finds just the places where several links together spell it.
+- **Marks (4).** Splitting a text leaves every letter, long vowel mark and glottal stop in its word. Two texts get the same key just when they have the same pauses and the same words, mark for mark, once they're in Unicode's decomposed form. A stored key splits back into the keys of its words.
+- **Gaps (7).** The reachable entries are just those that a beginner ends up knowing by taking lessons until none is left. The gaps are the rest of the dictionary, in order of how much they open. A gap's `need` is `review` just when a waiting sentence would teach it, and `nearest` is then such a sentence. A gap has a `nearest` just when an approved or waiting sentence uses it. None of those has fewer blockers, and its own are listed exactly.
 
-**Only tested:** the SQL that feeds the proved functions, and the replies that are made from their answers. That includes finding which phrases and sentences to check against each other. Also only tested are splitting text into words, Unicode decomposition, that right links are accepted, marking answers, the reading list, the order of the gaps and their details, who may do what, and requests that race.
+The proofs stop at those functions. The SQL that feeds them and the replies that are made from their answers are only tested, and so are Unicode's decomposition and the full lists of spaces, punctuation and apostrophes. That no word decomposes to nothing, a space or a comma is checked on every call, and tested for every character.
 
-test/course.py checks the built server's lessons and gaps against a plain model, and sends the largest requests. With 10,000 entries and 50,000 sentences, no request took over 0.4 s. Each lesson and each page of gaps reads the whole course, so their time grows with it.
+**Checked by the database at every commit,** whichever route writes:
+- **Approval (2).** Only an account that's a reviewer's is recorded as approving a sentence, and a returned one stays returned until it's revised. A sentence's text, translation and links only change while it goes back to pending.
+- **Links (3).** A sentence has links, and they spell all of it. No approved sentence splits a recorded phrase. If an approval races a new phrase, that relies on both being serializable, as all of this server's transactions are.
+- **Keys (3, 4).** The key that's stored for a sentence or a headword is that of its text. This is exact for characters up to U+036F once decomposed, which covers Samoan's letters and marks. Of other scripts it only checks where they stand, since Postgres may know an older Unicode.
+- **Answers (5).** An entry only becomes known by that learner's right answer about it, and is only forgotten by their wrong one or by its removal. An answer isn't saved without its effect, and a question is answered once.
+
+The rules about approvals, phrases and answers check changes, and didn't look at the rows that were stored before them.
+
+**Only tested:**
+- That the account which is recorded for an answer or an approval is the caller's, and who may do what.
+- That an approval is of the revision which the reviewer read, and that new links make a new revision.
+- That texts come back as they were typed, including the words that each link shows.
+- That a pending sentence splits no phrase, and that the routes accept every valid request.
+- Choosing a question's choices, the reading list, how ties are broken, paging, and requests that race.
+- That no reply tells anyone else how a learner answered, or tells a learner of a sentence that's waiting.
+
+src/model.tests runs generated actions on the server, and compares its lessons, reading lists, known entries and gaps with a plain model's. src/database.tests breaks each of the database's rules on purpose, and checks that its keys and split phrases agree with the server's.
+
+test/course.py checks the built server's lessons and gaps on a larger course, and sends the largest requests. With 10,000 entries and 50,000 sentences, no request took over 0.5 s. Each lesson and each page of gaps reads the whole course, so their time grows with it.
