@@ -1,4 +1,5 @@
 import keys
+import tasks
 import server/scenarios { anonymous }
 import ./scene { admin, join, with_server, with_token }
 
@@ -36,5 +37,20 @@ test "the first admin can't be demoted or given a second token" {
   with_server(() => {
     expect admin().put("/accounts/1/role", `{"role":"learner"}`).status() == 404
     expect admin().post("/accounts/1/token", "").status() == 404
+  })
+}
+
+test "an admin who is shut out can't finish a request that would let them back in" {
+  with_server(() => {
+    slow = join("tasi", "admin").with_slow_body(1s)
+    statuses = tasks.map_index(2, i => if i == 0 {
+      slow.post("/accounts", `{"name":"tasi again","role":"admin"}`).status()
+    } else {
+      scenarios.wait(500ms)
+      admin().post("/accounts/2/token", "").status()
+    })
+
+    expect statuses == [401, 201]
+    expect scene.column(admin().get("/accounts"), "name") == ["tasi"]
   })
 }
