@@ -11,3 +11,6 @@ limits src/main.stet
   only src/phrases may use src/access.sentences_to_return
   only src/questions may use src/access.known_to_change, src/access.own_questions
   nobody may use db.unchecked
+
+  // These trust what was true when a request began. The callers in access.stet look again.
+  nobody may use http.SignedIn.admit, http.Staff.admit

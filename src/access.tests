@@ -1,0 +1,41 @@
+import keys
+import tasks
+import server/scenarios { TestClient }
+import ./scene { admin, join, with_server }
+
+with scenarios
+with Keys, keys.KeyChecks = scene.test_keys()
+
+// Each route's name and status. The body suits no route and the id no row, so nothing is changed,
+// and a caller who is let in gets further than a 401 or a 403.
+fn try_every_route(client: TestClient) -> List<(Text, Int)> {
+  routes = scenarios.served_routes()
+  tasks.map_index(routes.size, i => {
+    (method, pattern) = routes[i]
+    ("{method} {pattern}", client.call(method, pattern.replace(":id", "999"), "\{}").status())
+  })
+}
+
+type Loss = token | role
+
+// This finds each route by itself, including any that's added later.
+test "a request that's on its way when access is lost fares as one that's sent afterward" {
+  set_time_limit(120s)
+  with_server(() => {
+    client = join("tasi", each(Role.all).name)
+    loss = each(Loss.all)
+    statuses = tasks.map_index(2, i => {
+      if i == 0 { return try_every_route(client.with_slow_body(1s)) }
+
+      scenarios.wait(500ms)
+      match loss {
+        :token => expect admin().post("/accounts/2/token", "").status() == 201
+        :role => expect admin().put("/accounts/2/role", `{"role":"learner"}`).status() == 204
+      }
+
+      try_every_route(client)
+    })
+
+    expect not statuses[0].is_empty() and statuses[0] == statuses[1]
+  })
+}
