@@ -15,6 +15,7 @@
 5. Only my own answers change what I know, and each question counts once.
 6. Of the entries that I could learn next, I'm taught the one that opens the most reading.
 7. The volunteers' list has every entry that a beginner can't reach, and no other.
+8. Once my token is replaced or my role lowered, I can't use it, even in a request that I'd begun to send.
 
 ## Other rules
 **Spelling**
@@ -34,7 +35,7 @@
 - Links that split a recorded phrase are refused. Where two phrases overlap, either may be linked.
 - Recording a phrase returns the sentences that split it. If one of those is approved, only a reviewer may record it.
 - Any revision makes a sentence pending again. A returned one has to be sent again before it can be approved.
-- An approval outlasts its reviewer's role, but one that's still on its way when the role is lowered may get 409. An admin neither writes nor approves sentences.
+- An approval outlasts its reviewer's role. An admin neither writes nor approves sentences.
 
 **Learning**
 - Seeing a lesson changes nothing. A right answer makes an entry known, and any other makes it unknown, whichever usage it was met in.

@@ -72,7 +72,7 @@ The proofs stop at those functions. The SQL that feeds them and the replies that
 The rules about approvals, phrases and answers check changes, and didn't look at the rows that were stored before them.
 
 **Only tested:**
-- That the account which is recorded for an answer or an approval is the caller's, and who may do what.
+- That the account which is recorded for an answer or an approval is the caller's, and who may do what, including after losing a token or a role (8).
 - That an approval is of the revision which the reviewer read, and that new links make a new revision.
 - That texts come back as they were typed, including the words that each link shows.
 - That a pending sentence splits no phrase, and that the routes accept every valid request.

@@ -6,6 +6,7 @@ import json { Json }
 import keys
 import sql { Row }
 import server/auth
+import server/db { Tx }
 import server/http { SignedIn, Staff }
 import server/tables
 import server/verbs
@@ -20,51 +21,92 @@ pub Role is Row
 // The first migration adds this account.
 const admin_id = 1
 
+// An account, and the token that signed it in. The first admin's is a setting, so has no hash.
+pub type Login { account_id: Int, token_hash: List<u8>? }
+
+fn Login.name(self) -> Text { "{@account_id}" }
+
 data TokenOwner is Row { id: Int, role: Role }
 
-// The admin's token is a setting. Every other is stored, as its hash.
-pub fn sign_in(request: http.SignInRequest, admin_token: keys.Key) -> auth.SignIn<Text> {
+pub fn sign_in(request: http.SignInRequest, admin_token: keys.Key) -> auth.SignIn<Login> {
   proof = auth.verify_key("ADMIN_TOKEN", request.bearer(), admin_token) catch e {
     return auth.key_unavailable(e)
   }
 
   if proof is not none {
-    return auth.by_proof_lookup(proof, _ => :found("{admin_id}", Int(Role.admin)))
+    return auth.by_proof_lookup_with_id(
+      proof,
+      _ => :found(Login { account_id: admin_id, token_hash: none }, Int(Role.admin)),
+      login => login.name(),
+    )
   }
 
-  auth.by_hash(request.bearer(), hash => {
-    owner = Accounts.whole().find_by_token<TokenOwner>("token_hash", hash) else return :unknown
-    :found("{owner.id}", Int(owner.role))
-  })
+  auth.by_hash_with_id(
+    request.bearer(),
+    hash => {
+      owner = Accounts.whole().find_by_token<TokenOwner>("token_hash", hash) else return :unknown
+      :found(Login { account_id: owner.id, token_hash: copy hash[..] }, Int(owner.role))
+    },
+    login => login.name(),
+  )
+}
+
+// `sign_in` runs on the headers, and the token or the role may be gone before the body arrives. So
+// each caller below reads the account again, in its request's transaction.
+fn current_role(edit tx: Tx, by: SignedIn<Login>) -> Role {
+  tx.one<Role>("""
+    select role from {Accounts.readable(by.owner())}
+    where token_hash is not distinct from {by.id.token_hash}
+    """)
+    else fail error.new(401, "the token has been replaced")
+}
+
+// Anyone with an account may learn.
+pub check Learner { owner: auth.Owner }
+
+pub Learner is verbs.Caller<Login> {
+  checks = ["account"]
+
+  fn admit(take by: SignedIn<Login>, _given: (), edit tx: Tx) -> Learner {
+    _ = current_role(edit tx, by)
+    Learner { owner: by.owner() }
+  }
 }
 
 // Someone who writes the course, which a reviewer may do too.
 pub check Volunteer { pub readonly id: Int, pub readonly is_reviewer: Bool }
 
-pub Volunteer is verbs.Caller<Text> {
+pub Volunteer is verbs.Caller<Login> {
   checks = ["volunteer"]
 
-  fn admit(take by: SignedIn<Text>, _given: (), edit _tx: verbs.NoDatabase) -> Volunteer {
-    is_reviewer = by.role == Int(Role.reviewer)
-    if not is_reviewer and by.role != Int(Role.volunteer) { fail error.forbidden() }
-    Volunteer { id: account_id(by), is_reviewer }
+  fn admit(take by: SignedIn<Login>, _given: (), edit tx: Tx) -> Volunteer {
+    role = current_role(edit tx, by)
+    if role is not :volunteer | :reviewer { fail error.forbidden() }
+    Volunteer { id: by.id.account_id, is_reviewer: role == :reviewer }
   }
 }
 
 // A fluent speaker. An admin needn't be one, so isn't let in.
 pub check Reviewer { pub readonly id: Int }
 
-pub Reviewer is verbs.Caller<Text> {
+pub Reviewer is verbs.Caller<Login> {
   checks = ["reviewer"]
 
-  fn admit(take by: SignedIn<Text>, _given: (), edit _tx: verbs.NoDatabase) -> Reviewer {
-    if by.role != Int(Role.reviewer) { fail error.forbidden() }
-    Reviewer { id: account_id(by) }
+  fn admit(take by: SignedIn<Login>, _given: (), edit tx: Tx) -> Reviewer {
+    if current_role(edit tx, by) != :reviewer { fail error.forbidden() }
+    Reviewer { id: by.id.account_id }
   }
 }
 
-fn account_id(caller: SignedIn<Text>) -> Int {
-  caller.id.to_int() else panic("sign_in names a caller by their account's id")
+pub check Admin { staff: Staff<Login> }
+
+pub Admin is verbs.Caller<Login> {
+  checks = ["admin"]
+
+  fn admit(take by: Staff<Login>, _given: (), edit tx: Tx) -> Admin {
+    if current_role(edit tx, http.caller_of_staff(by)) != :admin { fail error.forbidden() }
+    Admin { staff: by }
+  }
 }
 
 // ## Tables
@@ -77,8 +119,8 @@ Accounts is tables.OfMember {
 }
 
 // The first admin is left out, since the settings decide its token and its role.
-pub fn accounts(admin: Staff<Text>) -> sql.Writable<Accounts, sql.Everyone> {
-  Accounts.whole().for_staff(admin).where("id <> {admin_id}")
+pub fn accounts(admin: Admin) -> sql.Writable<Accounts, sql.Everyone> {
+  Accounts.whole().for_staff(admin.staff).where("id <> {admin_id}")
 }
 
 pub type Entries {}
@@ -132,7 +174,7 @@ pub fn links() -> sql.Rows<Links> { Links.rows().read_only() }
 // package.stet lets only links.stet call this, which checks the links against their sentence.
 pub fn links_to_write(_: Volunteer) -> sql.Writable<Links, sql.Everyone> { Links.rows() }
 
-// Anyone with an account may learn, and sees only their own progress.
+// A learner sees only their own progress.
 pub type Questions {}
 
 Questions is tables.OfMember {
@@ -141,8 +183,8 @@ Questions is tables.OfMember {
 }
 
 // package.stet lets only questions.stet call this.
-pub fn own_questions(learner: SignedIn<Text>) -> sql.Writable<Questions> {
-  Questions.writable(learner.owner())
+pub fn own_questions(learner: Learner) -> sql.Writable<Questions> {
+  Questions.writable(learner.owner)
 }
 
 pub type Known {}
@@ -152,9 +194,7 @@ Known is tables.OfMember {
   member_column = "learner_id"
 }
 
-pub fn known(learner: SignedIn<Text>) -> sql.Rows<Known> { Known.readable(learner.owner()) }
+pub fn known(learner: Learner) -> sql.Rows<Known> { Known.readable(learner.owner) }
 
 // package.stet lets only questions.stet call this.
-pub fn known_to_change(learner: SignedIn<Text>) -> sql.Writable<Known> {
-  Known.writable(learner.owner())
-}
+pub fn known_to_change(learner: Learner) -> sql.Writable<Known> { Known.writable(learner.owner) }

@@ -22,8 +22,8 @@ type Loss = token | role
 test "a request that's on its way when access is lost fares as one that's sent afterward" {
   set_time_limit(120s)
   with_server(() => {
-    client = join("tasi", each(Role.all).name)
-    loss = each(Loss.all)
+    (role, loss) = (each(Role.all), each(Loss.all))
+    client = join("tasi", role.name)
     statuses = tasks.map_index(2, i => {
       if i == 0 { return try_every_route(client.with_slow_body(1s)) }
 
@@ -36,6 +36,11 @@ test "a request that's on its way when access is lost fares as one that's sent a
       try_every_route(client)
     })
 
-    expect not statuses[0].is_empty() and statuses[0] == statuses[1]
+    expect not statuses[0].is_empty()
+    for i, (route, afterward) in statuses[1] {
+      // The library keeps others from the admin's routes on their headers, before anything is lost.
+      is_refused_early = role != :admin and route.contains("/accounts")
+      expect statuses[0][i] == (route, if is_refused_early { 403 } else { afterward })
+    }
   })
 }

@@ -4,13 +4,13 @@ import json { Json }
 import sql { Row }
 import server/auth
 import server/db { Page, Tx }
-import server/http { Staff }
+import server/http
 import server/owned
 import server/verbs { Verbs }
-import ./access { Role }
+import ./access { Admin, Role }
 
-pub fn add_routes(edit router: http.Router<Text>) {
-  router.read("GET /accounts", list_accounts)
+pub fn add_routes(edit router: http.Router<access.Login>) {
+  router.query("GET /accounts", list_accounts)
   router.change("POST /accounts", add_account)
   router.change("PUT /accounts/:id/role", set_role)
   router.change("POST /accounts/:id/token", replace_token)
@@ -21,11 +21,11 @@ type Name = Text where 1 <= it.char_count() <= 100
 data NewAccount is Json { name: Name, role: Role }
 data Account is Json, Row { id: Int, name: Text, role: Role }
 
-fn list_accounts(admin: Staff<Text>, paging: owned.Wanted<100>) -> Page<Account> {
-  db.page<Account>(access.accounts(admin), "id", paging.page())
+fn list_accounts(admin: Admin, edit tx: Tx, paging: owned.Wanted<100>) -> Page<Account> {
+  tx.page<Account>(access.accounts(admin), "id", paging.page())
 }
 
-fn add_account(admin: Staff<Text>, edit tx: Tx, new: NewAccount) -> http.Response {
+fn add_account(admin: Admin, edit tx: Tx, new: NewAccount) -> http.Response {
   token = auth.new_token()
   account = tx.execute_one<Account>("""
     insert into {access.accounts(admin)} (name, role, token_hash)
@@ -38,12 +38,12 @@ fn add_account(admin: Staff<Text>, edit tx: Tx, new: NewAccount) -> http.Respons
 
 data NewRole is Json { role: Role }
 
-fn set_role(admin: Staff<Text>, edit tx: Tx, id: Int, new: NewRole) {
+fn set_role(admin: Admin, edit tx: Tx, id: Int, new: NewRole) {
   tx.must_change("update {access.accounts(admin)} set role = {new.role} where id = {id}")
 }
 
 // The account's last token stops working, so this is also how to shut someone out.
-fn replace_token(admin: Staff<Text>, edit tx: Tx, id: Int) -> http.Response {
+fn replace_token(admin: Admin, edit tx: Tx, id: Int) -> http.Response {
   token = auth.new_token()
   tx.must_change("update {access.accounts(admin)} set token_hash = {token.hash} where id = {id}")
   http.json_with_token(201, "token", token)

@@ -256,8 +256,7 @@ pub Migrations is db.Schema {
         """,
     ).ignorable(),
     db_rules.on_update("known_is_final", "known", "false").ignorable(),
-    // Volunteers' routes can write to `status` too. An honest request only meets this if the
-    // reviewer's role is lowered while it runs.
+    // Volunteers' routes can write to `status` too.
     db_rules.on_update(
       "approved_by_reviewer",
       "sentence",

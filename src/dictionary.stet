@@ -4,18 +4,18 @@ import json { Json }
 import sql { Row }
 import unicode
 import server/db { Page, Tx }
-import server/http { Created, SignedIn }
+import server/http { Created }
 import server/owned
 import server/verbs { Verbs }
-import ./access { Reviewer, Volunteer }
+import ./access { Learner, Reviewer, Volunteer }
 import ./links
 import ./phrases
 import ./sentences
 import ./spelling
 
-pub fn add_routes(edit router: http.Router<Text>) {
-  router.read("GET /entries", list_entries)
-  router.read("GET /entries/:id", show_entry)
+pub fn add_routes(edit router: http.Router<access.Login>) {
+  router.query("GET /entries", list_entries)
+  router.query("GET /entries/:id", show_entry)
   router.change("POST /entries", add_entry)
   router.change("PUT /entries/:id/meaning", correct_meaning)
   router.change("DELETE /entries/:id", remove_entry)
@@ -44,18 +44,18 @@ type Meaning = Text
 
 data Filter is http.Query { spelled: Headword? = none, in_text: sentences.Samoan? = none }
 
-fn list_entries(_: SignedIn<Text>, filter: Filter, paging: owned.Wanted<100>) -> Page<Entry> {
+fn list_entries(_: Learner, edit tx: Tx, filter: Filter, paging: owned.Wanted<100>) -> Page<Entry> {
   var rows = match filter.in_text {
     some(text) => links.entries_in(spelling.keys(text))
     none => access.entries()
   }
 
   if filter.spelled is some(word) { rows = rows.where("spelling = {spelling.key(word)}") }
-  db.page<Entry>(rows, "id", paging.page())
+  tx.page<Entry>(rows, "id", paging.page())
 }
 
-fn show_entry(_: SignedIn<Text>, id: Int) -> Entry {
-  error.found(db.find<Entry>(access.entries(), id))
+fn show_entry(_: Learner, edit tx: Tx, id: Int) -> Entry {
+  error.found(tx.find<Entry>(access.entries(), id))
 }
 
 data NewEntry is Json { headword: Headword, meaning: Meaning }

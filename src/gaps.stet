@@ -8,7 +8,7 @@ import ./dictionary { Entry }
 import ./reach { Advice, Need }
 import ./teaching { Outline }
 
-pub fn add_routes(edit router: http.Router<Text>) {
+pub fn add_routes(edit router: http.Router<access.Login>) {
   router.query("GET /gaps", list_gaps)
   router.query("GET /reachable", list_reachable)
 }

@@ -2,16 +2,16 @@
 import json { Json }
 import sql { Row }
 import server/db { Page, Tx }
-import server/http { SignedIn }
+import server/http
 import server/owned
 import server/row
 import server/verbs { Verbs }
-import ./access
+import ./access { Learner }
 import ./dictionary { Entry }
 import ./links { Link }
 import ./teaching { Outline }
 
-pub fn add_routes(edit router: http.Router<Text>) {
+pub fn add_routes(edit router: http.Router<access.Login>) {
   router.query("GET /lesson", next_lesson)
   router.query("GET /reading", list_reading)
 }
@@ -34,7 +34,7 @@ data Next { lesson: Lesson? }
 Next is Json { writes_null = true }
 
 // Nothing is stored ahead, so a lesson always follows the latest answers and reviews.
-fn next_lesson(learner: SignedIn<Text>, edit tx: Tx) -> Next {
+fn next_lesson(learner: Learner, edit tx: Tx) -> Next {
   known = Set.of(tx.all<Int>("select entry_id from {access.known(learner)}"))
   outlines = tx.all<Outline>("""
     select id, status = 'approved' as is_approved, array_agg(entry_id) as entries
@@ -52,7 +52,7 @@ fn next_lesson(learner: SignedIn<Text>, edit tx: Tx) -> Next {
   Next { lesson: Lesson { entry, opens: plan.opens, sentences: with_links(edit tx, chosen) } }
 }
 
-fn list_reading(learner: SignedIn<Text>, edit tx: Tx, paging: owned.Wanted<100>) -> Page<Reading> {
+fn list_reading(learner: Learner, edit tx: Tx, paging: owned.Wanted<100>) -> Page<Reading> {
   // Postgres hashes a `not in` once. With `not exists`, it can go over all that's known for each
   // link.
   readable = access.approved_sentences().where("""

@@ -19,7 +19,7 @@ import ./questions
 import ./reviews
 import ./sentences
 
-fn add_routes(edit router: http.Router<Text>) {
+fn add_routes(edit router: http.Router<access.Login>) {
   // No write needs a key. One that's sent twice meets a unique index or a revision, or does no
   // harm.
   router.ignore_idempotency_keys()

@@ -4,18 +4,18 @@ import error
 import json { Json }
 import sql { Row }
 import server/db { Page, Tx }
-import server/http { Created, SignedIn }
+import server/http { Created }
 import server/owned
 import server/row
 import server/verbs { Verbs }
-import ./access
+import ./access { Learner }
 import ./dictionary { Entry }
 import ./spelling
 
-pub fn add_routes(edit router: http.Router<Text>) {
+pub fn add_routes(edit router: http.Router<access.Login>) {
   router.change("POST /questions", ask_question)
   router.change("POST /questions/:id/answer", answer_question)
-  router.read("GET /known", list_known)
+  router.query("GET /known", list_known)
 }
 
 const wrong_choices = 3
@@ -24,7 +24,7 @@ data NewQuestion is Json { entry_id: Int }
 data Asked is Json { id: Int, entry_id: Int, headword: Text, choices: List<Text> }
 
 // This replaces the learner's last question about the entry, so an old one can't undo a newer one.
-fn ask_question(learner: SignedIn<Text>, edit tx: Tx, new: NewQuestion) -> Created<Asked> {
+fn ask_question(learner: Learner, edit tx: Tx, new: NewQuestion) -> Created<Asked> {
   entry = error.found(tx.find<Entry>(access.entries(), new.entry_id))
   var choices = wrong_meanings(edit tx, entry)
   right_choice = Random.below(choices.size + 1)
@@ -62,7 +62,7 @@ data Question is Row {
 data Answer is Json { choice: Int?? }
 data Marked is Json { is_right: Bool, right_choice: Int }
 
-fn answer_question(learner: SignedIn<Text>, edit tx: Tx, id: Int, answer: Answer) -> Marked {
+fn answer_question(learner: Learner, edit tx: Tx, id: Int, answer: Answer) -> Marked {
   choice = error.check_field("choice", answer.choice, "is needed")
   questions = access.own_questions(learner)
   question = error.found(tx.find_for_update<Question>(questions, id))
@@ -82,7 +82,7 @@ fn answer_question(learner: SignedIn<Text>, edit tx: Tx, id: Int, answer: Answer
   Marked { is_right, right_choice: question.right_choice }
 }
 
-fn set_known(edit tx: Tx, learner: SignedIn<Text>, entry_id: Int, is_known: Bool) {
+fn set_known(edit tx: Tx, learner: Learner, entry_id: Int, is_known: Bool) {
   known = access.known_to_change(learner)
   if is_known {
     tx.execute(
@@ -93,7 +93,7 @@ fn set_known(edit tx: Tx, learner: SignedIn<Text>, entry_id: Int, is_known: Bool
   }
 }
 
-fn list_known(learner: SignedIn<Text>, paging: owned.Wanted<100>) -> Page<Entry> {
+fn list_known(learner: Learner, edit tx: Tx, paging: owned.Wanted<100>) -> Page<Entry> {
   rows = access.entries().where("id in (select known.entry_id from {access.known(learner)})")
-  db.page<Entry>(rows, "id", paging.page())
+  tx.page<Entry>(rows, "id", paging.page())
 }

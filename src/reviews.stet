@@ -8,7 +8,7 @@ import server/verbs { Verbs }
 import ./access { Reviewer }
 import ./sentences { Linked, Sentence }
 
-pub fn add_routes(edit router: http.Router<Text>) {
+pub fn add_routes(edit router: http.Router<access.Login>) {
   router.change("POST /sentences/:id/approve", approve_sentence)
   router.change("POST /sentences/:id/return", return_sentence)
 }

@@ -13,7 +13,7 @@ import ./access { Volunteer }
 import ./links { Link, NewLink }
 import ./spelling
 
-pub fn add_routes(edit router: http.Router<Text>) {
+pub fn add_routes(edit router: http.Router<access.Login>) {
   router.query("GET /sentences", list_sentences)
   router.query("GET /sentences/:id", show_sentence)
   router.change("POST /sentences", add_sentence)
