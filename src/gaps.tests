@@ -57,3 +57,18 @@ test "the list comes a page at a time" {
     expect team.volunteer.get("/gaps?offset=-1").status() == 400
   })
 }
+
+test "nobody is asked for a sentence when approving those that wait would do" {
+  with_server(() => {
+    team = scene.team()
+    (come, here) = (team.entry("sau", "come"), team.entry("iinei", "here"))
+    _ = team.entry("moana", "ocean")
+    waiting = [team.pending("Sau!", [come]), team.pending("Sau iinei.", [come, here])]
+    before = team.volunteer.get("/gaps")
+    expect column(before, "entry.headword") == ["sau", "iinei", "moana"]
+    expect column(before, "need") == ["review", "other_reviews", "sentence"]
+
+    for id in waiting { _ = approve(team.reviewer, id) }
+    expect column(team.volunteer.get("/gaps"), "entry.headword") == ["moana"]
+  })
+}
