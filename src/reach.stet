@@ -8,17 +8,20 @@ pub spec fn is_dead_end(sentences: [Outline], known: Set<Int>) -> Bool {
   }
 }
 
-// Returns the entries in an order that they could be learned in.
-pub fn reachable(sentences: [Outline]) -> Set<Int> {
-  // None is missed.
-  claim is_dead_end(sentences, result)
-
-  // None is extra: whoever runs out of lessons knows all of these, whichever they took first.
-  claim every known: Set<Int> {
+// Whoever runs out of lessons knows all of these entries, whichever they took first.
+spec fn are_unavoidable(sentences: [Outline], entries: Set<Int>) -> Bool {
+  every known: Set<Int> {
     if is_dead_end(sentences, known) {
-      every entry in result { known.has(entry) }
+      every entry in entries { known.has(entry) }
     }
   }
+}
+
+// Returns the entries in an order that they could be learned in.
+pub fn reachable(sentences: [Outline]) -> Set<Int> {
+  // None is missed, and none is extra.
+  claim is_dead_end(sentences, result)
+  claim are_unavoidable(sentences, result)
 
   users = index_by_entry(sentences)
   var reached = Set<Int>()
@@ -170,13 +173,30 @@ spec fn awaits_review(sentence: Outline, reached: Set<Int>, entry: Int) -> Bool 
     and every other in sentence.entries { other == entry or reached.has(other) }
 }
 
+// Even with every waiting sentence approved, a learner could run out of lessons without `entry`.
+spec fn outlasts_reviews(sentences: [Outline], entry: Int) -> Bool {
+  any known: Set<Int> {
+    not known.has(entry) and every sentence in sentences {
+      every other: Int {
+        not teaches(Outline { ..sentence, is_approved: true }, known, other)
+      }
+    }
+  }
+}
+
 // Says what would close each of these gaps. `sentences` has those that are approved or waiting.
 pub fn advise(shown: [Gap], sentences: [Outline], reached: Set<Int>) -> List<Advice> {
-  proved require is_dead_end(sentences, reached), every gap in shown { not reached.has(gap.entry) }
+  proved require is_dead_end(sentences, reached), are_unavoidable(sentences, reached)
+  proved require every gap in shown { not reached.has(gap.entry) }
 
   claim result.size == shown.size and every i, advice in result { advice.gap == shown[i] }
 
-  // Nobody writes a sentence when one that's waiting would do, or waits for one that wouldn't.
+  // Nobody writes a sentence when those that are waiting would do, or waits when they wouldn't.
+  claim every advice in result {
+    (advice.need == :sentence) == outlasts_reviews(sentences, advice.gap.entry)
+  }
+
+  // It needs a review just when one approval would make it teachable.
   claim every advice in result {
     (advice.need == :review)
       == any sentence in sentences { awaits_review(sentence, reached, advice.gap.entry) }

@@ -53,3 +53,17 @@ test "approving the sentence that a gap waits for closes it" (drawn: List<Drawn>
     }
   }
 }
+
+test "a sentence is asked for just when approving all that wait leaves the gap" (
+  drawn: List<Drawn>,
+) {
+  sentences = outlines(drawn)
+  reviewed = outlines(drawn.map(((_, a, b, c)) => (true, a, b, c)))
+  var known = Set<Int>()
+  while teaching.plan_lesson(reviewed, known) is some(plan) { expect known.add(plan.entry) }
+
+  reached = reachable(sentences)
+  for advice in advise(gaps(List.filled_by(8, i => i), sentences, reached), sentences, reached) {
+    expect (advice.need == :sentence) == not known.has(advice.gap.entry)
+  }
+}
