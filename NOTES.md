@@ -14,7 +14,7 @@
 4. Long vowel marks and glottal stops come back as I typed them, and words that differ by them are never taken for the same word.
 5. Only my own answers change what I know, and each question counts once.
 6. Of the entries that I could learn next, I'm taught the one that opens the most reading.
-7. The volunteers' list has every entry that a beginner can't reach, and no other.
+7. The volunteers' list has every entry that a beginner can't reach, and no other. It only asks for a sentence where approving those that wait wouldn't do.
 8. Once my token is replaced or my role lowered, I can't use it, even in a request that I'd begun to send.
 
 ## Other rules

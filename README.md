@@ -48,7 +48,7 @@ Send a token as `Authorization: Bearer …`. A reviewer may do all that a volunt
 | | `PUT /accounts/:id/role` `{role}`, `POST /accounts/:id/token` | Changes a role, or replaces a token |
 | No token | `GET /healthz` | Says that the server is up |
 
-Each gap has its `entry`, how many approved sentences it `opens` (most first), and a `need`. That's `review` if a pending sentence would teach it, and `sentence` if one has to be written from reachable entries. If a sentence already uses it, `nearest` names the closest one, and the other unreached entries that block it.
+Each gap has its `entry`, how many approved sentences it `opens` (most first), and a `need`. That's `review` if a pending sentence would teach it now, `other_reviews` if it's reached once pending sentences that teach other entries are approved, and `sentence` if it stays a gap whatever is approved. If a sentence already uses it, `nearest` names the closest one, and the other unreached entries that block it.
 
 A list has up to 100 `items`, or `?limit=`. For more, pass its `next` as `?after=`, except that /gaps and /reachable have a `total` and take `?offset=`. A refusal has an `error`, and often a `code` or a `field`.
 
@@ -59,7 +59,7 @@ The numbers are those of the rules in NOTES.md.
 - **Lessons (1, 6).** Each sentence that's picked is approved, and has exactly one distinct entry that the learner doesn't know. If there is such a sentence, a lesson is picked, and no entry that could be taught instead opens more reading.
 - **Links (3).** When links are accepted, each word of the sentence is in exactly one of them, and has the same key as that word of its entry. Headwords that spell the sentence in order are always matched to it. The check for a split phrase finds just the places where several links together spell it.
 - **Marks (4).** Splitting a text leaves every letter, long vowel mark and glottal stop in its word. Two texts get the same key just when they have the same pauses and the same words, mark for mark, once they're in Unicode's decomposed form. A stored key splits back into the keys of its words.
-- **Gaps (7).** The reachable entries are just those that a beginner ends up knowing by taking lessons until none is left. The gaps are the rest of the dictionary, in order of how much they open. A gap's `need` is `review` just when a waiting sentence would teach it, and `nearest` is then such a sentence. A gap has a `nearest` just when an approved or waiting sentence uses it. None of those has fewer blockers, and its own are listed exactly.
+- **Gaps (7).** The reachable entries are just those that a beginner ends up knowing by taking lessons until none is left. The gaps are the rest of the dictionary, in order of how much they open. A gap's `need` is `review` just when a waiting sentence would teach it, and `nearest` is then such a sentence. It's `sentence` just when approving everything that waits wouldn't reach it. A gap has a `nearest` just when an approved or waiting sentence uses it. None of those has fewer blockers, and its own are listed exactly.
 
 The proofs stop at those functions. The SQL that feeds them and the replies that are made from their answers are only tested, and so are Unicode's decomposition and the full lists of spaces, punctuation and apostrophes. That no word decomposes to nothing, a space or a comma is checked on every call, and tested for every character.
 

@@ -24,7 +24,7 @@ test "volunteers see what a beginner can't reach, and close the gap" {
 
     bridge = team.pending("Teine, sau!", [girl, come])
     waiting = team.volunteer.get("/gaps")
-    expect column(waiting, "need") == ["sentence", "review", "sentence"]
+    expect column(waiting, "need") == ["other_reviews", "review", "sentence"]
     expect waiting.int_at("items.1.nearest.id") == bridge
 
     _ = approve(team.reviewer, bridge)

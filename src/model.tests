@@ -209,6 +209,18 @@ fn Model.check_learner(self, learner: Learner) {
   }
 }
 
+fn Model.need(self, word: Word, reached: [Word]) -> Text {
+  if not @teaching(word, reached, :pending).is_empty() { return "review" }
+
+  live = @with_status(:approved) + @with_status(:pending)
+  var known = List<Word>()
+  while live.map(each => each.new_words(known)).first_where(new => new.size == 1) is some(new) {
+    known.extend(new)
+  }
+
+  if known.has(word) { "other_reviews" } else { "sentence" }
+}
+
 fn Model.check_gaps(self) {
   var reached = List<Word>()
   while @next_word(reached) is some(word) { reached.push(word) }
@@ -219,8 +231,7 @@ fn Model.check_gaps(self) {
   expect column(reply, "entry.meaning") == meanings(gaps) and reply.int_at("total") == gaps.size
   for i, word in gaps {
     expect reply.int_at("items.{i}.opens") == @opens(word, reached)
-    is_waiting = not @teaching(word, reached, :pending).is_empty()
-    expect reply.text_at("items.{i}.need") == if is_waiting { "review" } else { "sentence" }
+    expect reply.text_at("items.{i}.need") == @need(word, reached)
 
     users = (@with_status(:approved) + @with_status(:pending)).filter(each => {
       each.wording.words().has(word)

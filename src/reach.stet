@@ -161,8 +161,9 @@ fn nearest(wanted: Set<Int>, sentences: [Outline], reached: Set<Int>) -> Map<Int
   found
 }
 
-// What it would take to reach an entry: approving a sentence that's waiting, or writing one.
-pub type Need = review | sentence
+// What it would take to reach an entry: approving one sentence that's waiting, approving those that
+// reach its blockers first, or writing one.
+pub type Need = review | other_reviews | sentence
 
 pub data Advice { gap: Gap, need: Need, nearest: Nearest? }
 
@@ -173,15 +174,41 @@ spec fn awaits_review(sentence: Outline, reached: Set<Int>, entry: Int) -> Bool 
     and every other in sentence.entries { other == entry or reached.has(other) }
 }
 
+spec fn is_dead_end_after_reviews(sentences: [Outline], known: Set<Int>) -> Bool {
+  every sentence in sentences {
+    every entry: Int {
+      not teaches(Outline { ..sentence, is_approved: true }, known, entry)
+    }
+  }
+}
+
 // Even with every waiting sentence approved, a learner could run out of lessons without `entry`.
 spec fn outlasts_reviews(sentences: [Outline], entry: Int) -> Bool {
   any known: Set<Int> {
-    not known.has(entry) and every sentence in sentences {
-      every other: Int {
-        not teaches(Outline { ..sentence, is_approved: true }, known, other)
-      }
+    is_dead_end_after_reviews(sentences, known) and not known.has(entry)
+  }
+}
+
+proof fn one_review_reaches(sentences: [Outline], reached: Set<Int>) {
+  require are_unavoidable(sentences, reached)
+
+  claim every sentence in sentences {
+    every entry: Int {
+      if awaits_review(sentence, reached, entry) { not outlasts_reviews(sentences, entry) }
     }
   }
+
+  // Approvals only add lessons, so a dead end after them is one now.
+  prove every known: Set<Int> {
+    if is_dead_end_after_reviews(sentences, known) { is_dead_end(sentences, known) }
+  }
+}
+
+// What a beginner could reach if every waiting sentence were approved.
+fn reachable_after_reviews(sentences: [Outline]) -> Set<Int> {
+  claim every entry: Int { result.has(entry) == not outlasts_reviews(sentences, entry) }
+
+  reachable(sentences.map(sentence => Outline { ..sentence, is_approved: true }))
 }
 
 // Says what would close each of these gaps. `sentences` has those that are approved or waiting.
@@ -228,8 +255,36 @@ pub fn advise(shown: [Gap], sentences: [Outline], reached: Set<Int>) -> List<Adv
   }
 
   found = nearest(Set.of(shown.map(gap => gap.entry)), sentences, reached)
+  after_reviews = reachable_after_reviews(sentences)
+  prove every gap in shown {
+    (found.get(gap.entry) is some(near) and near.blockers.is_empty())
+      == any sentence in sentences { awaits_review(sentence, reached, gap.entry) }
+  }
+
+  prove every gap in shown {
+    if found.get(gap.entry) is some(near) and near.blockers.is_empty() {
+      any sentence in sentences {
+        sentence.id == near.sentence and awaits_review(sentence, reached, gap.entry)
+      }
+    }
+  }
+
+  proof one_review_reaches(sentences, reached)
+  prove every gap in shown {
+    if found.get(gap.entry) is some(near) and near.blockers.is_empty() {
+      after_reviews.has(gap.entry)
+    }
+  }
+
   shown.map(gap => {
-    near = found.get(gap.entry) else return Advice { gap, need: :sentence, nearest: none }
-    Advice { gap, need: if near.blockers.is_empty() { :review } else { :sentence }, nearest: near }
+    need: Need = if found.get(gap.entry) is some(near) and near.blockers.is_empty() {
+      :review
+    } else if after_reviews.has(gap.entry) {
+      :other_reviews
+    } else {
+      :sentence
+    }
+
+    Advice { gap, need, nearest: found.get(gap.entry) }
   })
 }
