@@ -1,3 +1,4 @@
+import json
 import keys
 import server/scenarios
 import ./scene { admin, column, join, post_entry, with_server }
@@ -69,5 +70,18 @@ test "a volunteer can look up the entries that a sentence might be linked to" {
 
     found = team.volunteer.get("/entries?in_text={"Le fale 'aiga.".percent_encode()}")
     expect column(found, "headword") == ["le", "fale", "fale ʻaiga"]
+  })
+}
+
+test "a meaning isn't recorded twice for one spelling, with its long vowel typed another way" {
+  with_server(() => {
+    team = scene.team()
+    (country, other) = (team.entry("Sāmoa", "Sāmoa"), team.entry("Sāmoa", "Samoa"))
+    expect post_entry(team.volunteer, "Sāmoa", "Sa\u{304}moa").status() == 409
+
+    body = json.object().put("meaning", "Sa\u{304}moa").finish()
+    expect team.reviewer.put("/entries/{other}/meaning", body).status() == 409
+    expect team.reviewer.put("/entries/{country}/meaning", body).status() == 200
+    expect column(team.volunteer.get("/entries"), "meaning") == ["Sa\u{304}moa", "Samoa"]
   })
 }

@@ -92,3 +92,12 @@ test "an answer can be sent again when its reply is lost" {
     expect lea.get("/known").int_at("items.size") == 1
   })
 }
+
+test "the right meaning isn't offered as a wrong one too, with its long vowel typed another way" {
+  with_server(() => {
+    (team, lea) = (scene.team(), join("lea", "learner"))
+    country = team.entry("Sāmoa", "Sāmoa")
+    (_, _) = (team.entry("atunuʻu", "Sa\u{304}moa"), team.entry("ioe", "yes"))
+    expect choices(ask(lea, country)).sorted() == ["Sāmoa", "yes"]
+  })
+}
