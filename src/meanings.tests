@@ -1,0 +1,57 @@
+// Meanings that read the same are one meaning, wherever two are compared.
+import keys
+import server/scenarios
+import ./scene { ask, choices, join, post_entry, with_server }
+
+with scenarios
+with Keys, keys.KeyChecks = scene.test_keys()
+
+// The first three differ only by a mark, and so are different.
+table Sense  | text: Str {
+  plain      | "the tamas sister"
+  long       | "the tamās sister"
+  apostrophe | "the tamā's sister"
+  house      | "a house"
+  boat       | "a boat"
+}
+
+type Typing = as_is | capitals | decomposed | curly | spaced | pasted
+
+fn Sense.typed(self, typing: Typing) -> Text {
+  match typing {
+    :as_is => @text
+    :capitals => @text.upper_ascii().replace("ā", "Ā")
+    :decomposed => @text.replace("ā", "a\u{304}")
+    :curly => @text.replace("'", "’")
+    :spaced => @text.replace(" ", " \u{a0}")
+    :pasted => "{@text}\u{200b}"
+  }
+}
+
+type Drawn = List<(Sense, Typing)> where 1 <= it.size <= 8
+
+test "a question offers as many senses as it can, and none twice" (drawn: Drawn) {
+  with_server(() => {
+    team = scene.team()
+    meanings = drawn.map(((sense, typing)) => sense.typed(typing))
+    ids = List.filled_by(meanings.size, i => team.entry("upu{i}", meanings[i]))
+    offered = choices(ask(join("lea", "learner"), ids[0])).map(choice => {
+      drawn[meanings.find(choice) else panic("each choice is some entry's meaning")].0
+    })
+
+    expect offered.has(drawn[0].0) and Set.of(offered).size == offered.size
+    expect offered.size == min(4, Set.of(drawn.map(each => each.0)).size)
+  })
+}
+
+test "a spelling has just one entry for each sense" {
+  with_server(() => {
+    (volunteer, first) = (join("vai", "volunteer"), each(Typing.all))
+    for sense in Sense.all {
+      expect post_entry(volunteer, "upu", sense.typed(first)).status() == 201
+      for again in Typing.all {
+        expect post_entry(volunteer, "upu", sense.typed(again)).text_at("code") == "duplicate"
+      }
+    }
+  })
+}
