@@ -26,12 +26,13 @@
 
 **Entries**
 - One spelling may have several entries, with different meanings, and each is learned by itself.
+- Meanings are the same if they differ only in case, spacing, invisible characters, or how a mark or an apostrophe is typed.
 - A link's words are spelled as its entry's headword is. So a plural form, a name or a number needs an entry of its own.
 - A headword can't be changed. Removing an entry also removes it from what learners know.
 - Correcting a meaning leaves its sentences approved. A question that was already asked keeps its choices.
 
 **Sentences**
-- A sentence is sent with all of its links. One with the same words, pauses and translation as another is refused.
+- A sentence is sent with all of its links. One with the same words and pauses as another is refused if its translation is typed just the same.
 - Links that split a recorded phrase are refused. Where two phrases overlap, either may be linked.
 - Recording a phrase returns the sentences that split it. If one of those is approved, only a reviewer may record it.
 - Any revision makes a sentence pending again. A returned one has to be sent again before it can be approved.
@@ -40,7 +41,7 @@
 **Learning**
 - Seeing a lesson changes nothing. A right answer makes an entry known, and any other makes it unknown, whichever usage it was met in.
 - A learner may be asked about any entry, so someone who has some Samoan can skip ahead. Nothing stops them from looking the answer up.
-- The wrong choices are other entries' meanings, but never one of the same spelling's. A very small dictionary gives fewer than four choices.
+- The wrong choices are other entries' meanings, but never one of the same spelling's, nor one twice. A very small dictionary gives fewer than four choices.
 - A new question about an entry replaces that learner's last. Sending the same answer again changes nothing, and a different one is refused.
 - Ids count up, so a question's id shows how many have been asked in all, though not of whom or about what.
 - Of entries that open equally much, the oldest is taught first. Its sentences with the fewest links come first.

@@ -34,12 +34,17 @@ pub fn ById.of(self, id: Int) -> Entry {
   @entries.get(id) else panic("the id is from the snapshot that these were loaded in")
 }
 
+// The entries that are spelled as `headword` is.
+pub fn senses(edit tx: Tx, headword: Str) -> List<Entry> {
+  tx.all<Entry>("select * from {access.entries()} where spelling = {spelling.key(headword)}")
+}
+
 type Headword = Text
   where it.char_count() <= 100 and spelling.is_wording(it),
     "needs a word, at most 100 characters, and none that are invisible"
 
 type Meaning = Text
-  where it.char_count() <= 200 and not unicode.trim(it).is_empty(),
+  where it.char_count() <= 200 and not spelling.meaning_key(it).is_empty(),
     "can't be blank, or over 200 characters"
 
 data Filter is http.Query { spelled: Headword? = none, in_text: sentences.Samoan? = none }
@@ -66,19 +71,33 @@ fn add_entry(volunteer: Volunteer, edit tx: Tx, new: NewEntry) -> Created<Entry>
     values ({new.headword}, {spelling.key(new.headword)}, {unicode.trim(new.meaning)})
     on conflict (spelling, meaning) do nothing returning *
     """)
-    else fail error.conflict("that entry is already recorded", code: "duplicate")
+    else fail duplicate()
+  check_is_new_sense(edit tx, entry)
   phrases.return_split_sentences(edit tx, volunteer, entry.id, entry.headword)
   Created(entry)
 }
 
+// The unique key only refuses a meaning that's typed just as another sense's is.
+fn check_is_new_sense(edit tx: Tx, entry: Entry) {
+  key = spelling.meaning_key(entry.meaning)
+  for other in senses(edit tx, entry.headword) {
+    if other.id != entry.id and spelling.meaning_key(other.meaning) == key { fail duplicate() }
+  }
+}
+
+fn duplicate() -> error.Error {
+  error.conflict("that entry is already recorded", code: "duplicate")
+}
+
 data NewMeaning is Json { meaning: Meaning }
 
-// The unique key refuses a meaning that another entry of this spelling has, with a 409.
 fn correct_meaning(reviewer: Reviewer, edit tx: Tx, id: Int, new: NewMeaning) -> Entry {
-  error.found(tx.execute_one<Entry>("""
+  entry = error.found(tx.execute_one<Entry>("""
     update {access.entries_to_correct(reviewer)} set meaning = {unicode.trim(new.meaning)}
     where id = {id} returning *
     """))
+  check_is_new_sense(edit tx, entry)
+  entry
 }
 
 fn remove_entry(reviewer: Reviewer, edit tx: Tx, id: Int) {

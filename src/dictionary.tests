@@ -37,7 +37,10 @@ test "an entry needs a word and a meaning" {
       expect post_entry(volunteer, headword, "child").text_at("field") == "headword"
     }
 
-    expect post_entry(volunteer, "tama", " ").text_at("field") == "meaning"
+    for blank in [" ", "\u{200b}"] {
+      expect post_entry(volunteer, "tama", blank).text_at("field") == "meaning"
+    }
+
     expect post_entry(volunteer, "tama", "a\u{0}").status() == 400
   })
 }

@@ -1,5 +1,6 @@
 // Meanings that read the same are one meaning, wherever two are compared.
 import keys
+import tasks
 import server/scenarios
 import ./scene { ask, choices, join, post_entry, with_server }
 
@@ -53,5 +54,14 @@ test "a spelling has just one entry for each sense" {
         expect post_entry(volunteer, "upu", sense.typed(again)).text_at("code") == "duplicate"
       }
     }
+  })
+}
+
+test "of two ways to type a sense that are sent at once, one is recorded" {
+  with_server(() => {
+    volunteer = join("vai", "volunteer")
+    meanings = [Sense.long.typed(:as_is), Sense.long.typed(:decomposed)]
+    statuses = tasks.map_index(2, i => post_entry(volunteer, "upu", meanings[i]).status())
+    expect statuses.sorted() == [201, 409]
   })
 }

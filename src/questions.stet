@@ -39,14 +39,18 @@ fn ask_question(learner: Learner, edit tx: Tx, new: NewQuestion) -> Created<Aske
   Created(Asked { id, entry_id: entry.id, headword: entry.headword, choices })
 }
 
-// Another sense of the same spelling would be a right answer too, so none of those is offered.
+// Another sense of the same spelling would be a right answer too, so nothing that reads like one of
+// those is offered.
 fn wrong_meanings(edit tx: Tx, entry: Entry) -> List<Text> {
-  key = spelling.key(entry.headword)
-  senses = tx.all<Text>("select lower(meaning) from {access.entries()} where spelling = {key}")
-  tx.all<Text>("""
-    select meaning from {access.entries()} where lower(meaning) <> all({senses})
-    group by meaning order by random() limit {wrong_choices}
-    """)
+  senses = dictionary.senses(edit tx, entry.headword)
+  var taken = Set.of(senses.map(sense => spelling.meaning_key(sense.meaning)))
+  var chosen = List<Text>()
+  for meaning in tx.all<Text>("select meaning from {access.entries()} order by random()") {
+    if taken.add(spelling.meaning_key(meaning)) { chosen.push(meaning) }
+    if chosen.size == wrong_choices { break }
+  }
+
+  chosen
 }
 
 data Question is Row {

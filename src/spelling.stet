@@ -233,6 +233,15 @@ pub fn marks_tell_texts_apart(a: Str, b: Str) -> ProofOnly<Bool> {
   )
 }
 
+// Two meanings read the same if they have the same key. Unlike a headword's, it isn't stored.
+pub fn meaning_key(meaning: Str) -> Text {
+  shown = unicode.lower(meaning)
+    .char_list()
+    .filter(c => not unicode.is_default_ignorable(c))
+    .map(c => if c.is_space() { ' ' } else { c })
+  key_of_word(shown).words().list().join(" ")
+}
+
 // An invisible character would make two words that look the same differ.
 pub fn is_visible(text: Str) -> Bool {
   text.char_list().all(c => unicode.category(c) != :control and not unicode.is_default_ignorable(c))
