@@ -55,6 +55,7 @@ def join(name, role):
 
 
 def at_once(action, items):
+    local.connection.close()  # It could sit idle for longer than the server keeps it open.
     with ThreadPoolExecutor(4) as pool:
         return list(pool.map(action, items))
 
