@@ -6,6 +6,12 @@
 - **What is an answer?** We ask for an entry's meaning, with up to four choices, and the latest answer decides. So a lucky guess counts, until the learner is asked again.
 - **Is a recorded phrase always one entry, even where its words are meant literally?** We say yes. A literal sense can be recorded as a second entry with the same spelling.
 - **May reviewers approve their own sentences?** We say yes, since a small course may have one fluent speaker.
+- **Should a sentence keep every objection?** It keeps only the latest note. A second reviewer's replaces the first's, and a revision clears it, even one whose author never saw it. We could keep them all.
+- **May a volunteer withdraw their own approved sentence?** We say yes, by revising or removing it, though learners may then be unable to reach an entry. We could leave that to reviewers.
+- **Should removing a phrase restore the sentences that it returned?** We say no. So after a reviewer records a phrase by mistake, each of them has to be sent and approved again.
+- **Should correcting a meaning end the open questions about it?** We say no, so picking the old meaning still makes the entry known.
+- **Can a wrong choice be a synonym of the right one?** It can, as "a house" is of "house", and the meanings that volunteers record are offered without review. A reviewer could be asked to approve entries too.
+- **Should a hyphen be told from other punctuation?** All of it is one kind of pause. So once "fale-fale" is recorded, "Fale. Fale!" has to be linked to it. Yet Unicode's own hyphens, U+2010 and U+2011, count as letters, so words that they join can't be linked apart. Changing either would need a migration of the stored keys.
 
 ## Rules that must always hold
 1. A sentence that I'm taught with has exactly one entry that I don't know, however often that appears in it. If there is such a sentence, I get one.
@@ -21,7 +27,7 @@
 **Spelling**
 - The case of the letters A to Z doesn't matter, with or without a mark, and nor does whether ā is typed as one character or two.
 - ʻ ʼ ' ‘ ’ ` and ´ are all the glottal stop, wherever they stand. So quote speech with double quotes.
-- A word ends at a space or at common punctuation, including a hyphen. Anything else, such as a digit, is part of it. Invisible characters are refused.
+- A word ends at a space or at common punctuation, including a keyboard's hyphen. Anything else, such as a digit, is part of it. Control characters are refused, and so are those that Unicode calls ignorable, such as a zero-width space.
 - A phrase only spans punctuation where its headword has some, so "faʻa-Sāmoa" can be recorded as one entry.
 
 **Entries**

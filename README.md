@@ -59,7 +59,7 @@ The numbers are those of the rules in NOTES.md.
 - **Lessons (1, 6).** Each sentence that's picked is approved, and has exactly one distinct entry that the learner doesn't know. If there is such a sentence, a lesson is picked, and no entry that could be taught instead opens more reading.
 - **Links (3).** When links are accepted, each word of the sentence is in exactly one of them, and has the same key as that word of its entry. Headwords that spell the sentence in order are always matched to it. The check for a split phrase finds just the places where several links together spell it.
 - **Marks (4).** Splitting a text leaves every letter, long vowel mark and glottal stop in its word. Two texts get the same key just when they have the same pauses and the same words, mark for mark, once they're in Unicode's decomposed form. A stored key splits back into the keys of its words.
-- **Gaps (7).** The reachable entries are just those that a beginner ends up knowing by taking lessons until none is left. The gaps are the rest of the dictionary, in order of how much they open. A gap's `need` is `review` just when a waiting sentence would teach it, and `nearest` is then such a sentence. It's `sentence` just when approving everything that waits wouldn't reach it. A gap has a `nearest` just when an approved or waiting sentence uses it. None of those has fewer blockers, and its own are listed exactly.
+- **Gaps (7).** The reachable entries are just those that a beginner ends up knowing by taking lessons until none is left. The gaps are the rest of the dictionary, in order of how much they open. A gap's `need` is `review` just when approving one waiting sentence would teach it from the reachable entries, and `nearest` is then such a sentence. It's `sentence` just when approving everything that waits wouldn't reach it. A gap has a `nearest` just when an approved or waiting sentence uses it. None of those has fewer blockers, and its own are listed exactly.
 
 The proofs stop at those functions. The SQL that feeds them and the replies that are made from their answers are only tested, and so are Unicode's decomposition and the full lists of spaces, punctuation and apostrophes. That no word decomposes to nothing, a space or a comma is checked on every call, and tested for every character.
 
@@ -81,4 +81,4 @@ The rules about approvals, phrases and answers check changes, and didn't look at
 
 src/model.tests runs generated actions on the server, and compares its lessons, reading lists, known entries and gaps with a plain model's. src/database.tests breaks each of the database's rules on purpose, and checks that its keys and split phrases agree with the server's.
 
-test/course.py checks the built server's lessons and gaps on a larger course, and sends the largest requests. With 10,000 entries and 50,000 sentences, no request took over 0.5 s. Each lesson and each page of gaps reads the whole course, so their time grows with it.
+test/course.py checks the built server's lessons and gaps on a larger course, and sends the largest requests. With 10,000 entries and 50,000 sentences, no request took over 0.7 s. Each lesson and each page of gaps reads the whole course, and each question the whole dictionary, so their time grows with it. Recording a phrase that 30,000 sentences split took over 3 s.
