@@ -1,7 +1,7 @@
 import keys
 import tasks
 import server/scenarios
-import ./scene { answer, ask, choices, column, join, learn, with_server }
+import ./scene { answer, ask, choices, column, correct, join, learn, with_server }
 
 with scenarios
 with Keys, keys.KeyChecks = scene.test_keys()
@@ -99,5 +99,45 @@ test "the right meaning isn't offered as a wrong one too, with its long vowel ty
     country = team.entry("Sāmoa", "Sāmoa")
     (_, _) = (team.entry("atunuʻu", "Sa\u{304}moa"), team.entry("ioe", "yes"))
     expect choices(ask(lea, country)).sorted() == ["Sāmoa", "yes"]
+  })
+}
+
+test "correcting a meaning ends the unanswered questions about it, and leaves the answered ones" {
+  with_server(() => {
+    (team, lea, manu) = (scene.team(), join("lea", "learner"), join("manu", "learner"))
+    (tama, _) = (team.entry("tama", "father"), team.entry("tamā", "boy"))
+    (answered, open) = (ask(lea, tama), ask(manu, tama))
+    marked = answer(lea, answered, "father")
+    expect correct(team.reviewer, tama, "boy").status() == 200
+
+    for choice in ["0", "1", "null", "2"] {
+      refused = manu.post("/questions/{open.int_at("id")}/answer", "\{\"choice\":{choice}}")
+      expect refused.status() == 409 and refused.text_at("code") == "outdated"
+    }
+
+    expect manu.get("/known").int_at("items.size") == 0
+    expect answer(lea, answered, "father").body == marked.body
+    expect column(lea.get("/known"), "headword") == ["tama"]
+
+    fresh = ask(manu, tama)
+    expect choices(fresh) == ["boy"] and answer(manu, fresh, "boy").json_at("is_right") == "true"
+    expect column(manu.get("/known"), "headword") == ["tama"]
+  })
+}
+
+test "a correction ends no question about another entry, and none if the meaning is the same" {
+  with_server(() => {
+    (team, lea) = (scene.team(), join("lea", "learner"))
+    (fale, sau) = (team.entry("fale", "house"), team.entry("sau", "come"))
+    before = (ask(lea, fale), ask(lea, sau))
+    expect correct(team.reviewer, fale, "House").status() == 200
+    expect answer(lea, before.0, "house").status() == 200
+    expect answer(lea, before.1, "come").status() == 200
+
+    again = (ask(lea, fale), ask(lea, sau))
+    expect correct(team.reviewer, fale, "building").status() == 200
+    expect answer(lea, again.0, "come").status() == 409
+    expect answer(lea, again.1, "come").status() == 200
+    expect column(lea.get("/known"), "headword") == ["fale", "sau"]
   })
 }

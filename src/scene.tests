@@ -42,6 +42,10 @@ pub fn Team.entry(self, headword: Str, meaning: Str) -> Int {
   post_entry(@volunteer, headword, meaning).int_at("id")
 }
 
+pub fn correct(by: TestClient, id: Int, meaning: Str) -> Reply {
+  by.put("/entries/{id}/meaning", json.object().put("meaning", meaning).finish())
+}
+
 data LinkBody is Json { entry_id: Int, usage: Text = "everyday" }
 
 pub fn sentence_body(text: Str, entries: [Int], translation: Str? = none) -> json.Writer {
