@@ -2,7 +2,7 @@
 import keys
 import tasks
 import server/scenarios
-import ./scene { ask, choices, join, post_entry, with_server }
+import ./scene { answer, ask, choices, correct, join, post_entry, with_server }
 
 with scenarios
 with Keys, keys.KeyChecks = scene.test_keys()
@@ -63,5 +63,34 @@ test "of two ways to type a sense that are sent at once, one is recorded" {
     meanings = [Sense.long.typed(:as_is), Sense.long.typed(:decomposed)]
     statuses = tasks.map_index(2, i => post_entry(volunteer, "upu", meanings[i]).status())
     expect statuses.sorted() == [201, 409]
+  })
+}
+
+test "an answer counts just when its entry has kept one sense since the question" (
+  drawn: Drawn,
+  asked_at: u8,
+) {
+  with_server(() => {
+    (team, lea) = (scene.team(), join("lea", "learner"))
+    meanings = drawn.map(((sense, typing)) => sense.typed(typing))
+    (id, _) = (team.entry("upu", meanings[0]), team.entry("ioe", "yes"))
+    at = Int(asked_at) % drawn.size
+    for meaning in meanings[1..at + 1] {
+      expect correct(team.reviewer, id, meaning).status() == 200
+    }
+
+    // Each would change what its learner knows.
+    manu = join("manu", "learner")
+    scene.learn(manu, id)
+    questions = (ask(lea, id), ask(manu, id))
+    for meaning in meanings[at + 1..] { expect correct(team.reviewer, id, meaning).status() == 200 }
+
+    counts = drawn[at..].all(each => each.0 == drawn[at].0)
+    for reply in [answer(lea, questions.0, meanings[at]), answer(manu, questions.1, "yes")] {
+      expect if counts { reply.status() == 200 } else { reply.text_at("code") == "outdated" }
+    }
+
+    expect lea.get("/known").int_at("items.size") == if counts { 1 } else { 0 }
+    expect manu.get("/known").int_at("items.size") == if counts { 0 } else { 1 }
   })
 }

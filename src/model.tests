@@ -8,7 +8,7 @@ import ./scene { Team, column, join, post_entry, with_server }
 with scenarios
 with Keys, keys.KeyChecks = scene.test_keys()
 
-// An entry's meaning is its name here. The phrase is only recorded by an action, so it's the
+// An entry's meaning begins as its name. The phrase is only recorded by an action, so it's the
 // newest.
 table Word | headword: Str {
   the      | "le"
@@ -37,6 +37,17 @@ fn Wording.words(self) -> List<Word> {
   }
 }
 
+// The first two are one meaning.
+type Gloss = first_given | capitals | other
+
+fn Word.glossed(self, gloss: Gloss) -> Text {
+  match gloss {
+    :first_given => @name
+    :capitals => @name.upper_ascii()
+    :other => "{@name}s"
+  }
+}
+
 type Slot = first | second | third
 type Learner = lea | manu
 
@@ -47,6 +58,7 @@ type Action =
   | send_back(Slot)
   | remove(Slot)
   | record_phrase(by_reviewer: Bool)
+  | correct(Word, Gloss)
   | ask(Learner, Word)
   | answer(Learner, Word, is_right: Bool)
   | quiz(Learner, Word, is_right: Bool)
@@ -56,12 +68,13 @@ type Actions = List<Action> where it.size <= 12
 
 type Status = pending | approved | returned
 data Sentence { id: Int, wording: Wording, revision: Int, status: Status }
-data Question { asked: Reply, was_right: Bool? }
+data Question { asked: Reply, meaning: Text, was_right: Bool? = none, is_ended: Bool = false }
 
 type Model {
   team: Team,
   learners: List<TestClient>,
   ids: Map<Word, Int>,
+  glosses: Map<Word, Gloss> = Map(),
   sentences: Map<Slot, Sentence> = Map(),
   questions: Map<(Learner, Word), Question> = Map(),
   latest_was_right: Map<(Learner, Word), Bool> = Map(),
@@ -89,9 +102,10 @@ fn Model.act(edit self, action: Action) {
       expect @team.volunteer.delete("/sentences/{sentence.id}").status() == 204
     }
     :record_phrase(by_reviewer) => @record_phrase(by_reviewer)
+    :correct(word, gloss) => @correct(word, gloss)
     :ask(learner, word) => if @ids.get(word) is some(id) {
       asked = scene.ask(@learners[Int(learner)], id)
-      @questions[(learner, word)] = Question { asked, was_right: none }
+      @questions[(learner, word)] = Question { asked, meaning: @meaning(word) }
     }
     :answer(learner, word, is_right) => @answer(learner, word, is_right)
     :quiz(learner, word, is_right) => {
@@ -142,13 +156,26 @@ fn Model.record_phrase(edit self, by_reviewer: Bool) {
   }
 }
 
+fn Model.correct(edit self, word: Word, gloss: Gloss) {
+  id = @ids.get(word) else return
+  expect scene.correct(@team.reviewer, id, word.glossed(gloss)).status() == 200
+  is_same = @meaning(word).equals_no_case_ascii(word.glossed(gloss))
+  @glosses[word] = gloss
+  for learner in Learner.all {
+    edit question = @questions.get((learner, word)) else continue
+    if not is_same and question.was_right is none { question.is_ended = true }
+  }
+}
+
 fn Model.answer(edit self, learner: Learner, word: Word, is_right: Bool) {
   edit question = @questions.get((learner, word)) else return
   offered = scene.choices(question.asked)
-  chosen = offered.first_where(meaning => (meaning == word.name) == is_right)
+  chosen = offered.first_where(meaning => (meaning == question.meaning) == is_right)
     else panic("three entries give a right choice and a wrong one")
   reply = scene.answer(@learners[Int(learner)], question.asked, chosen)
-  if question.was_right == some(not is_right) {
+  if question.is_ended {
+    expect reply.text_at("code") == "outdated"
+  } else if question.was_right == some(not is_right) {
     expect reply.text_at("code") == "answered"
   } else {
     expect reply.json_at("is_right") == "{is_right}"
@@ -183,12 +210,14 @@ fn Model.next_word(self, known: [Word]) -> Word? {
   teachable.sorted_by(word => -@opens(word, known)).first()
 }
 
-fn meanings(words: [Word]) -> List<Text> { words.map(word => copy word.name) }
+fn Model.meaning(self, word: Word) -> Text { word.glossed(@glosses.get(word) else :first_given) }
+
+fn Model.meanings(self, words: [Word]) -> List<Text> { words.map(word => @meaning(word)) }
 
 fn Model.check_learner(self, learner: Learner) {
   client = @learners[Int(learner)]
   known = Word.all.filter(word => @latest_was_right.get((learner, word)) == some(true))
-  expect column(client.get("/known"), "meaning") == meanings(known)
+  expect column(client.get("/known"), "meaning") == @meanings(known)
 
   readable = @with_status(:approved).filter(each => each.new_words(known).is_empty())
   expect column(client.get("/reading"), "text") == readable.map(each => copy each.wording.text)
@@ -199,13 +228,13 @@ fn Model.check_learner(self, learner: Learner) {
     return
   }
 
-  expect reply.text_at("lesson.entry.meaning") == word.name
+  expect reply.text_at("lesson.entry.meaning") == @meaning(word)
   expect reply.int_at("lesson.opens") == @opens(word, known)
   taught = @teaching(word, known).sorted_by(each => each.wording.words().size)
   expect column(reply, "id", "lesson.sentences") == taught.map(each => "{each.id}")
   for i, each in taught {
     expect reply.text_at("lesson.sentences.{i}.text") == each.wording.text
-    expect column(reply, "meaning", "lesson.sentences.{i}.links") == meanings(each.wording.words())
+    expect column(reply, "meaning", "lesson.sentences.{i}.links") == @meanings(each.wording.words())
   }
 }
 
@@ -224,11 +253,12 @@ fn Model.need(self, word: Word, reached: [Word]) -> Text {
 fn Model.check_gaps(self) {
   var reached = List<Word>()
   while @next_word(reached) is some(word) { reached.push(word) }
-  expect column(@team.volunteer.get("/reachable"), "meaning").sorted() == meanings(reached).sorted()
+  expect column(@team.volunteer.get("/reachable"), "meaning").sorted()
+    == @meanings(reached).sorted()
 
   gaps = @ids.keys().filter(word => not reached.has(word)).sorted_by(word => -@opens(word, reached))
   reply = @team.volunteer.get("/gaps")
-  expect column(reply, "entry.meaning") == meanings(gaps) and reply.int_at("total") == gaps.size
+  expect column(reply, "entry.meaning") == @meanings(gaps) and reply.int_at("total") == gaps.size
   for i, word in gaps {
     expect reply.int_at("items.{i}.opens") == @opens(word, reached)
     expect reply.text_at("items.{i}.need") == @need(word, reached)
@@ -246,7 +276,7 @@ fn Model.check_gaps(self) {
     expect reply.json_at("items.{i}.nearest.is_approved") == "{nearest.status == :approved}"
     blockers = nearest.new_words(reached).filter(other => other != word)
     expect column(reply, "meaning", "items.{i}.nearest.blockers").sorted()
-      == meanings(blockers).sorted()
+      == @meanings(blockers).sorted()
   }
 }
 
@@ -291,5 +321,24 @@ test "the server agrees with the model as a phrase is recorded in a course that'
     :send_back(:first),
     :write(:first, :repeated),
     :remove(:third),
+  ])
+}
+
+test "the server agrees with the model as meanings are corrected under open questions" {
+  play([
+    :publish(:first, :pair),
+    :quiz(:lea, :the, true),
+    :ask(:lea, :father),
+    :ask(:manu, :the),
+    :correct(:the, :other),
+    :correct(:father, :capitals),
+    :answer(:lea, :the, true),
+    :answer(:lea, :the, false),
+    :answer(:lea, :father, true),
+    :ask(:lea, :the),
+    :correct(:the, :first_given),
+    :answer(:lea, :the, false),
+    :answer(:manu, :the, true),
+    :quiz(:manu, :the, true),
   ])
 }
