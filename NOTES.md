@@ -1,7 +1,6 @@
 # Notes
 
 ## Open questions about the spec
-- **Should correcting a meaning end the open questions about it?** We say no, so picking the old meaning still makes the entry known.
 - **Can a wrong choice be a synonym of the right one?** It can, as "a house" is of "house", and the meanings that volunteers record are offered without review. A reviewer could be asked to approve entries too.
 
 ## Rules that must always hold
@@ -15,6 +14,7 @@
 8. Once my token is replaced or my role lowered, I can't use it, even in a request that I'd begun to send.
 9. A reviewer's objection is kept for as long as its sentence is.
 10. Recording a phrase takes no approved sentence from learners unless a reviewer has agreed to that.
+11. What I know never changes by a question whose right choice is no longer the entry's meaning.
 
 ## Other rules
 **Spelling**
@@ -31,7 +31,8 @@
 - Meanings are the same if they differ only in case, spacing, invisible characters, or how a mark or an apostrophe is typed.
 - A link's words are spelled as its entry's headword is. So a plural form, a name or a number needs an entry of its own.
 - A headword can't be changed. Removing an entry also removes it from what learners know.
-- Correcting a meaning leaves its sentences approved. A question that was already asked keeps its choices.
+- Correcting a meaning leaves its sentences approved, and what learners know as it is. Unless it's the same meaning, it ends the entry's unanswered questions for good, even if it's corrected back. Any answer to one gets 409 `outdated`.
+- A question that's answered, or that's about another entry, keeps its choices through a correction.
 
 **Sentences**
 - A sentence is sent with all of its links. One with the same words and pauses as another is refused if its translation is typed just the same.

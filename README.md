@@ -32,7 +32,7 @@ Send a token as `Authorization: Bearer …`. A reviewer may do all that a volunt
 |-|-|-|
 | Anyone with an account | `GET /lesson` | The next `entry`, how many sentences it `opens`, and up to five `sentences` that teach it. `lesson` is null if there's none |
 | | `POST /questions` `{entry_id}` | Asks what an entry means, with `choices` |
-| | `POST /questions/:id/answer` `{choice}` | Marks the answer. `choice` counts from 0, and null is "I don't know" |
+| | `POST /questions/:id/answer` `{choice}` | Marks the answer. `choice` counts from 0, and null is "I don't know". If the meaning has been corrected since the question, it's refused as `outdated` |
 | | `GET /known`, `GET /reading` | The entries that you know, and the sentences that you can read in full |
 | | `GET /entries`, `GET /entries/:id` | The dictionary. `?spelled=` finds a headword, and `?in_text=` the entries that a sentence could be linked to |
 | Volunteer | `POST /entries` `{headword, meaning}` | Records a word or a phrase |
@@ -68,12 +68,14 @@ The proofs stop at those functions. The SQL that feeds them and the replies that
 - **Links (3).** A sentence has links, and they spell all of it. No approved sentence splits a recorded phrase. If an approval races a new phrase, that relies on both being serializable, as all of this server's transactions are.
 - **Keys (3, 4).** The key that's stored for a sentence or a headword is that of its text. This is exact for characters up to U+036F once decomposed, which covers Samoan's letters and marks. Of other scripts it only checks where they stand, since Postgres may know an older Unicode.
 - **Answers (5).** An entry only becomes known by that learner's right answer about it, and is only forgotten by their wrong one or by its removal. An answer isn't saved without its effect, and a question is answered once.
+- **Corrections (11).** No answer is saved once the server has counted a correction of its entry since the question.
 
 The rules about approvals, phrases and answers check changes, and didn't look at the rows that were stored before them.
 
 **Only tested:**
 - That the account which is recorded for an answer or an approval is the caller's, and who may do what, including after losing a token or a role (8).
 - That an approval is of the revision which the reviewer read, and that new links make a new revision.
+- That each correction to another meaning is counted, and that a question which was outdated before they were counted is refused too (11).
 - That texts come back as they were typed, including the words that each link shows.
 - That a pending sentence splits no phrase, and that the routes accept every valid request.
 - Telling when two meanings are the same, choosing a question's choices, the reading list, how ties are broken, paging, and requests that race.

@@ -272,5 +272,20 @@ pub Migrations is db.Schema {
       "sentence",
       "old.status <> 'returned' or new.status = 'returned' or new.revision > old.revision",
     ).ignorable(),
+    // An entry's `meaning_revision` goes up when it comes to mean something else. A question has
+    // the one that it was asked at, and can't be answered at any other.
+    db.step(
+      "add_entry_meaning_revision",
+      "alter table entry add meaning_revision bigint not null default 1",
+    ),
+    db.step(
+      "add_question_meaning_revision",
+      "alter table question add meaning_revision bigint not null default 1",
+    ),
+    db_rules.on_update(
+      "question_is_current",
+      "question",
+      "old.meaning_revision = (select meaning_revision from entry where id = old.entry_id)",
+    ),
   ]
 }

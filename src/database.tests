@@ -368,6 +368,21 @@ test "a question is answered once, as it was asked" {
   })
 }
 
+test "no answer is saved once its entry's meaning has been corrected" {
+  with_server(() => {
+    (team, lea) = (scene.team(), join("lea", "learner"))
+    tama = team.entry("tama", "father")
+    _ = ask(lea, tama)
+    expect scene.correct(team.reviewer, tama, "boy").status() == 200
+    for revision in [1, 2] {
+      expect_breaks(
+        "question_is_current",
+        "update question set is_answered = true, meaning_revision = {revision}",
+      )
+    }
+  })
+}
+
 // A course as the first 11 steps stored it, before the rules about phrases, answers and approvals.
 const older_course: Sql = """
   insert into account (name, role) values ('lea', 'learner');
@@ -388,5 +403,14 @@ test "a course that was stored before the newer rules is still served" {
     expect column(lea.get("/reading"), "text") == ["‘Ai!"]
     expect lea.post("/questions/1/answer", `{"choice":null}`).status() == 200
     expect lea.get("/lesson").text_at("lesson.entry.headword") == "’Ai"
+  })
+}
+
+test "a stored question is outdated by a correction that was made before revisions were counted" {
+  corrected: Sql = "update entry set meaning = 'food'"
+  test_db.run(main.main, Migrations.steps[..11], inserts: [older_course, corrected], () => {
+    lea = scene.with_token("lea", scene.admin().post("/accounts/2/token", "").text_at("token"))
+    expect lea.post("/questions/1/answer", `{"choice":null}`).text_at("code") == "outdated"
+    expect column(lea.get("/known"), "meaning") == ["food"]
   })
 }

@@ -6,6 +6,7 @@ import unicode
 import server/db { Page, Tx }
 import server/http { Created }
 import server/owned
+import server/row
 import server/verbs { Verbs }
 import ./access { Learner, Reviewer, Volunteer }
 import ./links
@@ -91,9 +92,14 @@ fn duplicate() -> error.Error {
 
 data NewMeaning is Json { meaning: Meaning }
 
+// A new `meaning_revision` ends the entry's unanswered questions.
 fn correct_meaning(reviewer: Reviewer, edit tx: Tx, id: Int, new: NewMeaning) -> Entry {
-  entry = error.found(tx.execute_one<Entry>("""
-    update {access.entries_to_correct(reviewer)} set meaning = {unicode.trim(new.meaning)}
+  rows = access.entries_to_correct(reviewer)
+  before = error.found(tx.find_for_update<Entry>(rows, id))
+  step = if spelling.is_same_meaning(before.meaning, new.meaning) { 0 } else { 1 }
+  entry = row.required(tx.execute_one<Entry>("""
+    update {rows}
+    set meaning = {unicode.trim(new.meaning)}, meaning_revision = meaning_revision + {step}
     where id = {id} returning *
     """))
   check_is_new_sense(edit tx, entry)

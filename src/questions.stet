@@ -20,29 +20,31 @@ pub fn add_routes(edit router: http.Router<access.Login>) {
 
 const wrong_choices = 3
 
+data Subject is Row { id: Int, headword: Text, meaning: Text, meaning_revision: Int }
+
 data NewQuestion is Json { entry_id: Int }
 data Asked is Json { id: Int, entry_id: Int, headword: Text, choices: List<Text> }
 
 // This replaces the learner's last question about the entry, so an old one can't undo a newer one.
 fn ask_question(learner: Learner, edit tx: Tx, new: NewQuestion) -> Created<Asked> {
-  entry = error.found(tx.find<Entry>(access.entries(), new.entry_id))
-  var choices = wrong_meanings(edit tx, entry)
+  entry = error.found(tx.find<Subject>(access.entries(), new.entry_id))
+  var choices = wrong_meanings(edit tx, entry.headword)
   right_choice = Random.below(choices.size + 1)
   choices.insert(right_choice, entry.meaning)
 
   questions = access.own_questions(learner)
   tx.execute("delete from {questions} where entry_id = {entry.id}")
   id = row.required(tx.execute_one<Int>("""
-    insert into {questions} (entry_id, choices, right_choice)
-    values ({entry.id}, {choices}::text[], {right_choice}) returning id
+    insert into {questions} (entry_id, meaning_revision, choices, right_choice)
+    values ({entry.id}, {entry.meaning_revision}, {choices}::text[], {right_choice}) returning id
     """))
   Created(Asked { id, entry_id: entry.id, headword: entry.headword, choices })
 }
 
 // Another sense of the same spelling would be a right answer too, so nothing that reads like one of
 // those is offered.
-fn wrong_meanings(edit tx: Tx, entry: Entry) -> List<Text> {
-  senses = dictionary.senses(edit tx, entry.headword)
+fn wrong_meanings(edit tx: Tx, headword: Str) -> List<Text> {
+  senses = dictionary.senses(edit tx, headword)
   var taken = Set.of(senses.map(sense => spelling.meaning_key(sense.meaning)))
   var chosen = List<Text>()
   for meaning in tx.all<Text>("select meaning from {access.entries()} order by random()") {
@@ -56,10 +58,19 @@ fn wrong_meanings(edit tx: Tx, entry: Entry) -> List<Text> {
 data Question is Row {
   id: Int,
   entry_id: Int,
+  meaning_revision: Int,
   choices: List<Text>,
   right_choice: Int,
   is_answered: Bool,
   choice: Int?,
+}
+
+// The revision tells of a correction even if it has been undone. The meanings tell of one that was
+// made before revisions were counted.
+fn Question.is_outdated(self, edit tx: Tx) -> Bool {
+  entry = row.required(tx.find<Subject>(access.entries(), @entry_id))
+  entry.meaning_revision != @meaning_revision
+    or not spelling.is_same_meaning(entry.meaning, @choices[@right_choice])
 }
 
 // `choice` has to be sent, and null means "I don't know".
@@ -70,6 +81,10 @@ fn answer_question(learner: Learner, edit tx: Tx, id: Int, answer: Answer) -> Ma
   choice = error.check_field("choice", answer.choice, "is needed")
   questions = access.own_questions(learner)
   question = error.found(tx.find_for_update<Question>(questions, id))
+  if not question.is_answered and question.is_outdated(edit tx) {
+    fail error.conflict("the entry's meaning was corrected, so ask again", code: "outdated")
+  }
+
   if choice is some(index) and not (0 <= index < question.choices.size) {
     fail error.with_field(error.bad_request("isn't one of the choices"), "choice")
   }

@@ -141,3 +141,19 @@ test "a correction ends no question about another entry, and none if the meaning
     expect column(lea.get("/known"), "headword") == ["fale", "sau"]
   })
 }
+
+test "an answer that races a correction counts in full, or not at all" {
+  with_server(() => {
+    (team, lea) = (scene.team(), join("lea", "learner"))
+    tama = team.entry("tama", "father")
+    question = ask(lea, tama)
+    replies = tasks.map_index(2, i => {
+      if i == 0 { correct(team.reviewer, tama, "boy") } else { answer(lea, question, "father") }
+    })
+
+    expect replies[0].status() == 200
+    is_known = lea.get("/known").int_at("items.size") == 1
+    expect replies[1].status() == if is_known { 200 } else { 409 }
+    expect answer(lea, question, "father").body == replies[1].body
+  })
+}

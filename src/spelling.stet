@@ -242,6 +242,8 @@ pub fn meaning_key(meaning: Str) -> Text {
   key_of_word(shown).words().list().join(" ")
 }
 
+pub fn is_same_meaning(a: Str, b: Str) -> Bool { meaning_key(a) == meaning_key(b) }
+
 // An invisible character would make two words that look the same differ.
 pub fn is_visible(text: Str) -> Bool {
   text.char_list().all(c => unicode.category(c) != :control and not unicode.is_default_ignorable(c))
