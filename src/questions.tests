@@ -157,3 +157,21 @@ test "an answer that races a correction counts in full, or not at all" {
     expect answer(lea, question, "father").body == replies[1].body
   })
 }
+
+test "no wrong choice is near the right one" {
+  with_server(() => {
+    (team, lea) = (scene.team(), join("lea", "learner"))
+    (fale, maota) = (team.entry("fale", "house"), team.entry("maota", "house (of a chief)"))
+    laoa = team.entry("laoa", "a house")
+    (alu, _) = (team.entry("alu", "to go"), team.entry("ʻai", "to eat"))
+    for _ in 0..8 {
+      expect choices(ask(lea, fale)).sorted() == ["house", "to eat", "to go"]
+      expect choices(ask(lea, laoa)).sorted() == ["a house", "to eat", "to go"]
+    }
+
+    for id in [maota, laoa] { expect team.reviewer.delete("/entries/{id}").status() == 204 }
+    for _ in 0..8 {
+      expect choices(ask(lea, alu)).sorted() == ["house", "to eat", "to go"]
+    }
+  })
+}
