@@ -3,6 +3,7 @@ import keys
 import tasks
 import server/scenarios
 import ./scene { answer, ask, choices, correct, join, post_entry, with_server }
+import ./spelling
 
 with scenarios
 with Keys, keys.KeyChecks = scene.test_keys()
@@ -92,5 +93,76 @@ test "an answer counts just when its entry has kept one sense since the question
 
     expect lea.get("/known").int_at("items.size") == if counts { 1 } else { 0 }
     expect manu.get("/known").int_at("items.size") == if counts { 0 } else { 1 }
+  })
+}
+
+// These are four words. The first two differ by a mark, and the first is a part of the third.
+table Term | text: Str | retyped: Str {
+  child    | "tama"    | "TAMA\u{200b}"
+  father   | "tamā"    | "Tama\u{304}"
+  girl     | "tamaʻi"  | "tama'i"
+  of       | "of"      | "o\u{ad}f"
+}
+
+table Between | text: Str {
+  space       | " "
+  wide_space  | "\u{2003}"
+  comma       | ", "
+  hyphen      | "-"
+  bracket     | " ("
+  invisible   | " \u{200b} "
+}
+
+// Each term, whether it's retyped, and what follows it.
+type Gloss = List<(Term, Bool, Between)> where it.size <= 3
+
+fn written(gloss: Gloss) -> Text {
+  if gloss.is_empty() { return "(?)" }
+  gloss
+    .map(
+      ((
+        term,
+        is_retyped,
+        after,
+      )) => "{if is_retyped { term.retyped } else { term.text }}{after.text}"
+    )
+    .join("")
+}
+
+fn has_every_term(outer: Gloss, inner: Gloss) -> Bool {
+  inner.all(part => outer.any(other => other.0 == part.0))
+}
+
+// Two meanings with no word are written alike, and so are the same.
+fn could_be_right(choice: Gloss, sense: Gloss) -> Bool {
+  if choice.is_empty() or sense.is_empty() { return choice.is_empty() and sense.is_empty() }
+  has_every_term(choice, sense) or has_every_term(sense, choice)
+}
+
+type Glosses = List<Gloss> where it.size <= 7
+
+test "the wrong choices are as many as can be, and none is near a sense of the spelling" (
+  asked: Gloss,
+  second_sense: Gloss?,
+  others: Glosses,
+) {
+  with_server(() => {
+    team = scene.team()
+    entry = post_entry(team.volunteer, "upu", written(asked))
+    var senses = [asked].map(gloss => copy gloss)
+    if second_sense is some(gloss) {
+      if post_entry(team.volunteer, "Upu", written(gloss)).status() == 201 { senses.push(gloss) }
+    }
+
+    var allowed = List<Text>()
+    for i, gloss in others {
+      stored = post_entry(team.volunteer, "upu{i}", written(gloss)).text_at("meaning")
+      if not senses.any(sense => could_be_right(gloss, sense)) { allowed.push(stored) }
+    }
+
+    var wrong = choices(ask(join("lea", "learner"), entry.int_at("id")))
+    _ = wrong.remove(wrong.find(entry.text_at("meaning")) else panic("the right one is offered"))
+    expect wrong.all(choice => allowed.has(choice))
+    expect wrong.size == min(3, Set.of(allowed.map(each => spelling.meaning_key(each))).size)
   })
 }
