@@ -1,7 +1,6 @@
 # Notes
 
 ## Open questions about the spec
-- **Can a wrong choice be a synonym of the right one?** It can, as "a house" is of "house", and the meanings that volunteers record are offered without review. A reviewer could be asked to approve entries too.
 
 ## Rules that must always hold
 1. A sentence that I'm taught with has exactly one entry that I don't know, however often that appears in it. If there is such a sentence, I get one.
@@ -28,7 +27,7 @@
 - An entry needs no approval, so its meaning is shown and offered as a choice as soon as it's recorded.
 - One spelling may have several entries, with different meanings, and each is learned by itself.
 - A recorded phrase is always one entry, even where its words are meant literally. A literal sense can be a second entry with the same spelling.
-- Meanings are the same if they differ only in case, spacing, invisible characters, or how a mark or an apostrophe is typed.
+- Meanings are the same if they differ only in case, spacing, invisible characters, or how a mark or an apostrophe is typed. Near meanings may be recorded.
 - A link's words are spelled as its entry's headword is. So a plural form, a name or a number needs an entry of its own.
 - A headword can't be changed. Removing an entry also removes it from what learners know.
 - Correcting a meaning leaves its sentences approved, and what learners know as it is. Unless it's the same meaning, it ends the entry's unanswered questions for good, even if it's corrected back. Any answer to one gets 409 `outdated`.
@@ -52,7 +51,7 @@
 - A question asks for an entry's meaning, with up to four choices, and the latest answer decides. So a lucky guess counts, until the learner is asked again.
 - Seeing a lesson changes nothing. A right answer makes an entry known, and any other makes it unknown, whichever usage it was met in.
 - A learner may be asked about any entry, so someone who has some Samoan can skip ahead. Nothing stops them from looking the answer up.
-- The wrong choices are other entries' meanings, but never one of the same spelling's, nor one twice. A very small dictionary gives fewer than four choices.
+- The wrong choices are other entries' meanings, but never the same as one of that spelling's or near it (README.md), nor one twice. They may be near each other. There are only fewer than four choices if the dictionary has no more to offer.
 - A new question about an entry replaces that learner's last. Sending the same answer again changes nothing, and a different one is refused.
 - Ids count up, so a question's id shows how many have been asked in all, though not of whom or about what.
 - An entry opens the approved sentences that it makes fully readable, and those that it leaves with one new entry. Each counts once, and we look no further ahead.

@@ -50,6 +50,8 @@ Send a token as `Authorization: Bearer …`. A reviewer may do all that a volunt
 
 Each gap has its `entry`, how many approved sentences it `opens` (most first), and a `need`. That's `review` if a pending sentence would teach it now, `other_reviews` if it's reached once pending sentences that teach other entries are approved, and `sentence` if it stays a gap whatever is approved. If a sentence already uses it, `nearest` names the closest one, and the other unreached entries that block it.
 
+A wrong choice is never near any meaning of the spelling that's asked about. Two meanings are near if every word of one is among the words of the other, as with "house" and "a house". Words end where a sentence's do, and are compared as meanings are, and a meaning with no word is near none. That rule doesn't find other synonyms, so "house" can still be offered beside "home" or "houses", and "a house" beside "the house".
+
 A list has up to 100 `items`, or `?limit=`. For more, pass its `next` as `?after=`, except that /gaps and /reachable have a `total` and take `?offset=`. A refusal has an `error`, and often a `code` or a `field`.
 
 ## What's proved, and what's tested
@@ -60,6 +62,7 @@ The numbers are those of the rules in NOTES.md.
 - **Links (3).** When links are accepted, each word of the sentence is in exactly one of them, and has the same key as that word of its entry. Headwords that spell the sentence in order are always matched to it. The check for a split phrase finds just the places where several links together spell it.
 - **Marks (4).** Splitting a text leaves every letter, long vowel mark and glottal stop in its word. Two texts get the same key just when they have the same pauses and the same words, mark for mark, once they're in Unicode's decomposed form. A stored key splits back into the keys of its words.
 - **Gaps (7).** The reachable entries are just those that a beginner ends up knowing by taking lessons until none is left. The gaps are the rest of the dictionary, in order of how much they open. A gap's `need` is `review` just when approving one waiting sentence would teach it from the reachable entries, and `nearest` is then such a sentence. It's `sentence` just when approving everything that waits wouldn't reach it. A gap has a `nearest` just when an approved or waiting sentence uses it. None of those has fewer blockers, and its own are listed exactly.
+- **Choices.** Each wrong choice is one of the meanings that were looked through, and is neither the same as nor near any of the spelling's. No two are the same. There are three, unless no other meaning would do.
 
 The proofs stop at those functions. The SQL that feeds them and the replies that are made from their answers are only tested, and so are Unicode's decomposition and the full lists of spaces, punctuation and apostrophes. That no word decomposes to nothing, a space or a comma is checked on every call, and tested for every character.
 
@@ -78,7 +81,7 @@ The rules about approvals, phrases and answers check changes, and didn't look at
 - That each correction to another meaning is counted, and that a question which was outdated before they were counted is refused too (11).
 - That texts come back as they were typed, including the words that each link shows.
 - That a pending sentence splits no phrase, and that the routes accept every valid request.
-- Telling when two meanings are the same, choosing a question's choices, the reading list, how ties are broken, paging, and requests that race.
+- Telling when two meanings are the same, finding a meaning's words, the reading list, how ties are broken, paging, and requests that race.
 - That no reply tells anyone else how a learner answered, or tells a learner of a sentence that's waiting.
 
 src/model.tests runs generated actions on the server, and compares its lessons, reading lists, known entries and gaps with a plain model's. src/database.tests breaks each of the database's rules on purpose, and checks that its keys and split phrases agree with the server's.

@@ -27,10 +27,10 @@ fn add_routes(edit router: http.Router<access.Login>) {
   dictionary.add_routes(edit router)
   sentences.add_routes(edit router)
   reviews.add_routes(edit router)
-  questions.add_routes(edit router)
 
-  // These go over the whole course.
+  // These go over the whole course, or the whole dictionary.
   router.with(http.Options { cpu: 2s }, group => {
+    questions.add_routes(edit group)
     lessons.add_routes(edit group)
     gaps.add_routes(edit group)
   })

@@ -9,6 +9,7 @@ import server/owned
 import server/row
 import server/verbs { Verbs }
 import ./access { Learner }
+import ./choices { pick_wrong }
 import ./dictionary { Entry }
 import ./spelling
 
@@ -17,8 +18,6 @@ pub fn add_routes(edit router: http.Router<access.Login>) {
   router.change("POST /questions/:id/answer", answer_question)
   router.query("GET /known", list_known)
 }
-
-const wrong_choices = 3
 
 data Subject is Row { id: Int, headword: Text, meaning: Text, meaning_revision: Int }
 
@@ -44,15 +43,10 @@ fn ask_question(learner: Learner, edit tx: Tx, new: NewQuestion) -> Created<Aske
 // Another sense of the same spelling would be a right answer too, so nothing that reads like one of
 // those is offered.
 fn wrong_meanings(edit tx: Tx, headword: Str) -> List<Text> {
-  senses = dictionary.senses(edit tx, headword)
-  var taken = Set.of(senses.map(sense => spelling.meaning_key(sense.meaning)))
-  var chosen = List<Text>()
-  for meaning in tx.all<Text>("select meaning from {access.entries()} order by random()") {
-    if taken.add(spelling.meaning_key(meaning)) { chosen.push(meaning) }
-    if chosen.size == wrong_choices { break }
-  }
-
-  chosen
+  pick_wrong(
+    dictionary.senses(edit tx, headword).map(sense => sense.meaning),
+    tx.all<Text>("select meaning from {access.entries()} order by random()"),
+  )
 }
 
 data Question is Row {

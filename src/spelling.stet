@@ -244,6 +244,14 @@ pub fn meaning_key(meaning: Str) -> Text {
 
 pub fn is_same_meaning(a: Str, b: Str) -> Bool { meaning_key(a) == meaning_key(b) }
 
+// A meaning's words end where a sentence's do, and each is compared as a meaning is. So one that's
+// all invisible is no word.
+pub fn meaning_words(meaning: Str) -> Set<Text> {
+  chars = meaning.char_list()
+  found = word_spans(chars).map(((from, to)) => meaning_key(Text.from_chars(chars[from..to])))
+  Set.of(found.filter(word => not word.is_empty()))
+}
+
 // An invisible character would make two words that look the same differ.
 pub fn is_visible(text: Str) -> Bool {
   text.char_list().all(c => unicode.category(c) != :control and not unicode.is_default_ignorable(c))
