@@ -54,12 +54,20 @@ pub fn sentence_body(text: Str, entries: [Int], translation: Str? = none) -> jso
   json.object().put("text", text).put("translation", english).put("links", links)
 }
 
-pub fn post_sentence(by: TestClient, text: Str, entries: [Int]) -> Reply {
-  by.post("/sentences", sentence_body(text, entries).finish())
+pub fn post_sentence(by: TestClient, text: Str, entries: [Int], translation: Str? = none) -> Reply {
+  by.post("/sentences", sentence_body(text, entries, translation).finish())
 }
 
-pub fn revise(by: TestClient, id: Int, text: Str, entries: [Int], revision: Int = 1) -> Reply {
-  by.put("/sentences/{id}", sentence_body(text, entries).put("revision", revision).finish())
+pub fn revise(
+  by: TestClient,
+  id: Int,
+  text: Str,
+  entries: [Int],
+  revision: Int = 1,
+  translation: Str? = none,
+) -> Reply {
+  body = sentence_body(text, entries, translation).put("revision", revision)
+  by.put("/sentences/{id}", body.finish())
 }
 
 pub fn approve(by: TestClient, id: Int, revision: Int = 1) -> Reply {
