@@ -34,7 +34,7 @@
 - A question that's answered, or that's about another entry, keeps its choices through a correction.
 
 **Sentences**
-- A sentence is sent with all of its links. One with the same words and pauses as another is refused if its translation is typed just the same.
+- A sentence is sent with all of its links. One with the same words and pauses as another is refused if its translation is the same too, compared as meanings are. That goes for a revision as well. Duplicates that were already stored stay.
 - Links that split a recorded phrase are refused. Where two phrases overlap, either may be linked.
 - Recording a phrase returns the sentences that split it. If any of those is approved, a volunteer gets 403, and a reviewer gets 409 `splits_approved` with their number, unless the request has `"return_approved": true`. A duplicate is refused as a duplicate first.
 - Removing a phrase doesn't restore the sentences that it returned. Each has to be sent and approved again.

@@ -81,7 +81,7 @@ The rules about approvals, phrases and answers check changes, and didn't look at
 - That each correction to another meaning is counted, and that a question which was outdated before they were counted is refused too (11).
 - That texts come back as they were typed, including the words that each link shows.
 - That a pending sentence splits no phrase, and that the routes accept every valid request.
-- Telling when two meanings are the same, finding a meaning's words, the reading list, how ties are broken, paging, and requests that race.
+- Telling when two meanings or two translations are the same, finding a meaning's words, the reading list, how ties are broken, paging, and requests that race.
 - That no reply tells anyone else how a learner answered, or tells a learner of a sentence that's waiting.
 
 src/model.tests runs generated actions on the server, and compares its lessons, reading lists, known entries and gaps with a plain model's. src/database.tests breaks each of the database's rules on purpose, and checks that its keys and split phrases agree with the server's.

@@ -414,3 +414,19 @@ test "a stored question is outdated by a correction that was made before revisio
     expect column(lea.get("/known"), "meaning") == ["food"]
   })
 }
+
+test "sentences that were stored with one translation, typed in two ways, both stay" {
+  twin: Sql = """
+    with added as (
+      insert into sentence (author_id, text, spelling, translation)
+      values (1, '‘Ai!', 'ʻai', 'eat! ') returning id)
+    insert into link select id, 0, 1, '‘Ai', 'everyday' from added
+    """
+  test_db.run(main.main, Migrations.steps[..11], inserts: [older_course, twin], () => {
+    reviewer = join("rosa", "reviewer")
+    for id in [1, 2] { expect scene.approve(reviewer, id).status() == 200 }
+    expect column(reviewer.get("/sentences"), "translation") == ["Eat!", "eat! "]
+    expect scene.revise(reviewer, 2, "‘Ai!", [1], translation: "eat! ").status() == 409
+    expect scene.revise(reviewer, 2, "‘Ai!", [1], translation: "Eat up!").status() == 200
+  })
+}

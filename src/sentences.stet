@@ -94,14 +94,25 @@ type Translation = Text
 data NewSentence is Json { text: Samoan, translation: Translation, links: List<NewLink> }
 
 fn add_sentence(volunteer: Volunteer, edit tx: Tx, new: NewSentence) -> Created<Linked> {
-  sentence = tx.execute_one<Sentence>("""
+  check_is_new(edit tx, access.all_sentences(volunteer), new.text, new.translation)
+  sentence = row.required(tx.execute_one<Sentence>("""
     insert into {access.sentences_to_write(volunteer)} (author_id, text, spelling, translation)
     values ({volunteer.id}, {new.text}, {spelling.key(new.text)}, {new.translation})
-    on conflict do nothing returning *
-    """)
-    else fail error.conflict("that sentence is already recorded", code: "duplicate")
+    returning *
+    """))
   links.save(edit tx, volunteer, sentence.id, new.text, new.links)
   Created(with_links(edit tx, sentence))
+}
+
+// The unique index only refuses a translation that's typed just as another is. It also finds the
+// rows here, by its `md5(spelling)`.
+fn check_is_new(edit tx: Tx, others: sql.Rows<access.Sentences>, text: Str, translation: Str) {
+  key = spelling.meaning_key(translation)
+  found =
+    tx.all<Text>("select translation from {others} where md5(spelling) = md5({spelling.key(text)})")
+  if found.any(other => spelling.meaning_key(other) == key) {
+    fail error.conflict("that sentence is already recorded", code: "duplicate")
+  }
 }
 
 data Revision is Json {
@@ -115,6 +126,8 @@ data Revision is Json {
 fn revise_sentence(volunteer: Volunteer, edit tx: Tx, id: Int, new: Revision) -> Linked {
   rows = access.sentences_to_write(volunteer)
   error.found(tx.find_for_update<Sentence>(rows, id)).check_revision(new.revision)
+  others = access.all_sentences(volunteer).where("id <> {id}")
+  check_is_new(edit tx, others, new.text, new.translation)
 
   sentence = row.required(tx.execute_one<Sentence>("""
     update {rows}
