@@ -88,3 +88,23 @@ test "a meaning isn't recorded twice for one spelling, with its long vowel typed
     expect column(team.volunteer.get("/entries"), "meaning") == ["Sa\u{304}moa", "Samoa"]
   })
 }
+
+test "a headword or a sentence can't have a pasted hyphen or a braille blank" {
+  with_server(() => {
+    team = scene.team()
+    (custom, _) = (team.entry("faʻa-Sāmoa", "the Samoan way"), team.entry("fale", "house"))
+    for (headword, meaning, advice) in [
+      ("faʻa\u{2010}Sāmoa", "the Samoan way", "type a keyboard's hyphen"),
+      ("faʻa\u{2011}Sāmoa", "the Samoan way", "type a keyboard's hyphen"),
+      ("fale\u{2800}", "house", "remove"),
+    ] {
+      refused = post_entry(team.volunteer, headword, meaning)
+      expect refused.status() == 400 and refused.text_at("field") == "headword"
+      expect refused.text_at("error").contains(advice)
+    }
+
+    refused = scene.post_sentence(team.volunteer, "Faʻa\u{2011}Sāmoa.", [custom])
+    expect refused.status() == 400 and refused.text_at("field") == "text"
+    expect scene.post_sentence(team.volunteer, "Faʻa-Sāmoa.", [custom]).status() == 201
+  })
+}
