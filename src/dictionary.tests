@@ -1,7 +1,7 @@
 import json
 import keys
 import server/scenarios
-import ./scene { admin, column, join, post_entry, with_server }
+import ./scene { admin, column, join, post_entry, post_sentence, with_server }
 
 with scenarios
 with Keys, keys.KeyChecks = scene.test_keys()
@@ -103,8 +103,41 @@ test "a headword or a sentence can't have a pasted hyphen or a braille blank" {
       expect refused.text_at("error").contains(advice)
     }
 
-    refused = scene.post_sentence(team.volunteer, "Faʻa\u{2011}Sāmoa.", [custom])
+    refused = post_sentence(team.volunteer, "Faʻa\u{2011}Sāmoa.", [custom])
     expect refused.status() == 400 and refused.text_at("field") == "text"
-    expect scene.post_sentence(team.volunteer, "Faʻa-Sāmoa.", [custom]).status() == 201
+    expect post_sentence(team.volunteer, "Faʻa-Sāmoa.", [custom]).status() == 201
+  })
+}
+
+// What a pasted text may have in place of a keyboard's hyphen, or where nothing seems to be.
+const hyphens: List<Text> = ["-", "\u{2010}", "\u{2011}", "–", "-\u{ad}"]
+const blanks: List<Text> = ["", " ", "\u{a0}", "\u{200b}", "\u{2800}", "\u{3164}", "\u{feff}"]
+
+test "a text that looks like a recorded one is that one, or is refused, wherever it's sent" {
+  with_server(() => {
+    (team, hyphen) = (scene.team(), each(hyphens))
+    custom = [team.entry("faʻa-Sāmoa", "the Samoan way")]
+    _ = post_sentence(team.volunteer, "faʻa-Sāmoa", custom, "One.")
+    other = team.pending("faʻa-Sāmoa", custom)
+    for blank in blanks {
+      for text in [
+        "{blank}faʻa{hyphen}Sāmoa",
+        "faʻa{blank}{hyphen}Sāmoa",
+        "faʻa{hyphen}Sāmoa{blank}",
+      ] {
+        is_allowed = ["-", "–"].has(hyphen) and ["", " ", "\u{a0}"].has(blank)
+        for (field, reply) in [
+          ("headword", post_entry(team.volunteer, text, "the Samoan way")),
+          ("text", post_sentence(team.volunteer, text, custom, "One.")),
+          ("text", scene.revise(team.volunteer, other, text, custom, translation: "One.")),
+        ] {
+          if is_allowed {
+            expect reply.text_at("code") == "duplicate"
+          } else {
+            expect reply.status() == 400 and reply.text_at("field") == field
+          }
+        }
+      }
+    }
   })
 }
