@@ -20,6 +20,7 @@
 - The case of the letters A to Z doesn't matter, with or without a mark, and nor does whether ā is typed as one character or two.
 - ʻ ʼ ' ‘ ’ ` and ´ are all the glottal stop, wherever they stand. So quote speech with double quotes.
 - A word ends at a space or at common punctuation, including a keyboard's hyphen. Anything else, such as a digit, is part of it. Control characters are refused, and so are those that Unicode calls ignorable, such as a zero-width space.
+- A headword or a sentence's text can't be sent with U+2010 or U+2011, which look like a keyboard's hyphen, or with U+2800, which looks like nothing. Stored text that has one can still be read, looked up and approved, but no new sentence or revision can be linked to such an entry.
 - A phrase only spans punctuation where its headword has some, so "faʻa-Sāmoa" can be recorded as one entry.
 - All punctuation is one kind of pause. So once "fale-fale" is recorded, "Fale. Fale!" has to be linked to it.
 

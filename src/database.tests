@@ -430,3 +430,23 @@ test "sentences that were stored with one translation, typed in two ways, both s
     expect scene.revise(reviewer, 2, "‘Ai!", [1], translation: "Eat up!").status() == 200
   })
 }
+
+test "text that was stored with a pasted hyphen can still be found, approved and read" {
+  pasted: Sql = """
+    insert into entry (headword, spelling, meaning) values ('a\u{2011}e', 'a\u{2011}e', 'something');
+    with added as (
+      insert into sentence (author_id, text, spelling, translation)
+      values (1, 'A\u{2011}e.', 'a\u{2011}e', 'Something.') returning id)
+    insert into link select id, 0, 1, 'A\u{2011}e', 'everyday' from added
+    """
+  test_db.run(main.main, Migrations.steps[..11], inserts: [pasted], () => {
+    (reviewer, word) = (join("rosa", "reviewer"), "a\u{2011}e")
+    for filter in ["spelled", "in_text"] {
+      expect column(reviewer.get("/entries?{filter}={word.percent_encode()}"), "headword") == [word]
+    }
+
+    expect scene.approve(reviewer, 1).status() == 200
+    learn(reviewer, 1)
+    expect column(reviewer.get("/reading"), "text") == ["A\u{2011}e."]
+  })
+}

@@ -64,7 +64,11 @@ fn show_entry(_: Learner, edit tx: Tx, id: Int) -> Entry {
   error.found(tx.find<Entry>(access.entries(), id))
 }
 
-data NewEntry is Json { headword: Headword, meaning: Meaning }
+type NewHeadword = Headword
+  where not spelling.has_lookalike(it),
+    "type a keyboard's hyphen (-) for U+2010 or U+2011, and remove any U+2800"
+
+data NewEntry is Json { headword: NewHeadword, meaning: Meaning }
 
 fn add_entry(volunteer: Volunteer, edit tx: Tx, new: NewEntry) -> Created<Entry> {
   entry = tx.execute_one<Entry>("""

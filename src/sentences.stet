@@ -87,11 +87,15 @@ pub type Samoan = Text
   where it.char_count() <= 1000 and spelling.is_wording(it),
     "needs a word, at most 1000 characters, and none that are invisible"
 
+type NewSamoan = Samoan
+  where not spelling.has_lookalike(it),
+    "type a keyboard's hyphen (-) for U+2010 or U+2011, and remove any U+2800"
+
 type Translation = Text
   where it.char_count() <= 2000 and not unicode.trim(it).is_empty(),
     "can't be blank, or over 2000 characters"
 
-data NewSentence is Json { text: Samoan, translation: Translation, links: List<NewLink> }
+data NewSentence is Json { text: NewSamoan, translation: Translation, links: List<NewLink> }
 
 fn add_sentence(volunteer: Volunteer, edit tx: Tx, new: NewSentence) -> Created<Linked> {
   check_is_new(edit tx, access.all_sentences(volunteer), new.text, new.translation)
@@ -117,7 +121,7 @@ fn check_is_new(edit tx: Tx, others: sql.Rows<access.Sentences>, text: Str, tran
 
 data Revision is Json {
   revision: Int,
-  text: Samoan,
+  text: NewSamoan,
   translation: Translation,
   links: List<NewLink>,
 }

@@ -263,3 +263,9 @@ pub fn is_wording(text: Str) -> Bool {
 
   is_visible(text) and not word_spans(text.char_list()).is_empty()
 }
+
+// These would be part of a word, though they look like a keyboard's hyphen or like nothing. Text
+// that was stored with one can still be looked up, so `is_wording` allows them.
+pub fn has_lookalike(text: Str) -> Bool {
+  text.char_list().any(c => c is '\u{2010}' | '\u{2011}' | '\u{2800}')
+}
