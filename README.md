@@ -42,11 +42,13 @@ Send a token as `Authorization: Bearer …`. A reviewer may do all that a volunt
 | | `GET /gaps` | The entries that a beginner can't reach (below) |
 | | `GET /reachable` | The entries that they can, to build new sentences from |
 | Reviewer | `POST /sentences/:id/approve` `{revision}` | Approves the revision that you read |
-| | `POST /sentences/:id/return` `{revision, note}` | Sends it back to its author, even if it was approved |
+| | `POST /sentences/:id/return` `{revision, note}` | Sends it back to its author, even if it was approved, and adds to its `objections` |
 | | `PUT /entries/:id/meaning` `{meaning}`, `DELETE /entries/:id` | Corrects an entry, or removes one that no sentence uses |
 | Admin | `GET /accounts`, `POST /accounts` `{name, role}` | Lists accounts, or adds one and shows its `token`. A role is `learner`, `volunteer`, `reviewer` or `admin` |
 | | `PUT /accounts/:id/role` `{role}`, `POST /accounts/:id/token` | Changes a role, or replaces a token |
 | No token | `GET /healthz` | Says that the server is up |
+
+Wherever a sentence is shown with its `status`, it has `objections`: a `{revision, reviewer_id, note}` for each that a reviewer has made, oldest first.
 
 Each gap has its `entry`, how many approved sentences it `opens` (most first), and a `need`. That's `review` if a pending sentence would teach it now, `other_reviews` if it's reached once pending sentences that teach other entries are approved, and `sentence` if it stays a gap whatever is approved. If a sentence already uses it, `nearest` names the closest one, and the other unreached entries that block it.
 
@@ -71,6 +73,7 @@ The proofs stop at those functions. The SQL that feeds them and the replies that
 - **Links (3).** A sentence has links, and they spell all of it. No approved sentence splits a recorded phrase. If an approval races a new phrase, that relies on both being serializable, as all of this server's transactions are.
 - **Keys (3, 4).** The key that's stored for a sentence or a headword is that of its text. This is exact for characters up to U+036F once decomposed, which covers Samoan's letters and marks. Of other scripts it only checks where they stand, since Postgres may know an older Unicode.
 - **Answers (5).** An entry only becomes known by that learner's right answer about it, and is only forgotten by their wrong one or by its removal. An answer isn't saved without its effect, and a question is answered once.
+- **Objections (9).** A sentence is only recorded as returned by a reviewer if it has that objection. An objection never changes, and only goes when its sentence does.
 - **Corrections (11).** No answer is saved once the server has counted a correction of its entry since the question.
 
 The rules about approvals, phrases and answers check changes, and didn't look at the rows that were stored before them.
@@ -79,11 +82,12 @@ The rules about approvals, phrases and answers check changes, and didn't look at
 - That the account which is recorded for an answer or an approval is the caller's, and who may do what, including after losing a token or a role (8).
 - That an approval is of the revision which the reviewer read, and that new links make a new revision.
 - That each correction to another meaning is counted, and that a question which was outdated before they were counted is refused too (11).
+- That objections are shown, in order, and not to learners, and that stored notes became objections (9).
 - That texts come back as they were typed, including the words that each link shows.
 - That a pending sentence splits no phrase, and that the routes accept every valid request.
 - Telling when two meanings or two translations are the same, finding a meaning's words, the reading list, how ties are broken, paging, and requests that race.
 - That no reply tells anyone else how a learner answered, or tells a learner of a sentence that's waiting.
 
-src/model.tests runs generated actions on the server, and compares its lessons, reading lists, known entries and gaps with a plain model's. src/database.tests breaks each of the database's rules on purpose, and checks that its keys and split phrases agree with the server's.
+src/model.tests runs generated actions on the server, and compares its lessons, reading lists, known entries, gaps and objections with a plain model's. src/database.tests breaks each of the database's rules on purpose, and checks that its keys and split phrases agree with the server's.
 
 test/course.py checks the built server's lessons and gaps on a larger course, and sends the largest requests. With 10,000 entries and 50,000 sentences, no request took over 0.7 s. Each lesson and each page of gaps reads the whole course, and each question the whole dictionary, so their time grows with it. Recording a phrase that 30,000 sentences split took over 3 s.

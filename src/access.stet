@@ -98,6 +98,8 @@ pub Reviewer is verbs.Caller<Login> {
   }
 }
 
+pub fn Reviewer.as_volunteer(self) -> Volunteer { Volunteer { id: @id, is_reviewer: true } }
+
 pub check Admin { staff: Staff<Login> }
 
 pub Admin is verbs.Caller<Login> {
@@ -173,6 +175,16 @@ pub fn links() -> sql.Rows<Links> { Links.rows().read_only() }
 
 // package.stet lets only links.stet call this, which checks the links against their sentence.
 pub fn links_to_write(_: Volunteer) -> sql.Writable<Links, sql.Everyone> { Links.rows() }
+
+pub type Objections {}
+Objections is tables.Shared { name = "objection" }
+
+// A learner is never shown these.
+pub fn objections(_: Volunteer) -> sql.Rows<Objections> { Objections.rows().read_only() }
+
+pub fn objections_to_add(reviewer: Reviewer) -> sql.Writable<Objections, sql.Everyone> {
+  Objections.rows().restrict_to("reviewer_id = {reviewer.id}")
+}
 
 // A learner sees only their own progress.
 pub type Questions {}

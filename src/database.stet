@@ -287,5 +287,44 @@ pub Migrations is db.Schema {
       "question",
       "old.meaning_revision = (select meaning_revision from entry where id = old.entry_id)",
     ),
+    // A note can be too long for an index, so that has its hash.
+    db.step(
+      "create_objection",
+      """
+        create table objection (
+          id bigserial primary key,
+          sentence_id bigint not null references sentence on delete cascade,
+          revision bigint not null,
+          reviewer_id bigint not null references account,
+          note text not null);
+        create unique index objection_is_new on objection (sentence_id, revision, reviewer_id, md5(note))
+        """,
+    ),
+    db_rules.on_update("objection_is_final", "objection", "false"),
+    db_rules.on_delete(
+      "objection_is_kept",
+      "objection",
+      "not exists (select 1 from sentence where id = old.sentence_id)",
+    ),
+    // A sentence that a phrase returned has a note, but no reviewer.
+    db_rules.on_update(
+      "return_is_recorded",
+      "sentence",
+      """
+        new.status <> 'returned' or new.reviewer_id is null or exists (
+          select 1 from objection where sentence_id = new.id and revision = new.revision
+            and reviewer_id = new.reviewer_id and note = new.note)
+        """,
+    ),
+    // This follows the rule, so that it can't miss a note from an older build that's still serving.
+    db.step(
+      "fill_objection",
+      """
+        insert into objection (sentence_id, revision, reviewer_id, note)
+        select id, revision, reviewer_id, note from sentence
+        where reviewer_id is not null and note is not null
+        on conflict do nothing
+        """,
+    ),
   ]
 }

@@ -87,6 +87,25 @@ test "a returned sentence stays returned until it's revised" {
   })
 }
 
+test "a reviewer's objection is recorded, and kept for as long as its sentence" {
+  with_server(() => {
+    team = scene.team()
+    id = team.pending("Ioe.", [team.entry("ioe", "yes")])
+    expect_breaks(
+      "return_is_recorded",
+      "update sentence set status = 'returned', reviewer_id = 3, note = 'Rude'",
+    )
+
+    expect scene.send_back(team.reviewer, id).status() == 200
+    expect_breaks("return_is_recorded", "update sentence set note = 'Rude'")
+    expect_breaks("return_is_recorded", "update sentence set reviewer_id = 1")
+    expect_breaks("objection_is_final", "update objection set note = 'Fine'")
+    expect_breaks("objection_is_kept", "delete from objection")
+    expect refusal("delete from sentence") is none
+    expect test_db.rows("select * from objection").is_empty()
+  })
+}
+
 test "no sentence is left without some or all of its links" {
   with_server(() => {
     team = scene.team()
@@ -448,5 +467,24 @@ test "text that was stored with a pasted hyphen can still be found, approved and
     expect scene.approve(reviewer, 1).status() == 200
     learn(reviewer, 1)
     expect column(reviewer.get("/reading"), "text") == ["A\u{2011}e."]
+  })
+}
+
+test "a stored note becomes its sentence's first objection, if a reviewer wrote it" {
+  reviewed: Sql = """
+    with added as (
+      insert into sentence (author_id, text, spelling, translation, revision)
+      select 1, '‘Ai!', 'ʻai', unnest(array['Eat up!', 'Have some!', 'Tuck in!']), 3 returning id)
+    insert into link select id, 0, 1, '‘Ai', 'everyday' from added;
+    update sentence set status = 'returned', reviewer_id = 1, note = 'Rude' where id = 2;
+    update sentence set status = 'returned', note = 'Entry 2 now records a phrase.' where id = 3;
+    update sentence set status = 'approved', reviewer_id = 1 where id = 4
+    """
+  test_db.run(main.main, Migrations.steps[..11], inserts: [older_course, reviewed], () => {
+    reviewer = join("rosa", "reviewer")
+    listed = reviewer.get("/sentences")
+    expect List.filled_by(4, i => listed.json_at("items.{i}.objections"))
+      == ["[]", `[{"revision":3,"reviewer_id":1,"note":"Rude"}]`, "[]", "[]"]
+    expect column(scene.send_back(reviewer, 2, 3, "Odd"), "note", "objections") == ["Rude", "Odd"]
   })
 }

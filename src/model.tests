@@ -50,12 +50,14 @@ fn Word.glossed(self, gloss: Gloss) -> Text {
 
 type Slot = first | second | third
 type Learner = lea | manu
+type Reviewer = rosa | tasi
+type Note = rude | odd
 
 type Action =
   | write(Slot, Wording)
   | publish(Slot, Wording)
   | approve(Slot)
-  | send_back(Slot)
+  | send_back(Slot, Reviewer, Note)
   | remove(Slot)
   | record_phrase(by_reviewer: Bool)
   | correct(Word, Gloss)
@@ -68,14 +70,17 @@ type Actions = List<Action> where it.size <= 12
 
 type Status = pending | approved | returned
 data Sentence { id: Int, wording: Wording, revision: Int, status: Status }
+data Objection { sentence_id: Int, revision: Int, by: Reviewer, note: Note }
 data Question { asked: Reply, meaning: Text, was_right: Bool? = none, is_ended: Bool = false }
 
 type Model {
   team: Team,
+  reviewers: List<TestClient>,
   learners: List<TestClient>,
   ids: Map<Word, Int>,
   glosses: Map<Word, Gloss> = Map(),
   sentences: Map<Slot, Sentence> = Map(),
+  objections: List<Objection> = [],
   questions: Map<(Learner, Word), Question> = Map(),
   latest_was_right: Map<(Learner, Word), Bool> = Map(),
 }
@@ -94,9 +99,11 @@ fn Model.act(edit self, action: Action) {
       expect status == if sentence.status == :returned { 409 } else { 200 }
       if status == 200 { sentence.status = :approved }
     }
-    :send_back(slot) => if edit @sentences.get(slot) is some(sentence) {
-      expect scene.send_back(@team.reviewer, sentence.id, sentence.revision).status() == 200
+    :send_back(slot, by, note) => if edit @sentences.get(slot) is some(sentence) {
+      (id, revision) = (sentence.id, sentence.revision)
+      expect scene.send_back(@reviewers[Int(by)], id, revision, note.name).status() == 200
       sentence.status = :returned
+      @objections.push_unique(Objection { sentence_id: id, revision, by, note })
     }
     :remove(slot) => if @sentences.swap_remove(slot) is some(sentence) {
       expect @team.volunteer.delete("/sentences/{sentence.id}").status() == 204
@@ -280,15 +287,38 @@ fn Model.check_gaps(self) {
   }
 }
 
+fn Model.check_sentences(self) {
+  reply = @team.volunteer.get("/sentences")
+  sentences = @sentences.values().sorted_by(each => each.id)
+  expect column(reply, "status") == sentences.map(each => copy each.status.name)
+  for i, sentence in sentences {
+    (kept, list) =
+      (@objections.filter(each => each.sentence_id == sentence.id), "items.{i}.objections")
+    expect column(reply, "revision", list) == kept.map(each => "{each.revision}")
+    expect column(reply, "note", list) == kept.map(each => copy each.note.name)
+
+    // The reviewers' accounts follow the admin's and the volunteer's.
+    expect column(reply, "reviewer_id", list) == kept.map(each => "{Int(each.by) + 3}")
+  }
+}
+
 fn play(actions: [Action]) {
   with_server(() => {
     team = scene.team()
     ids = Map.of([Word.the, :child, :father], word => (word, team.entry(word.headword, word.name)))
-    var model = Model { team, learners: Learner.all.map(each => join(each.name, "learner")), ids }
+    reviewers: List<TestClient> = [team.reviewer, join("tasi", "reviewer")]
+    var model = Model {
+      team,
+      reviewers,
+      learners: Learner.all.map(each => join(each.name, "learner")),
+      ids,
+    }
+
     for action in actions {
       model.act(action)
       for learner in Learner.all { model.check_learner(learner) }
       model.check_gaps()
+      model.check_sentences()
     }
   })
 }
@@ -318,7 +348,7 @@ test "the server agrees with the model as a phrase is recorded in a course that'
     :answer(:manu, :father, true),
     :quiz(:lea, :phrase, true),
     :answer(:lea, :father, false),
-    :send_back(:first),
+    :send_back(:first, :rosa, :rude),
     :write(:first, :repeated),
     :remove(:third),
   ])
@@ -340,5 +370,23 @@ test "the server agrees with the model as meanings are corrected under open ques
     :answer(:lea, :the, false),
     :answer(:manu, :the, true),
     :quiz(:manu, :the, true),
+  ])
+}
+
+test "the server agrees with the model as objections gather" {
+  play([
+    :publish(:first, :lone),
+    :write(:second, :split),
+    :send_back(:second, :tasi, :rude),
+    :send_back(:first, :rosa, :odd),
+    :send_back(:second, :rosa, :rude),
+    :send_back(:second, :tasi, :odd),
+    :send_back(:second, :tasi, :rude),
+    :write(:second, :split),
+    :record_phrase(true),
+    :send_back(:second, :tasi, :rude),
+    :publish(:second, :whole),
+    :remove(:first),
+    :write(:first, :lone),
   ])
 }

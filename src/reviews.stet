@@ -6,6 +6,7 @@ import server/db { Tx }
 import server/http
 import server/verbs { Verbs }
 import ./access { Reviewer }
+import ./objections
 import ./sentences { Linked, Sentence }
 
 pub fn add_routes(edit router: http.Router<access.Login>) {
@@ -27,17 +28,17 @@ fn approve_sentence(reviewer: Reviewer, edit tx: Tx, id: Int, approval: Approval
 
   approved = Sentence { ..copy sentence, status: :approved, reviewer_id: reviewer.id }
   tx.save(rows, sentence, approved)
-  sentences.with_links(edit tx, approved)
+  sentences.describe(edit tx, reviewer.as_volunteer(), approved)
 }
 
 type Note = Text
   where it.char_count() <= 2000 and not unicode.trim(it).is_empty(),
     "can't be blank, or over 2000 characters"
 
-data Objection is Json { revision: Int, note: Note }
+data NewObjection is Json { revision: Int, note: Note }
 
 // This also takes back an approval.
-fn return_sentence(reviewer: Reviewer, edit tx: Tx, id: Int, objection: Objection) -> Linked {
+fn return_sentence(reviewer: Reviewer, edit tx: Tx, id: Int, objection: NewObjection) -> Linked {
   rows = access.sentences_to_review(reviewer)
   sentence = error.found(tx.find_for_update<Sentence>(rows, id))
   sentence.check_revision(objection.revision)
@@ -50,5 +51,6 @@ fn return_sentence(reviewer: Reviewer, edit tx: Tx, id: Int, objection: Objectio
   }
 
   tx.save(rows, sentence, returned)
-  sentences.with_links(edit tx, returned)
+  objections.add(edit tx, reviewer, id, sentence.revision, objection.note)
+  sentences.describe(edit tx, reviewer.as_volunteer(), returned)
 }

@@ -1,6 +1,6 @@
 import keys
 import tasks
-import server/scenarios
+import server/scenarios { kill, start }
 import ./scene { admin, approve, column, join, revise, send_back, with_server }
 
 with scenarios
@@ -55,7 +55,8 @@ test "a revised sentence needs a new approval, of the new revision" {
     expect approve(team.reviewer, id, revision: 1).status() == 409
 
     expect send_back(team.reviewer, id, revision: 2).status() == 200
-    expect not revise(team.volunteer, id, "Leai!", [no], revision: 2).contains("Nobody says")
+    again = revise(team.volunteer, id, "Leai!", [no], revision: 2)
+    expect not again.body.replace(again.json_at("objections"), "").contains("Nobody says")
     expect approve(team.reviewer, id, revision: 3).text_at("status") == "approved"
   })
 }
@@ -71,5 +72,59 @@ test "an approval that races a revision doesn't cover the new words" {
 
     found = team.volunteer.get("/sentences/{id}")
     expect found.text_at("text") == "Leai." and found.text_at("status") == "pending"
+  })
+}
+
+test "objections outlast revision, approval and a restart, and learners see none" {
+  with_server(() => {
+    (team, other, lea) = (scene.team(), join("tasi", "reviewer"), join("lea", "learner"))
+    sau = team.entry("sau", "come")
+    sent = scene.post_sentence(team.volunteer, "Sau, sau!", [sau, sau])
+    id = sent.int_at("id")
+    expect sent.json_at("objections") == "[]"
+
+    for _ in 0..2 {
+      expect send_back(team.reviewer, id, note: "Rude to a chief").int_at("objections.size") == 1
+    }
+
+    both = `[{"revision":1,"reviewer_id":3,"note":"Rude to a chief"},`
+      + `{"revision":1,"reviewer_id":4,"note":"Drop the comma"}]`
+    returned = send_back(other, id, note: "Drop the comma")
+    expect returned.json_at("objections") == both and returned.text_at("note") == "Drop the comma"
+    expect revise(team.volunteer, id, "Sau, sau!", [sau, sau]).json_at("objections") == both
+
+    approved = approve(other, id, revision: 2)
+    expect approved.text_at("status") == "approved" and approved.json_at("objections") == both
+    expect not approved.body.replace(both, "").contains("note")
+
+    kill()
+    start([])
+    expect team.volunteer.get("/sentences/{id}").body == approved.body
+    expect team.volunteer.get("/sentences").json_at("items.0") == approved.body
+
+    lesson = lea.get("/lesson")
+    scene.learn(lea, sau)
+    for shown in [lesson, lea.get("/reading")] {
+      expect shown.contains("Sau, sau!")
+      expect not ["objections", "Rude", "Drop"].any(part => shown.contains(part))
+    }
+
+    expect team.volunteer.delete("/sentences/{id}").status() == 204
+  })
+}
+
+test "objections that are sent at once are each kept once" {
+  with_server(() => {
+    (team, other) = (scene.team(), join("tasi", "reviewer"))
+    id = team.pending("Ioe.", [team.entry("ioe", "yes")])
+    statuses = tasks.map_index(4, i => match i {
+      0 => send_back(other, id, note: "Rude").status()
+      1 => send_back(team.reviewer, id, note: "Odd").status()
+      else => send_back(team.reviewer, id, note: "Rude").status()
+    })
+
+    expect statuses == [200, 200, 200, 200]
+    expect column(other.get("/sentences/{id}"), "note", "objections").sorted()
+      == ["Odd", "Rude", "Rude"]
   })
 }

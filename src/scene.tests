@@ -74,8 +74,13 @@ pub fn approve(by: TestClient, id: Int, revision: Int = 1) -> Reply {
   by.post("/sentences/{id}/approve", json.object().put("revision", revision).finish())
 }
 
-pub fn send_back(by: TestClient, id: Int, revision: Int = 1) -> Reply {
-  body = json.object().put("revision", revision).put("note", "Nobody says this.").finish()
+pub fn send_back(
+  by: TestClient,
+  id: Int,
+  revision: Int = 1,
+  note: Str = "Nobody says this.",
+) -> Reply {
+  body = json.object().put("revision", revision).put("note", note).finish()
   by.post("/sentences/{id}/return", body)
 }
 

@@ -11,6 +11,7 @@ import server/row
 import server/verbs { Verbs }
 import ./access { Volunteer }
 import ./links { Link, NewLink }
+import ./objections { Objection }
 import ./spelling
 
 pub fn add_routes(edit router: http.Router<access.Login>) {
@@ -33,7 +34,7 @@ pub data Sentence is Json, Row {
   status: Status,
   revision: Int,
   reviewer_id: Int?,
-  note: Text?,  // Why it was returned.
+  note: Text?,  // Why it was last returned, until it's revised.
 }
 
 // A request names the revision that its sender saw, so nobody acts on words that they haven't read.
@@ -43,13 +44,25 @@ pub fn Sentence.check_revision(self, seen: Int) {
   }
 }
 
-pub data Linked is Json { sentence: format.Flat<Sentence>, links: List<Link> }
+// A sentence as volunteers and reviewers are shown it.
+pub data Linked is Json {
+  sentence: format.Flat<Sentence>,
+  links: List<Link>,
+  objections: List<Objection>,
+}
 
-pub fn with_links(edit tx: Tx, sentence: Sentence) -> Linked {
-  Linked {
+fn describe_all(edit tx: Tx, volunteer: Volunteer, sentences: [Sentence]) -> List<Linked> {
+  ids = sentences.map(sentence => sentence.id)
+  (linked, objected) = (links.load(edit tx, ids), objections.load(edit tx, volunteer, ids))
+  sentences.map(sentence => Linked {
     sentence: format.Flat(sentence),
-    links: links.load(edit tx, [sentence.id]).of(sentence.id),
-  }
+    links: linked.of(sentence.id),
+    objections: objected.of(sentence.id),
+  })
+}
+
+pub fn describe(edit tx: Tx, volunteer: Volunteer, sentence: Sentence) -> Linked {
+  describe_all(edit tx, volunteer, [sentence])[0]
 }
 
 data Filter is http.Query { status: Status? = none, entry_id: Int? = none }
@@ -69,18 +82,12 @@ fn list_sentences(
   }
 
   page = tx.page<Sentence>(rows, "id", paging.page())
-  found = links.load(edit tx, page.items.map(sentence => sentence.id))
-  items = page.items.map(sentence => Linked {
-    sentence: format.Flat(sentence),
-    links: found.of(sentence.id),
-  })
-
-  Page { items, next: page.next }
+  Page { items: describe_all(edit tx, volunteer, page.items), next: page.next }
 }
 
 fn show_sentence(volunteer: Volunteer, edit tx: Tx, id: Int) -> Linked {
   sentence = error.found(tx.find<Sentence>(access.all_sentences(volunteer), id))
-  with_links(edit tx, sentence)
+  describe(edit tx, volunteer, sentence)
 }
 
 pub type Samoan = Text
@@ -105,7 +112,7 @@ fn add_sentence(volunteer: Volunteer, edit tx: Tx, new: NewSentence) -> Created<
     returning *
     """))
   links.save(edit tx, volunteer, sentence.id, new.text, new.links)
-  Created(with_links(edit tx, sentence))
+  Created(describe(edit tx, volunteer, sentence))
 }
 
 // The unique index only refuses a translation that's typed just as another is. It also finds the
@@ -140,7 +147,7 @@ fn revise_sentence(volunteer: Volunteer, edit tx: Tx, id: Int, new: Revision) ->
     where id = {id} returning *
     """))
   links.save(edit tx, volunteer, id, new.text, new.links)
-  with_links(edit tx, sentence)
+  describe(edit tx, volunteer, sentence)
 }
 
 fn remove_sentence(volunteer: Volunteer, edit tx: Tx, id: Int) {
