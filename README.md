@@ -35,7 +35,7 @@ Send a token as `Authorization: Bearer …`. A reviewer may do all that a volunt
 | | `POST /questions/:id/answer` `{choice}` | Marks the answer. `choice` counts from 0, and null is "I don't know". If the meaning has been corrected since the question, it's refused as `outdated` |
 | | `GET /known`, `GET /reading` | The entries that you know, and the sentences that you can read in full |
 | | `GET /entries`, `GET /entries/:id` | The dictionary. `?spelled=` finds a headword, and `?in_text=` the entries that a sentence could be linked to |
-| Volunteer | `POST /entries` `{headword, meaning}` | Records a word or a phrase |
+| Volunteer | `POST /entries` `{headword, meaning}` | Records a word or a phrase, and returns the sentences that split it. If any is approved, that takes a reviewer, who is refused with `splits_approved` unless they add `"return_approved": true` |
 | | `POST /sentences` `{text, translation, links}` | Contributes a sentence. `links` has an `{entry_id, usage}` for each word or phrase, in order, and `usage` is `everyday` or `respectful` |
 | | `GET /sentences`, `GET /sentences/:id` | All sentences. `?status=` is `pending`, `approved` or `returned`, and `?entry_id=` finds an entry's |
 | | `PUT /sentences/:id` `{revision, text, translation, links}`, `DELETE /sentences/:id` | Revises or removes your own. A reviewer may change anyone's |
@@ -83,6 +83,7 @@ The rules about approvals, phrases and answers check changes, and didn't look at
 - That an approval is of the revision which the reviewer read, and that new links make a new revision.
 - That each correction to another meaning is counted, and that a question which was outdated before they were counted is refused too (11).
 - That objections are shown, in order, and not to learners, and that stored notes became objections (9).
+- That a phrase only returns approved sentences when a reviewer agrees (10).
 - That texts come back as they were typed, including the words that each link shows.
 - That a pending sentence splits no phrase, and that the routes accept every valid request.
 - Telling when two meanings or two translations are the same, finding a meaning's words, the reading list, how ties are broken, paging, and requests that race.

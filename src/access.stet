@@ -159,9 +159,13 @@ pub fn sentences_to_review(_: Reviewer) -> sql.Writable<Sentences, sql.Everyone>
   Sentences.rows()
 }
 
-// The sentences that a phrase may send back, when this volunteer records it.
-pub fn sentences_to_return(volunteer: Volunteer) -> sql.Writable<Sentences, sql.Everyone> {
-  if volunteer.is_reviewer {
+// The sentences that a phrase may send back, when this volunteer records it. Approved ones take a
+// reviewer who has agreed to that.
+pub fn sentences_to_return(
+  volunteer: Volunteer,
+  return_approved: Bool,
+) -> sql.Writable<Sentences, sql.Everyone> {
+  if volunteer.is_reviewer and return_approved {
     Sentences.rows()
   } else {
     Sentences.rows().where("status = 'pending'")

@@ -68,7 +68,7 @@ type NewHeadword = Headword
   where not spelling.has_lookalike(it),
     "type a keyboard's hyphen (-) for U+2010 or U+2011, and remove any U+2800"
 
-data NewEntry is Json { headword: NewHeadword, meaning: Meaning }
+data NewEntry is Json { headword: NewHeadword, meaning: Meaning, return_approved: Bool = false }
 
 fn add_entry(volunteer: Volunteer, edit tx: Tx, new: NewEntry) -> Created<Entry> {
   entry = tx.execute_one<Entry>("""
@@ -78,7 +78,7 @@ fn add_entry(volunteer: Volunteer, edit tx: Tx, new: NewEntry) -> Created<Entry>
     """)
     else fail duplicate()
   check_is_new_sense(edit tx, entry)
-  phrases.return_split_sentences(edit tx, volunteer, entry.id, entry.headword)
+  phrases.return_split_sentences(edit tx, volunteer, entry.id, entry.headword, new.return_approved)
   Created(entry)
 }
 

@@ -1,3 +1,4 @@
+import json
 import keys
 import server/access_test { Customer }
 import server/scenarios { kill, start }
@@ -30,7 +31,9 @@ fn set_up_learner(name: Str) -> Customer {
   number = team.volunteer.get("/entries").int_at("items.size")
   entries = List.filled_by(3, i => {
     word = "upu{number + i}"
-    entry = team.entry(word, "word {number + i}")
+    new = json.object().put("headword", word).put("meaning", "word {number + i}")
+    entry =
+      team.volunteer.post("/entries", new.put("return_approved", i == 0).finish()).int_at("id")
     _ = team.approved(word, [entry])
     entry
   })

@@ -59,7 +59,7 @@ type Action =
   | approve(Slot)
   | send_back(Slot, Reviewer, Note)
   | remove(Slot)
-  | record_phrase(by_reviewer: Bool)
+  | record_phrase(by_reviewer: Bool, agrees: Bool)
   | correct(Word, Gloss)
   | ask(Learner, Word)
   | answer(Learner, Word, is_right: Bool)
@@ -108,7 +108,7 @@ fn Model.act(edit self, action: Action) {
     :remove(slot) => if @sentences.swap_remove(slot) is some(sentence) {
       expect @team.volunteer.delete("/sentences/{sentence.id}").status() == 204
     }
-    :record_phrase(by_reviewer) => @record_phrase(by_reviewer)
+    :record_phrase(by_reviewer, agrees) => @record_phrase(by_reviewer, agrees)
     :correct(word, gloss) => @correct(word, gloss)
     :ask(learner, word) => if @ids.get(word) is some(id) {
       asked = scene.ask(@learners[Int(learner)], id)
@@ -146,13 +146,22 @@ fn Model.write(edit self, slot: Slot, wording: Wording) {
   }
 }
 
-fn Model.record_phrase(edit self, by_reviewer: Bool) {
+fn Model.record_phrase(edit self, by_reviewer: Bool, agrees: Bool) {
   by = if by_reviewer { @team.reviewer } else { @team.volunteer }
-  reply = post_entry(by, Word.phrase.headword, Word.phrase.name)
+  (headword, meaning) = (Word.phrase.headword, @meaning(:phrase))
+  reply = if agrees {
+    scene.insist_on_entry(by, headword, meaning)
+  } else {
+    post_entry(by, headword, meaning)
+  }
+
+  splits_approved = @with_status(:approved).any(each => each.wording == :split)
   if @ids.has(:phrase) {
     expect reply.text_at("code") == "duplicate"
-  } else if not by_reviewer and @with_status(:approved).any(each => each.wording == :split) {
+  } else if splits_approved and not by_reviewer {
     expect reply.text_at("code") == "needs_reviewer"
+  } else if splits_approved and not agrees {
+    expect reply.text_at("code") == "splits_approved"
   } else {
     @ids[:phrase] = reply.int_at("id")
     for slot in Slot.all {
@@ -336,8 +345,10 @@ test "the server agrees with the model as a phrase is recorded in a course that'
     :write(:third, :paused),
     :quiz(:lea, :the, true),
     :quiz(:lea, :child, true),
-    :record_phrase(false),
-    :record_phrase(true),
+    :record_phrase(false, false),
+    :record_phrase(false, true),
+    :record_phrase(true, false),
+    :record_phrase(true, true),
     :approve(:second),
     :write(:second, :split),
     :publish(:second, :whole),
@@ -347,6 +358,8 @@ test "the server agrees with the model as a phrase is recorded in a course that'
     :quiz(:manu, :father, false),
     :answer(:manu, :father, true),
     :quiz(:lea, :phrase, true),
+    :correct(:phrase, :other),
+    :record_phrase(true, false),
     :answer(:lea, :father, false),
     :send_back(:first, :rosa, :rude),
     :write(:first, :repeated),
@@ -383,7 +396,7 @@ test "the server agrees with the model as objections gather" {
     :send_back(:second, :tasi, :odd),
     :send_back(:second, :tasi, :rude),
     :write(:second, :split),
-    :record_phrase(true),
+    :record_phrase(true, false),
     :send_back(:second, :tasi, :rude),
     :publish(:second, :whole),
     :remove(:first),

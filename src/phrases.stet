@@ -11,8 +11,14 @@ import ./spelling
 data Candidate is Row { id: Int, status: Status, spelling: Text, headwords: List<Text> }
 
 // Sends back each sentence that splits the new entry. An approved one is only taken from learners
-// if a reviewer asks, since a volunteer could otherwise empty the course by recording "ʻo le".
-pub fn return_split_sentences(edit tx: Tx, volunteer: Volunteer, entry_id: Int, headword: Str) {
+// if a reviewer agrees, since recording "ʻo le" by mistake could otherwise empty the course.
+pub fn return_split_sentences(
+  edit tx: Tx,
+  volunteer: Volunteer,
+  entry_id: Int,
+  headword: Str,
+  return_approved: Bool,
+) {
   phrase = spelling.keys(headword)
   if phrase.size == 1 { return }
 
@@ -37,9 +43,16 @@ pub fn return_split_sentences(edit tx: Tx, volunteer: Volunteer, entry_id: Int, 
     )
   }
 
+  if approved > 0 and not return_approved {
+    fail error.conflict(
+      "this would return {approved} of the approved sentences. To agree, set return_approved to true",
+      code: "splits_approved",
+    )
+  }
+
   note = "Entry {entry_id} now records a phrase in this sentence. Link its words to it as one."
   tx.execute("""
-    update {access.sentences_to_return(volunteer)}
+    update {access.sentences_to_return(volunteer, return_approved)}
     set status = 'returned', reviewer_id = null, note = {note}
     where id = any({split.map(sentence => sentence.id)})
     """)

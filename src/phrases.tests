@@ -1,7 +1,7 @@
 import keys
 import tasks
 import server/scenarios
-import ./scene { approve, column, post_entry, post_sentence, revise, with_server }
+import ./scene { approve, column, insist_on_entry, post_entry, post_sentence, revise, with_server }
 
 with scenarios
 with Keys, keys.KeyChecks = scene.test_keys()
@@ -31,7 +31,7 @@ test "only a reviewer records a phrase that an approved sentence splits" {
       == "needs_reviewer"
     expect team.volunteer.get("/sentences/{id}").text_at("status") == "approved"
 
-    phrase = post_entry(team.reviewer, "fale ʻaiga", "restaurant").int_at("id")
+    phrase = insist_on_entry(team.reviewer, "fale ʻaiga", "restaurant").int_at("id")
     expect team.volunteer.get("/sentences/{id}").text_at("status") == "returned"
     expect team.volunteer.get("/sentences/{id}").text_at("note").starts_with("Entry {phrase} ")
   })
@@ -49,5 +49,81 @@ test "a sentence that races a new phrase isn't left splitting it" {
     expect statuses[0] == 201
     expected: List<Text> = if statuses[1] == 201 { ["returned"] } else { [] }
     expect column(team.reviewer.get("/sentences"), "status") == expected
+  })
+}
+
+// Two approved sentences and a pending one, each linked word by word.
+fn write_three(team: scene.Team) {
+  (o, le) = (team.entry("ʻo", "it is"), team.entry("le", "the"))
+  _ = team.approved("ʻO le fale.", [o, le, team.entry("fale", "house")])
+  _ = team.approved("ʻO le tama.", [o, le, team.entry("tama", "boy")])
+  _ = team.pending("ʻO le maota.", [o, le, team.entry("maota", "house (of a chief)")])
+}
+
+test "a phrase only returns approved sentences once a reviewer has agreed" {
+  with_server(() => {
+    team = scene.team()
+    write_three(team)
+    before = ["/entries", "/sentences"].map(path => team.volunteer.get(path).body)
+    for warned in [
+      post_entry(team.reviewer, "ʻo le", "the"),
+      team.reviewer.post(
+        "/entries",
+        `{"headword":"ʻo le","meaning":"the","return_approved":false}`,
+      ),
+    ] {
+      expect warned.status() == 409 and warned.text_at("code") == "splits_approved"
+      expect warned.text_at("error").contains(" 2 ")
+    }
+
+    expect post_entry(team.volunteer, "ʻo le", "the").status() == 403
+    expect insist_on_entry(team.volunteer, "ʻo le", "the").status() == 403
+    expect ["/entries", "/sentences"].map(path => team.volunteer.get(path).body) == before
+
+    expect insist_on_entry(team.reviewer, "ʻo le", "the").status() == 201
+    listed = team.volunteer.get("/sentences")
+    expect column(listed, "status") == ["returned", "returned", "returned"]
+    for i in 0..3 { expect listed.json_at("items.{i}.objections") == "[]" }
+    expect post_entry(team.reviewer, "ʻo le", "The").text_at("code") == "duplicate"
+  })
+}
+
+test "a phrase that only pending sentences split needs nobody's agreement" {
+  with_server(() => {
+    team = scene.team()
+    write_three(team)
+    by = each(team.volunteer, team.reviewer)
+    recorded = if each(false, true) {
+      insist_on_entry(by, "le maota", "the house")
+    } else {
+      post_entry(by, "le maota", "the house")
+    }
+
+    expect recorded.status() == 201
+    expect column(team.volunteer.get("/sentences"), "status")
+      == ["approved", "approved", "returned"]
+  })
+}
+
+test "an approval that races a phrase isn't taken back unless the reviewer agreed" {
+  with_server(() => {
+    team = scene.team()
+    id = team.pending("Fale ʻaiga.", [team.entry("fale", "house"), team.entry("ʻaiga", "meal")])
+    later = each(0, 1, 2)  // With 2, neither is held back.
+    replies = tasks.map_index(2, i => {
+      if i == later { scenarios.wait(1ms) }
+      if i == 0 {
+        post_entry(team.reviewer, "fale ʻaiga", "restaurant")
+      } else {
+        approve(team.reviewer, id)
+      }
+    })
+
+    status = team.volunteer.get("/sentences/{id}").text_at("status")
+    if replies[1].status() == 200 {
+      expect replies[0].text_at("code") == "splits_approved" and status == "approved"
+    } else {
+      expect replies[0].status() == 201 and status == "returned"
+    }
   })
 }

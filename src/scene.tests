@@ -38,6 +38,12 @@ pub fn post_entry(by: TestClient, headword: Str, meaning: Str) -> Reply {
   by.post("/entries", json.object().put("headword", headword).put("meaning", meaning).finish())
 }
 
+// Records a phrase, and agrees to its returning approved sentences.
+pub fn insist_on_entry(by: TestClient, headword: Str, meaning: Str) -> Reply {
+  body = json.object().put("headword", headword).put("meaning", meaning)
+  by.post("/entries", body.put("return_approved", true).finish())
+}
+
 pub fn Team.entry(self, headword: Str, meaning: Str) -> Int {
   post_entry(@volunteer, headword, meaning).int_at("id")
 }

@@ -69,8 +69,9 @@ def word(number):
     return text
 
 
-def add_entry(volunteer, headword, meaning):
-    return call(volunteer, "POST", "/entries", {"headword": headword, "meaning": meaning})["id"]
+def add_entry(volunteer, headword, meaning, **more):
+    body = {"headword": headword, "meaning": meaning, **more}
+    return call(volunteer, "POST", "/entries", body)["id"]
 
 
 def add_sentence(volunteer, text, translation, entries):
@@ -166,7 +167,7 @@ def send_largest(volunteer, reviewer):
     assert len(call(learner, "GET", "/reading")["items"]) == 100
 
     add_entry(volunteer, "".join(letters[:100]), "".join(letters[:200]))
-    add_entry(reviewer, " ".join(letters[:50]), "a long phrase")
+    add_entry(reviewer, " ".join(letters[:50]), "a long phrase", return_approved=True)
     assert len(call(volunteer, "GET", "/sentences?status=returned")["items"]) == 100
 
 
