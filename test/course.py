@@ -154,6 +154,11 @@ def send_largest(volunteer, reviewer):
         approve(reviewer, add_sentence(volunteer, text, letter * 2000, ids))
 
     assert len(call(volunteer, "GET", f"/sentences?entry_id={ids[0]}")["items"]) == 100
+    links = [{"entry_id": entry, "usage": "everyday"} for entry in ids]
+    body = {"revision": 1, "text": text, "translation": letters[100] * 2000, "links": links}
+    extra = add_sentence(volunteer, text, letters[101] * 2000, ids)
+    call(volunteer, "PUT", f"/sentences/{extra}", body)
+    call(volunteer, "DELETE", f"/sentences/{extra}")
     assert call(volunteer, "GET", "/entries?in_text=" + urllib.parse.quote(text))["items"]
     total = call(volunteer, "GET", "/gaps")["total"]
     last = call(volunteer, "GET", f"/gaps?offset={total - 100}")["items"]
@@ -168,7 +173,20 @@ def send_largest(volunteer, reviewer):
 
     add_entry(volunteer, "".join(letters[:100]), "".join(letters[:200]))
     add_entry(reviewer, " ".join(letters[:50]), "a long phrase", return_approved=True)
-    assert len(call(volunteer, "GET", "/sentences?status=returned")["items"]) == 100
+    returned = call(volunteer, "GET", "/sentences?status=returned")["items"]
+    assert len(returned) == 100
+
+    for sentence in returned:
+        for letter in letters[:3]:
+            body = {"revision": 1, "note": letter * 2000}
+            call(reviewer, "POST", f"/sentences/{sentence['id']}/return", body)
+    for sentence in call(volunteer, "GET", "/sentences?status=returned")["items"]:
+        assert [each["note"] for each in sentence["objections"]] == [c * 2000 for c in letters[:3]]
+
+    # A spelling with many senses, each of which has as many words as fit.
+    wordy = [add_entry(volunteer, "upu", " ".join(letters[n : n + 100])) for n in range(100)]
+    call(reviewer, "PUT", f"/entries/{wordy[0]}/meaning", {"meaning": " ".join(letters[400:])})
+    assert len(call(learner, "POST", "/questions", {"entry_id": wordy[0]})["choices"]) == 4
 
 
 def main():
