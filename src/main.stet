@@ -25,11 +25,11 @@ fn add_routes(edit router: http.Router<access.Login>) {
   router.ignore_idempotency_keys()
   accounts.add_routes(edit router)
   dictionary.add_routes(edit router)
-  sentences.add_routes(edit router)
   reviews.add_routes(edit router)
 
-  // These go over the whole course, or the whole dictionary.
+  // These go over the whole course, the whole dictionary, or every translation of some words.
   router.with(http.Options { cpu: 2s }, group => {
+    sentences.add_routes(edit group)
     questions.add_routes(edit group)
     lessons.add_routes(edit group)
     gaps.add_routes(edit group)
