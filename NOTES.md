@@ -1,6 +1,10 @@
 # Notes
 
 ## Open questions about the spec
+- **May an author remove a sentence that has objections?** We say yes, and its objections go with it. So if they then send the same words as a new sentence, its reviewer sees none. We could leave that removal to reviewers.
+- **Should other look-alikes be refused?** Only U+2010, U+2011 and U+2800 are. Dashes such as U+2012, U+2212 and U+FF0D still count as letters, so a word that's pasted with one can get a second entry.
+- **May a stored duplicate be sent again as it stands?** We say no, since a revision is checked like a new sentence. So if one is returned, its translation has to change, or its twin has to go.
+- **Should a question end when one of its wrong choices becomes right?** That can happen if its spelling gains a sense, or another of its senses is corrected, while it's open. We say no, since only a correction of its own entry ends it.
 
 ## Rules that must always hold
 1. A sentence that I'm taught with has exactly one entry that I don't know, however often that appears in it. If there is such a sentence, I get one.
