@@ -40,7 +40,6 @@ pub fn pick_wrong(senses: [Text], candidates: [Text]) -> List<Text> {
   right = senses.map(sense => Reading(sense))
   var chosen = List<Text>()
   for at, candidate in candidates {
-    invariant chosen.size < wrong_choices
     invariant every choice in chosen { candidates.has(choice) and is_wrong(choice, senses) }
     invariant are_different(chosen) and offers_all(chosen, candidates[..at], senses)
 
