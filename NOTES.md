@@ -1,10 +1,7 @@
 # Notes
 
 ## Open questions about the spec
-- **May an author remove a sentence that has objections?** We say yes, and its objections go with it. So if they then send the same words as a new sentence, its reviewer sees none. We could leave that removal to reviewers.
-- **Should other look-alikes be refused?** Only U+2010, U+2011 and U+2800 are. Dashes such as U+2012, U+2212 and U+FF0D still count as letters, so a word that's pasted with one can get a second entry.
-- **May a stored duplicate be sent again as it stands?** We say no, since a revision is checked like a new sentence. So if one is returned, its translation has to change, or its twin has to go.
-- **Should a question end when one of its wrong choices becomes right?** That can happen if its spelling gains a sense, or another of its senses is corrected, while it's open. We say no, since only a correction of its own entry ends it.
+None.
 
 ## Rules that must always hold
 1. A sentence that I'm taught with has exactly one entry that I don't know, however often that appears in it. If there is such a sentence, I get one.
@@ -12,12 +9,15 @@
 3. Every word of a sentence is linked to an entry, and a recorded phrase counts as one entry.
 4. Long vowel marks and glottal stops come back as I typed them, and words that differ by them are never taken for the same word.
 5. Only my own answers change what I know, and each question counts once.
-6. Of the entries that I could learn next, I'm taught the one that opens the most reading.
+6. Of the entries that a sentence could teach me next, I'm taught the one that opens the most reading. If there's none, that goes for the starters that I could be introduced to.
 7. The volunteers' list has every entry that a beginner can't reach, and no other. It only asks for a sentence where approving those that wait wouldn't do.
 8. Once my token is replaced or my role lowered, I can't use it, even in a request that I'd begun to send.
 9. A reviewer's objection is kept for as long as its sentence is.
 10. Recording a phrase takes no approved sentence from learners unless a reviewer has agreed to that.
 11. What I know never changes by a question whose right choice is no longer the entry's meaning.
+12. I only get a lesson without a sentence when no sentence can teach me anything, and only about a starter in use that I don't know.
+13. A beginner who takes lessons until none is left knows exactly the entries in /reachable.
+14. Making starters of the first few suggestions takes exactly as many entries off the gaps as their `reaches` add up to.
 
 ## Other rules
 **Spelling**
@@ -25,6 +25,7 @@
 - ʻ ʼ ' ‘ ’ ` and ´ are all the glottal stop, wherever they stand. So quote speech with double quotes.
 - A word ends at a space or at common punctuation, including a keyboard's hyphen. Anything else, such as a digit, is part of it. Control characters are refused, and so are those that Unicode calls ignorable, such as a zero-width space.
 - A headword or a sentence's text can't be sent with U+2010 or U+2011, which look like a keyboard's hyphen, or with U+2800, which looks like nothing. Stored text that has one can still be read, looked up and approved, but no new sentence or revision can be linked to such an entry.
+- No other look-alike is refused. Dashes such as U+2012, U+2212 and U+FF0D count as letters, so a word that's pasted with one can get a second entry.
 - A phrase only spans punctuation where its headword has some, so "faʻa-Sāmoa" can be recorded as one entry.
 - All punctuation is one kind of pause. So once "fale-fale" is recorded, "Fale. Fale!" has to be linked to it.
 
@@ -37,9 +38,10 @@
 - A headword can't be changed. Removing an entry also removes it from what learners know.
 - Correcting a meaning leaves its sentences approved, and what learners know as it is. Unless it's the same meaning, it ends the entry's unanswered questions for good, even if it's corrected back. Any answer to one gets 409 `outdated`.
 - A question that's answered, or that's about another entry, keeps its choices through a correction.
+- An open question stays open if one of its wrong choices becomes a meaning of its spelling, by a new sense or by a correction of another.
 
 **Sentences**
-- A sentence is sent with all of its links. One with the same words and pauses as another is refused if its translation is the same too, compared as meanings are. That goes for a revision as well. Duplicates that were already stored stay.
+- A sentence is sent with all of its links. One with the same words and pauses as another is refused if its translation is the same too, compared as meanings are. That goes for a revision as well. Duplicates that were already stored stay, but one can't be revised unless its translation changes or its twin goes.
 - Links that split a recorded phrase are refused. Where two phrases overlap, either may be linked.
 - Recording a phrase returns the sentences that split it. If any of those is approved, a volunteer gets 403, and a reviewer gets 409 `splits_approved` with their number, unless the request has `"return_approved": true`. A duplicate is refused as a duplicate first.
 - Removing a phrase doesn't restore the sentences that it returned. Each has to be sent and approved again.
@@ -50,6 +52,7 @@
 **Objections**
 - Each return by a reviewer adds an objection, unless that reviewer has already given that note, typed just the same, on that revision. A return that a phrase causes adds none.
 - Objections outlast revision and approval, and block neither. Volunteers and reviewers see them, oldest first, and learners never do.
+- An author may remove a sentence that has objections, and they go with it. If the same words are then sent as a new sentence, it has none.
 - A sentence's `note` is only that of its latest return, and a revision clears it. A reviewer's note that was stored before objections were kept is its sentence's first objection.
 
 **Learning**
@@ -61,8 +64,18 @@
 - Ids count up, so a question's id shows how many have been asked in all, though not of whom or about what.
 - An entry opens the approved sentences that it makes fully readable, and those that it leaves with one new entry. Each counts once, and we look no further ahead.
 - Of entries that open equally much, the oldest is taught first. Its sentences with the fewest links come first.
-- The volunteers' list is about a beginner who knows nothing, and goes on for as long as a sentence teaches something. So a course has to begin with sentences of one entry, such as "Tālofa!".
+- The volunteers' list is about a beginner who knows nothing, and goes on for as long as there's a lesson. So a course has to begin with starters, or with sentences of one entry, such as "Tālofa!".
+
+**Starters**
+- A reviewer may make any entry a starter, and each sense of a spelling is chosen by itself. Choosing or dropping one changes no sentence, no question and nothing that anyone knows.
+- An explanation comes back as typed. One that has only spaces and invisible characters is blank.
+- Correcting an entry's meaning keeps its starter and its explanation, and removing the entry removes them.
+- An entry's `uses` are the approved sentences that are linked to it, each counted once. A starter is in use while it has any.
+- Of starters that open equally much, the one with the most uses is introduced first, and then the oldest entry.
+- Any lesson about a starter has its explanation, even if a sentence teaches it. A starter is asked about, learned and forgotten like any entry.
+- A starter that isn't in use is a gap. It needs a `review` if a pending sentence is linked to it, and otherwise a `sentence`.
+- Each suggestion is the gap with the most uses, or the oldest of several, once those before it are starters. There are at most 20, and none without uses.
 
 **Sizes**
-- In characters, a name or a headword has up to 100, a meaning 200, a sentence 1,000, and a translation or a note 2,000. A request's body has up to 64 KiB.
+- In characters, a name or a headword has up to 100, a meaning 200, a sentence 1,000, and a translation, a note or an explanation 2,000. A request's body has up to 64 KiB.
 - There are no quotas, since an admin hands out every account.
