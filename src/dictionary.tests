@@ -109,6 +109,15 @@ test "a headword or a sentence can't have a pasted hyphen or a braille blank" {
   })
 }
 
+test "other dashes count as letters, as the owner settled" {
+  with_server(() => {
+    volunteer = join("vai", "volunteer")
+    for dash in ["-", "\u{2012}", "\u{2212}", "\u{ff0d}"] {
+      expect post_entry(volunteer, "faʻa{dash}Sāmoa", "the Samoan way").status() == 201
+    }
+  })
+}
+
 // What a pasted text may have in place of a keyboard's hyphen, or where nothing seems to be.
 const hyphens: List<Text> = ["-", "\u{2010}", "\u{2011}", "–", "-\u{ad}"]
 const blanks: List<Text> = ["", " ", "\u{a0}", "\u{200b}", "\u{2800}", "\u{3164}", "\u{feff}"]

@@ -142,6 +142,22 @@ test "a correction ends no question about another entry, and none if the meaning
   })
 }
 
+test "a question stays open when a wrong choice becomes right, as the owner settled" {
+  with_server(() => {
+    (team, lea) = (scene.team(), join("lea", "learner"))
+    (tama, sense) = (team.entry("tama", "child"), team.entry("tama", "lad"))
+    _ = team.entry("tamaitiiti", "boy")
+    question = ask(lea, tama)
+    if each(true, false) {
+      expect correct(team.reviewer, sense, "boy").status() == 200
+    } else {
+      _ = team.entry("tama", "boy")
+    }
+
+    expect answer(lea, question, "boy").json_at("is_right") == "false"
+  })
+}
+
 test "an answer that races a correction counts in full, or not at all" {
   with_server(() => {
     (team, lea) = (scene.team(), join("lea", "learner"))
