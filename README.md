@@ -35,6 +35,7 @@ Send a token as `Authorization: Bearer …`. A reviewer may do all that a volunt
 | | `POST /questions/:id/answer` `{choice}` | Marks the answer. `choice` counts from 0, and null is "I don't know". If the meaning has been corrected since the question, it's refused as `outdated` |
 | | `GET /known`, `GET /reading` | The entries that you know, and the sentences that you can read in full |
 | | `GET /entries`, `GET /entries/:id` | The dictionary. `?spelled=` finds a headword, and `?in_text=` the entries that a sentence could be linked to |
+| | `GET /starters` | The starters, oldest entry first, each as `{entry, explanation, uses}` |
 | Volunteer | `POST /entries` `{headword, meaning}` | Records a word or a phrase, and returns the sentences that split it. If any is approved, that takes a reviewer, who is refused with `splits_approved` unless they add `"return_approved": true` |
 | | `POST /sentences` `{text, translation, links}` | Contributes a sentence. `links` has an `{entry_id, usage}` for each word or phrase, in order, and `usage` is `everyday` or `respectful` |
 | | `GET /sentences`, `GET /sentences/:id` | All sentences. `?status=` is `pending`, `approved` or `returned`, and `?entry_id=` finds an entry's |
@@ -44,6 +45,7 @@ Send a token as `Authorization: Bearer …`. A reviewer may do all that a volunt
 | Reviewer | `POST /sentences/:id/approve` `{revision}` | Approves the revision that you read |
 | | `POST /sentences/:id/return` `{revision, note}` | Sends it back to its author, even if it was approved, and adds to its `objections` |
 | | `PUT /entries/:id/meaning` `{meaning}`, `DELETE /entries/:id` | Corrects an entry, or removes one that no sentence uses |
+| | `PUT /entries/:id/starter` `{explanation}`, `DELETE /entries/:id/starter` | Makes an entry a starter or replaces its explanation, or makes it ordinary again |
 | Admin | `GET /accounts`, `POST /accounts` `{name, role}` | Lists accounts, or adds one and shows its `token`. A role is `learner`, `volunteer`, `reviewer` or `admin` |
 | | `PUT /accounts/:id/role` `{role}`, `POST /accounts/:id/token` | Changes a role, or replaces a token |
 | No token | `GET /healthz` | Says that the server is up |

@@ -135,6 +135,14 @@ pub fn entries_to_add(_: Volunteer) -> sql.Writable<Entries, sql.Everyone> { Ent
 // Approved sentences show an entry's meaning, so changing one takes a reviewer.
 pub fn entries_to_correct(_: Reviewer) -> sql.Writable<Entries, sql.Everyone> { Entries.rows() }
 
+pub type Starters {}
+Starters is tables.Shared { name = "starter" }
+
+pub fn starters() -> sql.Rows<Starters> { Starters.rows().read_only() }
+
+// Learners are shown an explanation as soon as it's saved, so writing one takes a reviewer.
+pub fn starters_to_choose(_: Reviewer) -> sql.Writable<Starters, sql.Everyone> { Starters.rows() }
+
 pub type Sentences {}
 
 Sentences is tables.Shared {

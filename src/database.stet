@@ -326,5 +326,13 @@ pub Migrations is db.Schema {
         on conflict do nothing
         """,
     ),
+    db.step(
+      "create_starter",
+      """
+        create table starter (
+          entry_id bigint primary key references entry on delete cascade,
+          explanation text not null)
+        """,
+    ),
   ]
 }

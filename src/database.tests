@@ -422,6 +422,7 @@ test "a course that was stored before the newer rules is still served" {
     expect column(lea.get("/reading"), "text") == ["‘Ai!"]
     expect lea.post("/questions/1/answer", `{"choice":null}`).status() == 200
     expect lea.get("/lesson").text_at("lesson.entry.headword") == "’Ai"
+    expect lea.get("/starters").int_at("items.size") == 0
   })
 }
 

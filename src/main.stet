@@ -18,6 +18,7 @@ import ./lessons
 import ./questions
 import ./reviews
 import ./sentences
+import ./starters
 
 fn add_routes(edit router: http.Router<access.Login>) {
   // No write needs a key. One that's sent twice meets a unique index or a revision, or does no
@@ -26,6 +27,7 @@ fn add_routes(edit router: http.Router<access.Login>) {
   accounts.add_routes(edit router)
   dictionary.add_routes(edit router)
   reviews.add_routes(edit router)
+  starters.add_routes(edit router)
 
   // These go over the whole course, the whole dictionary, or every translation of some words.
   router.with(http.Options { cpu: 2s }, group => {

@@ -48,6 +48,7 @@ fn set_up_learner(name: Str) -> Customer {
     expect team.reviewer.delete("/sentences/{draft}").status() == 204
   }
 
+  expect scene.choose(team.reviewer, entries[2], "A little word.").status() == 200
   for entry in entries[..2] { learn(learner, entry) }
   _ = ask(learner, entries[2])
   Customer {
@@ -61,6 +62,7 @@ fn set_up_learner(name: Str) -> Customer {
       "POST /entries",
       "PUT /entries/:id/meaning",
       "DELETE /entries/:id",
+      "/entries/:id/starter",
     ],
   }
 }
@@ -71,6 +73,7 @@ test "each route keeps learners apart, and out of the volunteers' work" {
   access_test.run(with_server, set_up_learner, [
     :shared("GET /entries"),
     :shared("GET /entries/:id"),
+    :shared("GET /starters"),
     :shared_input("POST /questions", "entry_id"),
   ])
 }

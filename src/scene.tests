@@ -52,6 +52,10 @@ pub fn correct(by: TestClient, id: Int, meaning: Str) -> Reply {
   by.put("/entries/{id}/meaning", json.object().put("meaning", meaning).finish())
 }
 
+pub fn choose(by: TestClient, id: Int, explanation: Str) -> Reply {
+  by.put("/entries/{id}/starter", json.object().put("explanation", explanation).finish())
+}
+
 data LinkBody is Json { entry_id: Int, usage: Text = "everyday" }
 
 pub fn sentence_body(text: Str, entries: [Int], translation: Str? = none) -> json.Writer {

@@ -1,0 +1,143 @@
+import keys
+import tasks
+import server/scenarios { TestClient, kill, start }
+import ./scene { Team, approve, choose, column, correct, join, with_server }
+
+with scenarios
+with Keys, keys.KeyChecks = scene.test_keys()
+
+// The ticket's course, oldest entry first.
+table Word | headword: Str | meaning: Str {
+  talofa   | "tālofa"      | "hello"
+  o        | "ʻo"          | "it is"
+  le       | "le"          | "the"
+  fale     | "fale"        | "house"
+  tama     | "tama"        | "boy"
+  ua       | "ʻua"         | "has now"
+  sau      | "sau"         | "come"
+  alu      | "alu"         | "go"
+  se       | "se"          | "a"
+  ia       | "iʻa"         | "fish"
+}
+
+fn Word.id(self) -> Int { Int(self) + 1 }
+
+fn ids(words: [Word]) -> List<Int> { words.map(word => word.id()) }
+
+fn Word.explanation(self) -> Text { "About {@headword}." }
+
+// Runs a scene on that course, with these starters and a beginner.
+fn with_course(starters: [Word], play: fn(Team, TestClient)) {
+  with_server(() => {
+    team = scene.team()
+    for word in Word.all { expect team.entry(word.headword, word.meaning) == word.id() }
+    _ = team.approved("Tālofa!", ids([:talofa]))
+    _ = team.approved("ʻO le fale.", ids([:o, :le, :fale]))
+    _ = team.approved("ʻO le tama.", ids([:o, :le, :tama]))
+    _ = team.approved("ʻUa sau le tama.", ids([:ua, :sau, :le, :tama]))
+    _ = team.approved("ʻUa alu le tama.", ids([:ua, :alu, :le, :tama]))
+    _ = team.approved("Sau!", ids([:sau]))
+    for word in starters { team.make_starter(word) }
+    play(team, join("lea", "learner"))
+  })
+}
+
+fn Team.make_starter(self, word: Word) {
+  expect choose(@reviewer, word.id(), word.explanation()).status() == 200
+}
+
+// ## Choosing
+
+test "a reviewer explains a starter, and is told how many approved sentences use it" {
+  with_course([], (team, lea) => {
+    (le, typed) = (Word.le.id(), " Comes before a noun: le tamā. ")
+    chosen = choose(team.reviewer, le, typed)
+    expect chosen.status() == 200 and chosen.json_at("entry") == lea.get("/entries/{le}").body
+    expect chosen.text_at("explanation") == typed and chosen.int_at("uses") == 4
+    expect lea.get("/starters").json_at("items.0") == chosen.body
+
+    sent = team.pending("Le tama, le fale.", ids([:le, :tama, :le, :fale]))
+    expect column(lea.get("/starters"), "uses") == ["4"]
+    _ = approve(team.reviewer, sent)
+    expect column(lea.get("/starters"), "uses") == ["5"]
+
+    for bad in ["", " \n\u{a0}", "\u{200b}", "ā".repeat(2001)] {
+      refused = choose(team.reviewer, le, bad)
+      expect refused.status() == 400 and refused.text_at("field") == "explanation"
+    }
+
+    expect choose(team.reviewer, le, "a\u{0}").status() == 400
+    expect column(lea.get("/starters"), "explanation") == [typed]
+    for good in ["ā".repeat(2000), "Tama\u{304}\r\n\t‘ai"] {
+      expect choose(team.reviewer, le, good).int_at("uses") == 5
+      expect column(lea.get("/starters"), "explanation") == [good]
+    }
+  })
+}
+
+test "only a reviewer chooses or drops a starter, and anyone with an account lists them" {
+  with_course([:le], (team, lea) => {
+    le = Word.le.id()
+    for other in [team.volunteer, lea, scene.admin()] {
+      expect choose(other, le, "Mine.").status() == 403
+      expect other.delete("/entries/{le}/starter").status() == 403
+      expect column(other.get("/starters"), "explanation") == ["About le."]
+    }
+
+    expect scenarios.anonymous().get("/starters").status() == 401
+    expect choose(team.reviewer, 999, "Nothing.").status() == 404
+    expect team.reviewer.delete("/entries/999/starter").status() == 404
+    expect team.reviewer.delete("/entries/{Word.fale.id()}/starter").status() == 204
+    expect column(lea.get("/starters"), "entry.headword") == ["le"]
+    for _ in 0..2 {
+      expect team.reviewer.delete("/entries/{le}/starter").status() == 204
+    }
+
+    expect lea.get("/starters").int_at("items.size") == 0
+  })
+}
+
+test "starters are listed by their entries' age, and last as long as those do" {
+  with_course([:se, :le], (team, lea) => {
+    _ = team.entry("le", "not")
+    kill()
+    start([])
+    expect column(lea.get("/starters"), "entry.meaning") == ["the", "a"]
+    expect column(lea.get("/starters"), "uses") == ["4", "0"]
+
+    first = lea.get("/starters?limit=1")
+    second = lea.get("/starters?limit=1&after={first.text_at("next")}")
+    expect column(first, "entry.meaning") == ["the"] and column(second, "entry.meaning") == ["a"]
+
+    expect correct(team.reviewer, Word.le.id(), "the one").status() == 200
+    expect team.reviewer.delete("/entries/{Word.se.id()}").status() == 204
+    expect column(lea.get("/starters"), "entry.meaning") == ["the one"]
+    expect column(lea.get("/starters"), "explanation") == ["About le."]
+  })
+}
+
+test "of explanations that are sent at once, one is kept" {
+  with_course([], (team, lea) => {
+    replies = tasks.map_index(3, i => choose(team.reviewer, Word.le.id(), "No. {i}"))
+    for i, reply in replies { expect reply.text_at("explanation") == "No. {i}" }
+    listed = lea.get("/starters")
+    expect listed.int_at("items.size") == 1
+    expect replies.any(reply => reply.body == listed.json_at("items.0"))
+  })
+}
+
+test "a starter that races its entry's removal isn't left behind" {
+  with_course([], (team, lea) => {
+    (se, chooser) = (Word.se.id(), each(0, 1))
+    replies = tasks.map_index(2, i => {
+      if i == chooser {
+        choose(team.reviewer, se, "A.")
+      } else {
+        team.reviewer.delete("/entries/{se}")
+      }
+    })
+
+    expect replies[chooser].status() is 200 | 404 and replies[1 - chooser].status() == 204
+    expect lea.get("/starters").int_at("items.size") == 0
+  })
+}
