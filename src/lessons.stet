@@ -9,6 +9,7 @@ import server/verbs { Verbs }
 import ./access { Learner }
 import ./dictionary { Entry }
 import ./links { Link }
+import ./starters
 import ./teaching { Outline }
 
 pub fn add_routes(edit router: http.Router<access.Login>) {
@@ -29,7 +30,7 @@ fn with_links(edit tx: Tx, sentences: [Wording]) -> List<Reading> {
   })
 }
 
-data Lesson is Json { entry: Entry, opens: Int, sentences: List<Reading> }
+data Lesson is Json { entry: Entry, opens: Int, sentences: List<Reading>, explanation: Text? }
 data Next { lesson: Lesson? }
 Next is Json { writes_null = true }
 
@@ -41,7 +42,8 @@ fn next_lesson(learner: Learner, edit tx: Tx) -> Next {
     from {access.approved_sentences()} join {access.links()} on link.sentence_id = sentence.id
     group by id, status
     """)
-  plan = teaching.plan_lesson(outlines, known) else return Next { lesson: none }
+  plan = teaching.plan_lesson(outlines, starters.load_ids(edit tx), known)
+    else return Next { lesson: none }
 
   ids = plan.sentences.map(sentence => sentence.id)
   chosen = tx.all<Wording>("""
@@ -49,7 +51,9 @@ fn next_lesson(learner: Learner, edit tx: Tx) -> Next {
     order by array_position({ids}::bigint[], id)
     """)
   entry = row.required(tx.find<Entry>(access.entries(), plan.entry))
-  Next { lesson: Lesson { entry, opens: plan.opens, sentences: with_links(edit tx, chosen) } }
+  sentences = with_links(edit tx, chosen)
+  explanation = starters.explanation_of(edit tx, entry.id)
+  Next { lesson: Lesson { entry, opens: plan.opens, sentences, explanation } }
 }
 
 fn list_reading(learner: Learner, edit tx: Tx, paging: owned.Wanted<100>) -> Page<Reading> {

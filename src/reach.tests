@@ -38,7 +38,7 @@ fn outlines(drawn: [Drawn]) -> List<Outline> {
 test "a beginner who takes every lesson learns just what's reachable" (drawn: List<Drawn>) {
   sentences = outlines(drawn)
   var known = Set<Int>()
-  while teaching.plan_lesson(sentences, known) is some(plan) { expect known.add(plan.entry) }
+  while teaching.plan_lesson(sentences, [], known) is some(plan) { expect known.add(plan.entry) }
   expect known == reachable(sentences)
 }
 
@@ -60,7 +60,7 @@ test "a sentence is asked for just when approving all that wait leaves the gap" 
   sentences = outlines(drawn)
   reviewed = outlines(drawn.map(((_, a, b, c)) => (true, a, b, c)))
   var known = Set<Int>()
-  while teaching.plan_lesson(reviewed, known) is some(plan) { expect known.add(plan.entry) }
+  while teaching.plan_lesson(reviewed, [], known) is some(plan) { expect known.add(plan.entry) }
 
   reached = reachable(sentences)
   for advice in advise(gaps(List.filled_by(8, i => i), sentences, reached), sentences, reached) {

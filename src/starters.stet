@@ -16,6 +16,15 @@ pub fn add_routes(edit router: http.Router<access.Login>) {
   router.change("DELETE /entries/:id/starter", drop_starter)
 }
 
+pub fn load_ids(edit tx: Tx) -> List<Int> {
+  tx.all<Int>("select entry_id from {access.starters()}")
+}
+
+// It's none for an ordinary entry.
+pub fn explanation_of(edit tx: Tx, entry_id: Int) -> Text? {
+  tx.one<Text>("select explanation from {access.starters()} where entry_id = {entry_id}")
+}
+
 data Explained is Row { entry_id: Int, explanation: Text }
 data Used is Row { entry_id: Int, uses: Int }
 data Starter is Json { entry: Entry, explanation: Text, uses: Int }

@@ -1,7 +1,7 @@
 import keys
 import tasks
 import server/scenarios { TestClient, kill, start }
-import ./scene { Team, approve, choose, column, correct, join, with_server }
+import ./scene { Team, answer, approve, ask, choose, column, correct, join, learn, with_server }
 
 with scenarios
 with Keys, keys.KeyChecks = scene.test_keys()
@@ -22,7 +22,7 @@ table Word | headword: Str | meaning: Str {
 
 fn Word.id(self) -> Int { Int(self) + 1 }
 
-fn ids(words: [Word]) -> List<Int> { words.map(word => word.id()) }
+fn ids_of(words: [Word]) -> List<Int> { words.map(word => word.id()) }
 
 fn Word.explanation(self) -> Text { "About {@headword}." }
 
@@ -31,12 +31,12 @@ fn with_course(starters: [Word], play: fn(Team, TestClient)) {
   with_server(() => {
     team = scene.team()
     for word in Word.all { expect team.entry(word.headword, word.meaning) == word.id() }
-    _ = team.approved("Tālofa!", ids([:talofa]))
-    _ = team.approved("ʻO le fale.", ids([:o, :le, :fale]))
-    _ = team.approved("ʻO le tama.", ids([:o, :le, :tama]))
-    _ = team.approved("ʻUa sau le tama.", ids([:ua, :sau, :le, :tama]))
-    _ = team.approved("ʻUa alu le tama.", ids([:ua, :alu, :le, :tama]))
-    _ = team.approved("Sau!", ids([:sau]))
+    _ = team.approved("Tālofa!", ids_of([:talofa]))
+    _ = team.approved("ʻO le fale.", ids_of([:o, :le, :fale]))
+    _ = team.approved("ʻO le tama.", ids_of([:o, :le, :tama]))
+    _ = team.approved("ʻUa sau le tama.", ids_of([:ua, :sau, :le, :tama]))
+    _ = team.approved("ʻUa alu le tama.", ids_of([:ua, :alu, :le, :tama]))
+    _ = team.approved("Sau!", ids_of([:sau]))
     for word in starters { team.make_starter(word) }
     play(team, join("lea", "learner"))
   })
@@ -56,7 +56,7 @@ test "a reviewer explains a starter, and is told how many approved sentences use
     expect chosen.text_at("explanation") == typed and chosen.int_at("uses") == 4
     expect lea.get("/starters").json_at("items.0") == chosen.body
 
-    sent = team.pending("Le tama, le fale.", ids([:le, :tama, :le, :fale]))
+    sent = team.pending("Le tama, le fale.", ids_of([:le, :tama, :le, :fale]))
     expect column(lea.get("/starters"), "uses") == ["4"]
     _ = approve(team.reviewer, sent)
     expect column(lea.get("/starters"), "uses") == ["5"]
@@ -139,5 +139,85 @@ test "a starter that races its entry's removal isn't left behind" {
 
     expect replies[chooser].status() is 200 | 404 and replies[1 - chooser].status() == 204
     expect lea.get("/starters").int_at("items.size") == 0
+  })
+}
+
+// ## Lessons
+
+type Taught = introduced(Word, opens: Int) | by_sentence(Word, opens: Int) | nothing
+
+// Also checks that a lesson has an explanation just when it's about a starter.
+fn lesson(learner: TestClient) -> Taught {
+  reply = learner.get("/lesson")
+  if reply.body == `{"lesson":null}` { return :nothing }
+
+  (word, opens) = (Word.all[reply.int_at("lesson.entry.id") - 1], reply.int_at("lesson.opens"))
+  if column(learner.get("/starters"), "entry.id").has("{word.id()}") {
+    expect reply.text_at("lesson.explanation") == word.explanation()
+  } else {
+    expect not reply.body.contains("explanation")
+  }
+
+  if reply.json_at("lesson.sentences") == "[]" {
+    :introduced(word, opens)
+  } else {
+    :by_sentence(word, opens)
+  }
+}
+
+// Takes lessons and answers rightly, until there's none or it has taken `most`.
+fn take_lessons(learner: TestClient, most: Int = 20) -> List<Taught> {
+  var taken = List<Taught>()
+  while taken.size < most {
+    taught = lesson(learner)
+    (:introduced(word, _) | :by_sentence(word, _)) = taught else break
+    learn(learner, word.id())
+    taken.push(taught)
+  }
+
+  taken
+}
+
+test "a beginner is introduced to starters when the sentences run out" {
+  with_course([:o, :le], (_, lea) => {
+    expect take_lessons(lea) == [
+      :by_sentence(:talofa, 1),
+      :by_sentence(:sau, 1),
+      :introduced(:le, 0),
+      :introduced(:o, 2),
+      :by_sentence(:tama, 2),
+      :by_sentence(:ua, 2),
+      :by_sentence(:fale, 1),
+      :by_sentence(:alu, 1),
+    ]
+  })
+}
+
+test "a sentence teaches a starter if it can, and the lesson still has the explanation" {
+  with_course([:o, :le, :tama], (_, lea) => {
+    expect take_lessons(lea, 4)[2..] == [:introduced(:le, 0), :introduced(:tama, 2)]
+    expect lesson(lea) == :by_sentence(:o, 2)
+    expect column(lea.get("/lesson"), "text", "lesson.sentences") == ["ʻO le tama."]
+  })
+}
+
+test "a starter is asked about, learned and forgotten like any entry" {
+  with_course([:le], (team, lea) => {
+    le = Word.le.id()
+    for word in [Word.talofa, :sau] { learn(lea, word.id()) }
+    for _ in 0..2 { expect lesson(lea) == :introduced(:le, 0) }
+    expect column(lea.get("/known"), "headword") == ["tālofa", "sau"]
+
+    learn(lea, le)
+    expect lesson(lea) == :nothing
+    expect lea.post("/questions/{ask(lea, le).int_at("id")}/answer", `{"choice":null}`).status()
+      == 200
+    expect lesson(lea) == :introduced(:le, 0)
+
+    question = ask(lea, le)
+    expect team.reviewer.delete("/entries/{le}/starter").status() == 204
+    expect lesson(lea) == :nothing
+    expect answer(lea, question, "the").json_at("is_right") == "true"
+    expect column(lea.get("/known"), "headword") == ["tālofa", "le", "sau"]
   })
 }

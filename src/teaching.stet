@@ -29,6 +29,33 @@ pub spec fn reading_opened(sentences: [Outline], known: Set<Int>, entry: Int) ->
   sentences.count(sentence => opens(sentence, known, entry))
 }
 
+// No sentence teaches anything to a learner who knows just these entries.
+pub spec fn teach_nothing(sentences: [Outline], known: Set<Int>) -> Bool {
+  every sentence in sentences {
+    every entry: Int { not teaches(sentence, known, entry) }
+  }
+}
+
+pub spec fn uses_of(sentences: [Outline], entry: Int) -> Int {
+  sentences.count(sentence => sentence.is_approved and sentence.entries.has(entry))
+}
+
+// `entry` is a starter that's in use, and isn't known.
+pub spec fn can_introduce(
+  sentences: [Outline],
+  starters: [Int],
+  known: Set<Int>,
+  entry: Int,
+) -> Bool {
+  starters.has(entry) and uses_of(sentences, entry) > 0 and not known.has(entry)
+}
+
+// `a` has more uses than `b`, or has as many and is no newer.
+pub spec fn leads_by_uses(sentences: [Outline], a: Int, b: Int) -> Bool {
+  uses_of(sentences, a) > uses_of(sentences, b)
+    or (uses_of(sentences, a) == uses_of(sentences, b) and a <= b)
+}
+
 // The distinct entries of a sentence that aren't known.
 pub type NewEntries = zero | one(Int) | two(Int, Int) | more
 
@@ -111,17 +138,36 @@ pub fn count_opened(sentences: [Outline], known: Set<Int>) -> Map<Int, Int> {
   counts
 }
 
+// How many approved sentences use each entry. One that has no uses is left out.
+pub fn count_uses(sentences: [Outline]) -> Map<Int, Int> {
+  claim every entry: Int { (result.get(entry) else 0) == uses_of(sentences, entry) }
+  claim every entry: Int { result.has(entry) == (uses_of(sentences, entry) > 0) }
+
+  var counts = Map<Int, Int>()
+  for sentence in sentences {
+    if not sentence.is_approved { continue }
+    for entry in Set.of(sentence.entries) { counts.increment(entry) }
+  }
+
+  counts
+}
+
+// An introduction has no sentences.
 pub data Plan { entry: Int, opens: Int, sentences: List<Outline> }
 
 const sentences_per_lesson = 5
 
 // Picks the entry that opens the most reading, or the oldest if several do, and its shortest
-// sentences.
-pub fn plan_lesson(sentences: [Outline], known: Set<Int>) -> Plan? {
+// sentences. If no sentence teaches anything, it introduces a starter.
+pub fn plan_lesson(sentences: [Outline], starters: [Int], known: Set<Int>) -> Plan? {
   claim if result is some(plan) {
-    not plan.sentences.is_empty() and every sentence in plan.sentences {
+    every sentence in plan.sentences {
       sentences.has(sentence) and teaches(sentence, known, plan.entry)
     }
+  }
+
+  claim if result is some(plan) and plan.sentences.is_empty() {
+    teach_nothing(sentences, known) and can_introduce(sentences, starters, known, plan.entry)
   }
 
   // The learner never meets a second new entry, and never spends a lesson on a known one.
@@ -131,7 +177,7 @@ pub fn plan_lesson(sentences: [Outline], known: Set<Int>) -> Plan? {
     }
   }
 
-  // If anything can be taught there's a lesson, and no other would open more reading.
+  // If a sentence can teach anything there's a lesson, and no other would open more reading.
   claim every sentence in sentences {
     every entry: Int {
       if teaches(sentence, known, entry) {
@@ -140,14 +186,36 @@ pub fn plan_lesson(sentences: [Outline], known: Set<Int>) -> Plan? {
     }
   }
 
+  // If a starter can be introduced there's a lesson, and an introduction is to the best of those.
+  claim every entry in starters {
+    if can_introduce(sentences, starters, known, entry) {
+      result is some(plan)
+        and if plan.sentences.is_empty() {
+          reading_opened(sentences, known, entry) < plan.opens
+            or (reading_opened(sentences, known, entry) == plan.opens
+              and leads_by_uses(sentences, plan.entry, entry))
+        }
+    }
+  }
+
   claim if result is some(plan) { plan.opens == reading_opened(sentences, known, plan.entry) }
 
   counts = count_opened(sentences, known)
   teachable = sentences.filter_map(sentence => sentence.taught(known))
-  entry = try teachable.min_by(each => (-(counts.get(each) else 0), each))
+  entry = teachable.min_by(each => (-(counts.get(each) else 0), each))
+    else return plan_introduction(sentences, starters.filter(each => not known.has(each)), counts)
 
   var chosen = sentences.filter(sentence => sentence.taught(known) == some(entry))
   chosen.sort_by(sentence => (sentence.entries.size, sentence.id))
   chosen.truncate(sentences_per_lesson)
   Plan { entry, opens: counts.get(entry) else 0, sentences: chosen }
+}
+
+// Of the starters in use, picks the one that opens the most, then the most used, then the oldest.
+fn plan_introduction(sentences: [Outline], unknown: [Int], opened: Map<Int, Int>) -> Plan? {
+  uses = count_uses(sentences)
+  entry = try unknown
+    .filter(each => uses.has(each))
+    .min_by(each => (-(opened.get(each) else 0), -uses[each], each))
+  Plan { entry, opens: opened.get(entry) else 0, sentences: [] }
 }

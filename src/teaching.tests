@@ -3,8 +3,8 @@ pub fn course(sentences: [List<Int>]) -> List<Outline> {
   List.filled_by(sentences.size, id => Outline { id, is_approved: true, entries: sentences[id] })
 }
 
-fn planned(sentences: [Outline], known: [Int]) -> (Int, Int, List<Int>)? {
-  plan = try plan_lesson(sentences, Set.of(known))
+fn planned(sentences: [Outline], known: [Int], starters: [Int] = []) -> (Int, Int, List<Int>)? {
+  plan = try plan_lesson(sentences, starters, Set.of(known))
   (plan.entry, plan.opens, plan.sentences.map(sentence => sentence.id))
 }
 
@@ -37,4 +37,23 @@ test "unapproved sentences don't count as reading, and a tie goes to the oldest 
 test "a lesson has the five shortest sentences" {
   sentences = course([[1, 2, 1], [2, 1], [1, 1, 1, 2], [2], [1, 2], [2, 2, 2]])
   expect planned(sentences, [1]) == (2, 6, [3, 1, 4, 0, 5])
+}
+
+test "a sentence comes before a starter, however much that would open" {
+  sentences = course([[1], [2, 3], [2, 4], [2, 5]])
+  expect planned(sentences, [], starters: [2]) == (1, 1, [0])
+  expect planned(sentences, [1], starters: [2]) == (2, 3, [])
+}
+
+test "starters are introduced by what they open, then by their uses, then by age" {
+  // 5 opens a sentence. 4 has two uses, and 3 has one, however often it's repeated there.
+  sentences = course([[5, 9], [4, 7, 8], [4, 8, 7], [3, 3, 3, 10, 11], [2, 12, 13]])
+  expect planned(sentences, [], starters: [3, 2, 4, 5]) == (5, 1, [])
+  expect planned(sentences, [], starters: [3, 2, 4]) == (4, 0, [])
+  expect planned(sentences, [], starters: [3, 2]) == (2, 0, [])
+}
+
+test "nobody is introduced to a starter that they know, or that no approved sentence uses" {
+  pending = Outline { id: 9, is_approved: false, entries: [4, 5] }
+  expect planned(course([[1, 2, 3]]) + [pending], [1], starters: [1, 4, 6]) is none
 }
