@@ -41,7 +41,7 @@ Send a token as `Authorization: Bearer …`. A reviewer may do all that a volunt
 | | `GET /sentences`, `GET /sentences/:id` | All sentences. `?status=` is `pending`, `approved` or `returned`, and `?entry_id=` finds an entry's |
 | | `PUT /sentences/:id` `{revision, text, translation, links}`, `DELETE /sentences/:id` | Revises or removes your own. A reviewer may change anyone's |
 | | `GET /gaps` | The entries that a beginner can't reach (below) |
-| | `GET /reachable` | The entries that they can, to build new sentences from |
+| | `GET /reachable` | The entries that they can, including the starters in use, to build new sentences from |
 | Reviewer | `POST /sentences/:id/approve` `{revision}` | Approves the revision that you read |
 | | `POST /sentences/:id/return` `{revision, note}` | Sends it back to its author, even if it was approved, and adds to its `objections` |
 | | `PUT /entries/:id/meaning` `{meaning}`, `DELETE /entries/:id` | Corrects an entry, or removes one that no sentence uses |
@@ -54,7 +54,7 @@ Wherever a sentence is shown with its `status`, it has `objections`: a `{revisio
 
 Little words such as le and ʻua are never said alone, so no sentence can teach the first of them. A reviewer can explain one, which makes it a *starter*. It's *in use* while its `uses`, the approved sentences that are linked to it, are above 0. When no sentence can teach a learner anything, they're introduced to a starter in use that they don't know.
 
-Each gap has its `entry`, how many approved sentences it `opens` (most first), and a `need`. That's `review` if a pending sentence would teach it now, `other_reviews` if it's reached once pending sentences that teach other entries are approved, and `sentence` if it stays a gap whatever is approved. If a sentence already uses it, `nearest` names the closest one, and the other unreached entries that block it.
+Each gap has its `entry`, how many approved sentences it `opens` (most first), and a `need`. That's `review` if a pending sentence would teach it now, or put it in use as a starter. It's `other_reviews` if it's reached once pending sentences that teach other entries, or put other starters in use, are approved, and `sentence` if it stays a gap whatever is approved. If a sentence already uses it, `nearest` names the closest one, and the other unreached entries that block it.
 
 A wrong choice is never near any meaning of the spelling that's asked about. Two meanings are near if every word of one is among the words of the other, as with "house" and "a house". Words end where a sentence's do, and are compared as meanings are, and a meaning with no word is near none. That rule doesn't find other synonyms, so "house" can still be offered beside "home" or "houses", and "a house" beside "the house".
 

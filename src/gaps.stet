@@ -6,6 +6,7 @@ import server/verbs { Verbs }
 import ./access { Volunteer }
 import ./dictionary { Entry }
 import ./reach { Advice, Need }
+import ./starters
 import ./teaching { Outline }
 
 pub fn add_routes(edit router: http.Router<access.Login>) {
@@ -26,10 +27,11 @@ data Gaps is Json { total: Int, items: List<Gap> }
 
 fn list_gaps(volunteer: Volunteer, edit tx: Tx, window: Window) -> Gaps {
   sentences = outlines(edit tx, volunteer)
-  reached = reach.reachable(sentences)
+  starter_ids = starters.load_ids(edit tx)
+  reached = reach.reachable(sentences, starter_ids)
   gaps = reach.gaps(tx.all<Int>("select id from {access.entries()}"), sentences, reached)
 
-  shown = reach.advise(window.of(gaps), sentences, reached)
+  shown = reach.advise(window.of(gaps), sentences, starter_ids, reached)
   blockers = shown.filter_map(advice => advice.nearest).flat_map(near => near.blockers)
   entries = dictionary.load(edit tx, shown.map(advice => advice.gap.entry) + blockers)
   Gaps { total: gaps.size, items: shown.map(advice => describe(advice, entries)) }
@@ -51,7 +53,8 @@ fn describe(advice: Advice, entries: dictionary.ById) -> Gap {
 data Reachable is Json { total: Int, items: List<Entry> }
 
 fn list_reachable(volunteer: Volunteer, edit tx: Tx, window: Window) -> Reachable {
-  reached = reach.reachable(outlines(edit tx, volunteer)).keys().sorted()
+  sentences = outlines(edit tx, volunteer)
+  reached = reach.reachable(sentences, starters.load_ids(edit tx)).keys().sorted()
   ids = window.of(reached)
   entries = dictionary.load(edit tx, ids)
   Reachable { total: reached.size, items: ids.map(id => entries.of(id)) }

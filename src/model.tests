@@ -52,6 +52,7 @@ type Slot = first | second | third
 type Learner = lea | manu
 type Reviewer = rosa | tasi
 type Note = rude | odd
+type Explanation = brief | full
 
 type Action =
   | write(Slot, Wording)
@@ -61,6 +62,8 @@ type Action =
   | remove(Slot)
   | record_phrase(by_reviewer: Bool, agrees: Bool)
   | correct(Word, Gloss)
+  | choose(Word, Explanation)
+  | drop_starter(Word)
   | ask(Learner, Word)
   | answer(Learner, Word, is_right: Bool)
   | quiz(Learner, Word, is_right: Bool)
@@ -79,6 +82,7 @@ type Model {
   learners: List<TestClient>,
   ids: Map<Word, Int>,
   glosses: Map<Word, Gloss> = Map(),
+  starters: Map<Word, Explanation> = Map(),
   sentences: Map<Slot, Sentence> = Map(),
   objections: List<Objection> = [],
   questions: Map<(Learner, Word), Question> = Map(),
@@ -110,6 +114,14 @@ fn Model.act(edit self, action: Action) {
     }
     :record_phrase(by_reviewer, agrees) => @record_phrase(by_reviewer, agrees)
     :correct(word, gloss) => @correct(word, gloss)
+    :choose(word, explanation) => if @ids.get(word) is some(id) {
+      expect scene.choose(@team.reviewer, id, explanation.name).int_at("uses") == @uses(word)
+      @starters[word] = explanation
+    }
+    :drop_starter(word) => if @ids.get(word) is some(id) {
+      expect @team.reviewer.delete("/entries/{id}/starter").status() == 204
+      _ = @starters.swap_remove(word)
+    }
     :ask(learner, word) => if @ids.get(word) is some(id) {
       asked = scene.ask(@learners[Int(learner)], id)
       @questions[(learner, word)] = Question { asked, meaning: @meaning(word) }
@@ -221,9 +233,21 @@ fn Model.opens(self, word: Word, known: [Word]) -> Int {
     .count(new => { new.has(word) and new.size <= 2 })
 }
 
+fn Model.uses(self, word: Word, status: Status = :approved) -> Int {
+  @with_status(status).count(each => each.wording.words().has(word))
+}
+
 fn Model.next_word(self, known: [Word]) -> Word? {
   teachable = Word.all.filter(word => not @teaching(word, known).is_empty())
-  teachable.sorted_by(word => -@opens(word, known)).first()
+  if not teachable.is_empty() {
+    return teachable.sorted_by(word => -@opens(word, known)).first()
+  }
+
+  in_use = Word.all.filter(word => @starters.has(word) and @uses(word) > 0)
+  in_use
+    .filter(word => not known.has(word))
+    .sorted_by(word => (-@opens(word, known), -@uses(word)))
+    .first()
 }
 
 fn Model.meaning(self, word: Word) -> Text { word.glossed(@glosses.get(word) else :first_given) }
@@ -246,6 +270,11 @@ fn Model.check_learner(self, learner: Learner) {
 
   expect reply.text_at("lesson.entry.meaning") == @meaning(word)
   expect reply.int_at("lesson.opens") == @opens(word, known)
+  match @starters.get(word) {
+    some(explanation) => expect reply.text_at("lesson.explanation") == explanation.name
+    none => expect not reply.body.contains("explanation")
+  }
+
   taught = @teaching(word, known).sorted_by(each => each.wording.words().size)
   expect column(reply, "id", "lesson.sentences") == taught.map(each => "{each.id}")
   for i, each in taught {
@@ -255,10 +284,14 @@ fn Model.check_learner(self, learner: Learner) {
 }
 
 fn Model.need(self, word: Word, reached: [Word]) -> Text {
+  if @starters.has(word) {
+    return if @uses(word, :pending) > 0 { "review" } else { "sentence" }
+  }
+
   if not @teaching(word, reached, :pending).is_empty() { return "review" }
 
   live = @with_status(:approved) + @with_status(:pending)
-  var known = List<Word>()
+  var known = @starters.keys().filter(each => @uses(each) + @uses(each, :pending) > 0)
   while live.map(each => each.new_words(known)).first_where(new => new.size == 1) is some(new) {
     known.extend(new)
   }
@@ -296,6 +329,13 @@ fn Model.check_gaps(self) {
   }
 }
 
+fn Model.check_starters(self) {
+  (reply, words) = (@learners[0].get("/starters"), Word.all.filter(word => @starters.has(word)))
+  expect column(reply, "entry.meaning") == @meanings(words)
+  expect column(reply, "explanation") == words.map(word => copy @starters[word].name)
+  expect column(reply, "uses") == words.map(word => "{@uses(word)}")
+}
+
 fn Model.check_sentences(self) {
   reply = @team.volunteer.get("/sentences")
   sentences = @sentences.values().sorted_by(each => each.id)
@@ -327,6 +367,7 @@ fn play(actions: [Action]) {
       model.act(action)
       for learner in Learner.all { model.check_learner(learner) }
       model.check_gaps()
+      model.check_starters()
       model.check_sentences()
     }
   })
@@ -401,5 +442,30 @@ test "the server agrees with the model as objections gather" {
     :publish(:second, :whole),
     :remove(:first),
     :write(:first, :lone),
+  ])
+}
+
+test "the server agrees with the model as starters go in and out of use" {
+  play([
+    :choose(:child, :brief),
+    :write(:first, :paused),
+    :choose(:father, :brief),
+    :approve(:first),
+    :publish(:second, :repeated),
+    :quiz(:lea, :father, true),
+    :ask(:manu, :child),
+    :choose(:child, :full),
+    :drop_starter(:father),
+    :send_back(:second, :rosa, :odd),
+    :publish(:third, :split),
+    :choose(:the, :brief),
+    :answer(:manu, :child, true),
+    :correct(:the, :other),
+    :record_phrase(true, true),
+    :choose(:phrase, :full),
+    :write(:third, :whole),
+    :remove(:first),
+    :approve(:third),
+    :drop_starter(:child),
   ])
 }

@@ -1,30 +1,30 @@
 // Works out which entries a beginner can reach, by taking lessons until there are none left.
-import ./teaching { Outline, reading_opened, teaches }
+import ./teaching { Outline, can_introduce, reading_opened, teach_nothing, teaches }
 
-// No sentence teaches anything to a learner who knows just these entries.
-pub spec fn is_dead_end(sentences: [Outline], known: Set<Int>) -> Bool {
-  every sentence in sentences {
-    every entry: Int { not teaches(sentence, known, entry) }
-  }
+// There's no lesson for a learner who knows just these entries.
+pub spec fn is_dead_end(sentences: [Outline], starters: [Int], known: Set<Int>) -> Bool {
+  teach_nothing(sentences, known)
+    and every entry in starters { not can_introduce(sentences, starters, known, entry) }
 }
 
 // Whoever runs out of lessons knows all of these entries, whichever they took first.
-spec fn are_unavoidable(sentences: [Outline], entries: Set<Int>) -> Bool {
+spec fn are_unavoidable(sentences: [Outline], starters: [Int], entries: Set<Int>) -> Bool {
   every known: Set<Int> {
-    if is_dead_end(sentences, known) {
+    if is_dead_end(sentences, starters, known) {
       every entry in entries { known.has(entry) }
     }
   }
 }
 
-// Returns the entries in an order that they could be learned in.
-pub fn reachable(sentences: [Outline]) -> Set<Int> {
+// The starters that are in use, and then all that sentences teach from there.
+pub fn reachable(sentences: [Outline], starters: [Int]) -> Set<Int> {
   // None is missed, and none is extra.
-  claim is_dead_end(sentences, result)
-  claim are_unavoidable(sentences, result)
+  claim is_dead_end(sentences, starters, result)
+  claim are_unavoidable(sentences, starters, result)
 
   users = index_by_entry(sentences)
-  var reached = Set<Int>()
+  uses = teaching.count_uses(sentences)
+  var reached = Set.of(starters.filter(entry => uses.has(entry)))
 
   // A sentence only has to be looked at again when one of its entries is reached. Going over all of
   // them each time would be quadratic for a course that's one long chain.
@@ -40,6 +40,16 @@ pub fn reachable(sentences: [Outline]) -> Set<Int> {
   }
 
   reached
+}
+
+// A beginner never leaves the reachable entries, and has them all once the lessons run out.
+pub proof fn lessons_lead_to_reachable(sentences: [Outline], starters: [Int], known: Set<Int>) {
+  claim if reachable(sentences, starters).has_all(known) {
+    match teaching.plan_lesson(sentences, starters, known) {
+      some(plan) => reachable(sentences, starters).has(plan.entry) and not known.has(plan.entry)
+      none => known.has_all(reachable(sentences, starters))
+    }
+  }
 }
 
 // The positions of the sentences that use each entry.
@@ -167,73 +177,88 @@ pub type Need = review | other_reviews | sentence
 
 pub data Advice { gap: Gap, need: Need, nearest: Nearest? }
 
-// The sentence is waiting for review, and once it's approved it will teach `entry`.
-spec fn awaits_review(sentence: Outline, reached: Set<Int>, entry: Int) -> Bool {
+// The sentence is waiting for review, and once it's approved it will teach `entry` or put it in
+// use.
+spec fn awaits_review(sentence: Outline, starters: [Int], reached: Set<Int>, entry: Int) -> Bool {
   not sentence.is_approved
     and sentence.entries.has(entry)
-    and every other in sentence.entries { other == entry or reached.has(other) }
+    and (starters.has(entry)
+      or every other in sentence.entries { other == entry or reached.has(other) })
 }
 
-spec fn is_dead_end_after_reviews(sentences: [Outline], known: Set<Int>) -> Bool {
+spec fn is_dead_end_after_reviews(sentences: [Outline], starters: [Int], known: Set<Int>) -> Bool {
   every sentence in sentences {
-    every entry: Int {
+    (every entry: Int {
       not teaches(Outline { ..sentence, is_approved: true }, known, entry)
-    }
+    }) and every entry in sentence.entries { known.has(entry) or not starters.has(entry) }
   }
 }
 
 // Even with every waiting sentence approved, a learner could run out of lessons without `entry`.
-spec fn outlasts_reviews(sentences: [Outline], entry: Int) -> Bool {
+spec fn outlasts_reviews(sentences: [Outline], starters: [Int], entry: Int) -> Bool {
   any known: Set<Int> {
-    is_dead_end_after_reviews(sentences, known) and not known.has(entry)
+    is_dead_end_after_reviews(sentences, starters, known) and not known.has(entry)
   }
 }
 
-proof fn one_review_reaches(sentences: [Outline], reached: Set<Int>) {
-  require are_unavoidable(sentences, reached)
+proof fn one_review_reaches(sentences: [Outline], starters: [Int], reached: Set<Int>) {
+  require are_unavoidable(sentences, starters, reached)
 
   claim every sentence in sentences {
     every entry: Int {
-      if awaits_review(sentence, reached, entry) { not outlasts_reviews(sentences, entry) }
+      if awaits_review(sentence, starters, reached, entry) {
+        not outlasts_reviews(sentences, starters, entry)
+      }
     }
   }
 
   // Approvals only add lessons, so a dead end after them is one now.
   prove every known: Set<Int> {
-    if is_dead_end_after_reviews(sentences, known) { is_dead_end(sentences, known) }
+    if is_dead_end_after_reviews(sentences, starters, known) {
+      is_dead_end(sentences, starters, known)
+    }
   }
 }
 
 // What a beginner could reach if every waiting sentence were approved.
-fn reachable_after_reviews(sentences: [Outline]) -> Set<Int> {
-  claim every entry: Int { result.has(entry) == not outlasts_reviews(sentences, entry) }
+fn reachable_after_reviews(sentences: [Outline], starters: [Int]) -> Set<Int> {
+  claim every entry: Int {
+    result.has(entry) == not outlasts_reviews(sentences, starters, entry)
+  }
 
-  reachable(sentences.map(sentence => Outline { ..sentence, is_approved: true }))
+  reachable(sentences.map(sentence => Outline { ..sentence, is_approved: true }), starters)
 }
 
 // Says what would close each of these gaps. `sentences` has those that are approved or waiting.
-pub fn advise(shown: [Gap], sentences: [Outline], reached: Set<Int>) -> List<Advice> {
-  proved require is_dead_end(sentences, reached), are_unavoidable(sentences, reached)
+pub fn advise(
+  shown: [Gap],
+  sentences: [Outline],
+  starters: [Int],
+  reached: Set<Int>,
+) -> List<Advice> {
+  proved require is_dead_end(sentences, starters, reached),
+    are_unavoidable(sentences, starters, reached)
   proved require every gap in shown { not reached.has(gap.entry) }
 
   claim result.size == shown.size and every i, advice in result { advice.gap == shown[i] }
 
   // Nobody writes a sentence when those that are waiting would do, or waits when they wouldn't.
   claim every advice in result {
-    (advice.need == :sentence) == outlasts_reviews(sentences, advice.gap.entry)
+    (advice.need == :sentence) == outlasts_reviews(sentences, starters, advice.gap.entry)
   }
 
-  // It needs a review just when one approval would make it teachable.
+  // It needs a review just when one approval would make it teachable, or put its starter in use.
   claim every advice in result {
     (advice.need == :review)
-      == any sentence in sentences { awaits_review(sentence, reached, advice.gap.entry) }
+      == any sentence in sentences { awaits_review(sentence, starters, reached, advice.gap.entry) }
   }
 
   // A gap that needs a review names the sentence to approve.
   claim every advice in result {
     if advice.need == :review {
       advice.nearest is some(near) and any sentence in sentences {
-        sentence.id == near.sentence and awaits_review(sentence, reached, advice.gap.entry)
+        sentence.id == near.sentence
+          and awaits_review(sentence, starters, reached, advice.gap.entry)
       }
     }
   }
@@ -255,29 +280,33 @@ pub fn advise(shown: [Gap], sentences: [Outline], reached: Set<Int>) -> List<Adv
   }
 
   found = nearest(Set.of(shown.map(gap => gap.entry)), sentences, reached)
-  after_reviews = reachable_after_reviews(sentences)
+  after_reviews = reachable_after_reviews(sentences, starters)
   prove every gap in shown {
-    (found.get(gap.entry) is some(near) and near.blockers.is_empty())
-      == any sentence in sentences { awaits_review(sentence, reached, gap.entry) }
+    (found.get(gap.entry) is some(near) and (near.blockers.is_empty() or starters.has(gap.entry)))
+      == any sentence in sentences { awaits_review(sentence, starters, reached, gap.entry) }
   }
 
   prove every gap in shown {
-    if found.get(gap.entry) is some(near) and near.blockers.is_empty() {
+    if found.get(gap.entry) is some(near)
+        and (near.blockers.is_empty() or starters.has(gap.entry)) {
       any sentence in sentences {
-        sentence.id == near.sentence and awaits_review(sentence, reached, gap.entry)
+        sentence.id == near.sentence and awaits_review(sentence, starters, reached, gap.entry)
       }
     }
   }
 
-  proof one_review_reaches(sentences, reached)
+  proof one_review_reaches(sentences, starters, reached)
   prove every gap in shown {
-    if found.get(gap.entry) is some(near) and near.blockers.is_empty() {
+    if found.get(gap.entry) is some(near)
+        and (near.blockers.is_empty() or starters.has(gap.entry)) {
       after_reviews.has(gap.entry)
     }
   }
 
+  // A starter is only a gap while no approved sentence uses it, so its nearest is waiting.
   shown.map(gap => {
-    need: Need = if found.get(gap.entry) is some(near) and near.blockers.is_empty() {
+    need: Need = if found.get(gap.entry) is some(near)
+        and (near.blockers.is_empty() or starters.has(gap.entry)) {
       :review
     } else if after_reviews.has(gap.entry) {
       :other_reviews

@@ -1,20 +1,25 @@
 import ./teaching { course }
 
-expect reachable([]).is_empty()
-expect reachable(course([[3, 2, 1], [1, 1], [2, 1]])).keys() == [1, 2, 3]
+expect reachable([], []).is_empty()
+expect reachable(course([[3, 2, 1], [1, 1], [2, 1]]), []).keys() == [1, 2, 3]
 
 test "entries that only appear together are never reached" {
-  expect reachable(course([[1], [1, 2, 3], [3, 2], [2, 4]])).keys() == [1]
+  expect reachable(course([[1], [1, 2, 3], [3, 2], [2, 4]]), []).keys() == [1]
 }
 
 test "an unapproved sentence reaches nothing" {
   pending = Outline { id: 9, is_approved: false, entries: [1] }
-  expect reachable(course([[1, 2]]) + [pending]).is_empty()
+  expect reachable(course([[1, 2]]) + [pending], []).is_empty()
+}
+
+test "a starter is reached while an approved sentence uses it, and leads on" {
+  pending = Outline { id: 9, is_approved: false, entries: [6, 7] }
+  expect reachable(course([[1, 2], [2, 3], [1, 4, 5]]) + [pending], [8, 6, 1]).keys() == [1, 2, 3]
 }
 
 test "gaps come in order of the reading that they'd open" {
   sentences = course([[1], [1, 2, 3], [3, 4], [2, 4, 5]])
-  found = gaps([6, 5, 4, 3, 2, 1], sentences, reachable(sentences))
+  found = gaps([6, 5, 4, 3, 2, 1], sentences, reachable(sentences, []))
   expect found.map(gap => (gap.entry, gap.opens)) == [(3, 2), (2, 1), (4, 1), (5, 0), (6, 0)]
 }
 
@@ -35,35 +40,61 @@ fn outlines(drawn: [Drawn]) -> List<Outline> {
   })
 }
 
-test "a beginner who takes every lesson learns just what's reachable" (drawn: List<Drawn>) {
-  sentences = outlines(drawn)
-  var known = Set<Int>()
-  while teaching.plan_lesson(sentences, [], known) is some(plan) { expect known.add(plan.entry) }
-  expect known == reachable(sentences)
+type Chosen = List<SmallEntry> where it.size <= 3
+
+// Each course is tried without its starters too.
+fn none_or(chosen: Chosen) -> List<Int> {
+  if each(false, true) { chosen.map(entry => entry) } else { [] }
 }
 
-test "approving the sentence that a gap waits for closes it" (drawn: List<Drawn>) {
-  sentences = outlines(drawn)
-  reached = reachable(sentences)
-  for advice in advise(gaps(List.filled_by(8, i => i), sentences, reached), sentences, reached) {
+test "a beginner who takes every lesson learns just what's reachable" (
+  drawn: List<Drawn>,
+  chosen: Chosen,
+) {
+  (sentences, starters) = (outlines(drawn), none_or(chosen))
+  var known = Set<Int>()
+  while teaching.plan_lesson(sentences, starters, known) is some(plan) {
+    expect known.add(plan.entry)
+  }
+
+  expect known == reachable(sentences, starters)
+}
+
+test "approving the sentence that a gap waits for closes it" (drawn: List<Drawn>, chosen: Chosen) {
+  (sentences, starters) = (outlines(drawn), none_or(chosen))
+  reached = reachable(sentences, starters)
+  for advice in advise(
+    gaps(List.filled_by(8, i => i), sentences, reached),
+    sentences,
+    starters,
+    reached,
+  ) {
     if advice.need == :review and advice.nearest is some(near) {
       var reviewed = copy sentences
       reviewed[near.sentence].is_approved = true
-      expect reachable(reviewed).has(advice.gap.entry)
+      expect reachable(reviewed, starters).has(advice.gap.entry)
     }
   }
 }
 
 test "a sentence is asked for just when approving all that wait leaves the gap" (
   drawn: List<Drawn>,
+  chosen: Chosen,
 ) {
-  sentences = outlines(drawn)
+  (sentences, starters) = (outlines(drawn), none_or(chosen))
   reviewed = outlines(drawn.map(((_, a, b, c)) => (true, a, b, c)))
   var known = Set<Int>()
-  while teaching.plan_lesson(reviewed, [], known) is some(plan) { expect known.add(plan.entry) }
+  while teaching.plan_lesson(reviewed, starters, known) is some(plan) {
+    expect known.add(plan.entry)
+  }
 
-  reached = reachable(sentences)
-  for advice in advise(gaps(List.filled_by(8, i => i), sentences, reached), sentences, reached) {
+  reached = reachable(sentences, starters)
+  for advice in advise(
+    gaps(List.filled_by(8, i => i), sentences, reached),
+    sentences,
+    starters,
+    reached,
+  ) {
     expect (advice.need == :sentence) == not known.has(advice.gap.entry)
   }
 }

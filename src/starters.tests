@@ -179,7 +179,7 @@ fn take_lessons(learner: TestClient, most: Int = 20) -> List<Taught> {
 }
 
 test "a beginner is introduced to starters when the sentences run out" {
-  with_course([:o, :le], (_, lea) => {
+  with_course([:o, :le], (team, lea) => {
     expect take_lessons(lea) == [
       :by_sentence(:talofa, 1),
       :by_sentence(:sau, 1),
@@ -190,6 +190,8 @@ test "a beginner is introduced to starters when the sentences run out" {
       :by_sentence(:fale, 1),
       :by_sentence(:alu, 1),
     ]
+
+    expect team.reachable() == ["tālofa", "ʻo", "le", "fale", "tama", "ʻua", "sau", "alu"]
   })
 }
 
@@ -219,5 +221,53 @@ test "a starter is asked about, learned and forgotten like any entry" {
     expect lesson(lea) == :nothing
     expect answer(lea, question, "the").json_at("is_right") == "true"
     expect column(lea.get("/known"), "headword") == ["tālofa", "le", "sau"]
+  })
+}
+
+// ## The volunteers' lists
+
+fn Team.reachable(self) -> List<Text> { column(@volunteer.get("/reachable"), "headword") }
+
+// Each gap's headword, with another of its fields.
+fn Team.gaps(self, field: Str) -> List<Text> {
+  page = @volunteer.get("/gaps")
+  (words, values) = (column(page, "entry.headword"), column(page, field))
+  List.filled_by(words.size, i => "{words[i]} {values[i]}")
+}
+
+test "starters close gaps, and change what the rest open" {
+  with_course([], (team, lea) => {
+    expect take_lessons(lea) == [:by_sentence(:talofa, 1), :by_sentence(:sau, 1)]
+
+    team.make_starter(:le)
+    expect team.reachable() == ["tālofa", "le", "sau"]
+    expect team.gaps("opens") == ["ʻo 2", "tama 2", "fale 1", "ʻua 1", "alu 0", "se 0", "iʻa 0"]
+
+    team.make_starter(:tama)
+    expect team.gaps("opens") == ["se 0", "iʻa 0"]
+  })
+}
+
+test "a starter is a gap until an approved sentence uses it" {
+  with_course([:o, :le, :se], (team, lea) => {
+    expect column(lea.get("/starters"), "uses") == ["2", "4", "0"]
+    expect take_lessons(lea).size == 8 and lesson(lea) == :nothing
+    expect team.gaps("need") == ["se sentence", "iʻa sentence"]
+
+    sent = team.pending("ʻO se iʻa.", ids_of([:o, :se, :ia]))
+    expect team.gaps("need") == ["se review", "iʻa other_reviews"]
+    expect team.gaps("nearest.id") == ["se {sent}", "iʻa {sent}"]
+    expect lesson(lea) == :nothing
+
+    _ = approve(team.reviewer, sent)
+    expect team.gaps("need").is_empty() and lesson(lea) == :introduced(:se, 1)
+    if each(true, false) {
+      learn(lea, Word.se.id())
+      expect lesson(lea) == :by_sentence(:ia, 1)
+      expect column(lea.get("/lesson"), "text", "lesson.sentences") == ["ʻO se iʻa."]
+    } else {
+      _ = scene.send_back(team.reviewer, sent)
+      expect lesson(lea) == :nothing and team.gaps("need") == ["se sentence", "iʻa sentence"]
+    }
   })
 }
