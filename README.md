@@ -42,6 +42,7 @@ Send a token as `Authorization: Bearer …`. A reviewer may do all that a volunt
 | | `PUT /sentences/:id` `{revision, text, translation, links}`, `DELETE /sentences/:id` | Revises or removes your own. A reviewer may change anyone's |
 | | `GET /gaps` | The entries that a beginner can't reach (below) |
 | | `GET /reachable` | The entries that they can, including the starters in use, to build new sentences from |
+| | `GET /starters/suggested` | Up to 20 gaps that would make good starters (below) |
 | Reviewer | `POST /sentences/:id/approve` `{revision}` | Approves the revision that you read |
 | | `POST /sentences/:id/return` `{revision, note}` | Sends it back to its author, even if it was approved, and adds to its `objections` |
 | | `PUT /entries/:id/meaning` `{meaning}`, `DELETE /entries/:id` | Corrects an entry, or removes one that no sentence uses |
@@ -56,9 +57,11 @@ Little words such as le and ʻua are never said alone, so no sentence can teach 
 
 Each gap has its `entry`, how many approved sentences it `opens` (most first), and a `need`. That's `review` if a pending sentence would teach it now, or put it in use as a starter. It's `other_reviews` if it's reached once pending sentences that teach other entries, or put other starters in use, are approved, and `sentence` if it stays a gap whatever is approved. If a sentence already uses it, `nearest` names the closest one, and the other unreached entries that block it.
 
+Each suggestion has an `entry`, its `uses`, and how many gaps it `reaches` if it's made a starter, itself included. The first is the gap with the most uses, and each later one is picked and counted as if those before it were starters. So take them in order.
+
 A wrong choice is never near any meaning of the spelling that's asked about. Two meanings are near if every word of one is among the words of the other, as with "house" and "a house". Words end where a sentence's do, and are compared as meanings are, and a meaning with no word is near none. That rule doesn't find other synonyms, so "house" can still be offered beside "home" or "houses", and "a house" beside "the house".
 
-A list has up to 100 `items`, or `?limit=`. For more, pass its `next` as `?after=`, except that /gaps and /reachable have a `total` and take `?offset=`. A refusal has an `error`, and often a `code` or a `field`.
+A list has up to 100 `items`, or `?limit=`. For more, pass its `next` as `?after=`, except that /gaps and /reachable have a `total` and take `?offset=`, and the suggestions come all at once. A refusal has an `error`, and often a `code` or a `field`.
 
 ## What's proved, and what's tested
 The numbers are those of the rules in NOTES.md.

@@ -1,4 +1,5 @@
-// Tells volunteers which sentences still need to be written, and which entries to build them from.
+// Tells volunteers which sentences still need to be written, which entries to build them from, and
+// which would make good starters.
 import json { Json }
 import server/db { Tx }
 import server/http
@@ -7,11 +8,13 @@ import ./access { Volunteer }
 import ./dictionary { Entry }
 import ./reach { Advice, Need }
 import ./starters
+import ./suggestions
 import ./teaching { Outline }
 
 pub fn add_routes(edit router: http.Router<access.Login>) {
   router.query("GET /gaps", list_gaps)
   router.query("GET /reachable", list_reachable)
+  router.query("GET /starters/suggested", suggest_starters)
 }
 
 type Limit = Int where 1 <= it <= 100
@@ -58,6 +61,22 @@ fn list_reachable(volunteer: Volunteer, edit tx: Tx, window: Window) -> Reachabl
   ids = window.of(reached)
   entries = dictionary.load(edit tx, ids)
   Reachable { total: reached.size, items: ids.map(id => entries.of(id)) }
+}
+
+data Suggestion { entry: Entry, uses: Int, reaches: Int }
+data Suggested is Json { items: List<Suggestion> }
+
+fn suggest_starters(volunteer: Volunteer, edit tx: Tx) -> Suggested {
+  sentences = outlines(edit tx, volunteer)
+  found = suggestions.suggest(sentences, starters.load_ids(edit tx))
+  entries = dictionary.load(edit tx, found.map(each => each.entry))
+  Suggested {
+    items: found.map(each => Suggestion {
+      entry: entries.of(each.entry),
+      uses: each.uses,
+      reaches: each.reaches,
+    }),
+  }
 }
 
 // The approved sentences, and those that are waiting for review.

@@ -59,6 +59,7 @@ fn set_up_learner(name: Str) -> Customer {
       "/sentences/*",
       "/gaps",
       "/reachable",
+      "/starters/suggested",
       "POST /entries",
       "PUT /entries/:id/meaning",
       "DELETE /entries/:id",

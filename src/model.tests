@@ -329,6 +329,32 @@ fn Model.check_gaps(self) {
   }
 }
 
+// All that's known once sentences have taught what they can.
+fn Model.taught_from(self, take known: List<Word>) -> List<Word> {
+  while Word.all.first_where(word => not @teaching(word, known).is_empty()) is some(word) {
+    known.push(word)
+  }
+
+  known
+}
+
+fn Model.check_suggestions(self) {
+  reply = @team.volunteer.get("/starters/suggested")
+  var reached = @taught_from(@starters.keys().filter(word => @uses(word) > 0)), count = 0
+  for word in Word.all.sorted_by(word => -@uses(word)) {
+    if reached.has(word) or @uses(word) == 0 { continue }
+
+    after = @taught_from(reached + [word])
+    expect reply.text_at("items.{count}.entry.meaning") == @meaning(word)
+    expect reply.int_at("items.{count}.uses") == @uses(word)
+    expect reply.int_at("items.{count}.reaches") == after.size - reached.size
+    reached = after
+    count += 1
+  }
+
+  expect reply.int_at("items.size") == count
+}
+
 fn Model.check_starters(self) {
   (reply, words) = (@learners[0].get("/starters"), Word.all.filter(word => @starters.has(word)))
   expect column(reply, "entry.meaning") == @meanings(words)
@@ -368,6 +394,7 @@ fn play(actions: [Action]) {
       for learner in Learner.all { model.check_learner(learner) }
       model.check_gaps()
       model.check_starters()
+      model.check_suggestions()
       model.check_sentences()
     }
   })

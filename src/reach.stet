@@ -16,19 +16,41 @@ spec fn are_unavoidable(sentences: [Outline], starters: [Int], entries: Set<Int>
   }
 }
 
+// A beginner ends up knowing just these entries: none is missed, and none is extra.
+pub spec fn are_reachable(sentences: [Outline], starters: [Int], entries: Set<Int>) -> Bool {
+  is_dead_end(sentences, starters, entries) and are_unavoidable(sentences, starters, entries)
+}
+
 // The starters that are in use, and then all that sentences teach from there.
 pub fn reachable(sentences: [Outline], starters: [Int]) -> Set<Int> {
-  // None is missed, and none is extra.
-  claim is_dead_end(sentences, starters, result)
-  claim are_unavoidable(sentences, starters, result)
+  claim are_reachable(sentences, starters, result)
 
-  users = index_by_entry(sentences)
   uses = teaching.count_uses(sentences)
   var reached = Set.of(starters.filter(entry => uses.has(entry)))
+  everything = List.filled_by(sentences.size, i => i)
+  follow_sentences(edit reached, sentences, index_by_entry(sentences), everything)
+  reached
+}
+
+// Adds all that sentences go on to teach. `waiting` has the positions of any that can teach now.
+pub fn follow_sentences(
+  edit reached: Set<Int>,
+  sentences: [Outline],
+  users: Map<Int, List<Int>>,
+  take waiting: List<Int>,
+) {
+  proved require is_index(users, sentences)
+  proved require every at, sentence in sentences {
+    every entry: Int { waiting.has(at) or not teaches(sentence, reached, entry) }
+  }
+
+  claim reached.has_all(old reached) and teach_nothing(sentences, reached)
+  claim every known: Set<Int> {
+    if known.has_all(old reached) and teach_nothing(sentences, known) { known.has_all(reached) }
+  }
 
   // A sentence only has to be looked at again when one of its entries is reached. Going over all of
   // them each time would be quadratic for a course that's one long chain.
-  var waiting = List.filled_by(sentences.size, i => i)
   while waiting.pop() is some(next) {
     invariant every at, sentence in sentences {
       every entry: Int { waiting.has(at) or not teaches(sentence, reached, entry) }
@@ -38,8 +60,6 @@ pub fn reachable(sentences: [Outline], starters: [Int]) -> Set<Int> {
     _ = reached.add(entry)
     if users.get(entry) is some(positions) { waiting.extend(positions) }
   }
-
-  reached
 }
 
 // A beginner never leaves the reachable entries, and has them all once the lessons run out.
@@ -52,11 +72,15 @@ pub proof fn lessons_lead_to_reachable(sentences: [Outline], starters: [Int], kn
   }
 }
 
-// The positions of the sentences that use each entry.
-fn index_by_entry(sentences: [Outline]) -> Map<Int, List<Int>> {
-  claim every at, sentence in sentences {
-    every entry in sentence.entries { result.get(entry) is some(positions) and positions.has(at) }
+pub spec fn is_index(users: Map<Int, List<Int>>, sentences: [Outline]) -> Bool {
+  every at, sentence in sentences {
+    every entry in sentence.entries { users.get(entry) is some(positions) and positions.has(at) }
   }
+}
+
+// The positions of the sentences that use each entry.
+pub fn index_by_entry(sentences: [Outline]) -> Map<Int, List<Int>> {
+  claim is_index(result, sentences)
 
   var users = Map<Int, List<Int>>()
   for at, sentence in sentences {

@@ -1,3 +1,4 @@
+import ./suggestions
 import ./teaching { course }
 
 expect reachable([], []).is_empty()
@@ -96,5 +97,19 @@ test "a sentence is asked for just when approving all that wait leaves the gap" 
     reached,
   ) {
     expect (advice.need == :sentence) == not known.has(advice.gap.entry)
+  }
+}
+
+test "taking the first few suggestions closes as many gaps as they reach" (
+  drawn: List<Drawn>,
+  chosen: Chosen,
+) {
+  (sentences, dictionary) = (outlines(drawn), List.filled_by(8, i => i))
+  var starters = none_or(chosen)
+  var left = gaps(dictionary, sentences, reachable(sentences, starters)).size
+  for suggestion in suggestions.suggest(sentences, starters) {
+    starters.push(suggestion.entry)
+    left -= suggestion.reaches
+    expect gaps(dictionary, sentences, reachable(sentences, starters)).size == left
   }
 }

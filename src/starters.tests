@@ -235,16 +235,39 @@ fn Team.gaps(self, field: Str) -> List<Text> {
   List.filled_by(words.size, i => "{words[i]} {values[i]}")
 }
 
-test "starters close gaps, and change what the rest open" {
+fn Team.suggested(self) -> List<(Text, Int, Int)> {
+  reply = @volunteer.get("/starters/suggested")
+  List.filled_by(
+    reply.int_at("items.size"),
+    i => (
+      reply.text_at("items.{i}.entry.headword"),
+      reply.int_at("items.{i}.uses"),
+      reply.int_at("items.{i}.reaches"),
+    ),
+  )
+}
+
+test "the suggested starters close gaps, and change what the rest open" {
   with_course([], (team, lea) => {
     expect take_lessons(lea) == [:by_sentence(:talofa, 1), :by_sentence(:sau, 1)]
+    expect team.suggested() == [("le", 4, 1), ("tama", 3, 5)]
 
     team.make_starter(:le)
+    expect team.suggested() == [("tama", 3, 5)]
     expect team.reachable() == ["tālofa", "le", "sau"]
     expect team.gaps("opens") == ["ʻo 2", "tama 2", "fale 1", "ʻua 1", "alu 0", "se 0", "iʻa 0"]
 
     team.make_starter(:tama)
     expect team.gaps("opens") == ["se 0", "iʻa 0"]
+    expect team.volunteer.get("/starters/suggested").body == `{"items":[]}`
+  })
+}
+
+test "only volunteers and reviewers see the suggestions, and looking takes none" {
+  with_course([], (team, lea) => {
+    for other in [lea, scene.admin()] { expect other.get("/starters/suggested").status() == 403 }
+    expect column(team.reviewer.get("/starters/suggested"), "entry.headword") == ["le", "tama"]
+    expect lea.get("/starters").int_at("items.size") == 0
   })
 }
 
