@@ -1,6 +1,6 @@
 #!/usr/bin/env python3
-"""Builds a course through the real server, with several callers at once, and checks its lessons and
-gaps against a plain model. Then sends the largest requests that the limits allow.
+"""Builds a course through the real server, with several callers at once, and checks its lessons,
+gaps and suggestions against a plain model. Then sends the largest requests that the limits allow.
 
 For a larger course, set ENTRIES and SENTENCES.
 """
@@ -133,16 +133,75 @@ def take_lessons(learner, approved):
     assert reading == sorted(id for id, entries in approved.items() if entries <= known)[:100]
 
 
-def check_gaps(volunteer, ids, approved):
-    reached = set()
-    while more := teachable(approved, reached):
-        reached |= more
+def taught_from(approved, known):
+    while more := teachable(approved, known):
+        known = known | more
+    return known
 
+
+def check_gaps(volunteer, ids, reached):
     listed = []
     while page := call(volunteer, "GET", f"/gaps?offset={len(listed)}")["items"]:
         listed += [gap["entry"]["id"] for gap in page]
     assert listed and sorted(listed) == sorted(set(ids) - reached)
     assert call(volunteer, "GET", "/reachable")["total"] == len(reached)
+
+
+def choose(reviewer, entry, explanation):
+    return call(reviewer, "PUT", f"/entries/{entry}/starter", {"explanation": explanation})
+
+
+def take_suggestions(reviewer, approved, reached):
+    """Returns the new starters, and what a beginner then reaches."""
+    uses = collections.Counter(entry for entries in approved.values() for entry in entries)
+    starters = []
+    for item in call(reviewer, "GET", "/starters/suggested")["items"]:
+        entry = min(set(uses) - reached, key=lambda each: (-uses[each], each))
+        before, reached = reached, taught_from(approved, reached | {entry})
+        assert (item["entry"]["id"], item["reaches"]) == (entry, len(reached - before))
+        assert item["uses"] == uses[entry] == choose(reviewer, entry, "A little word.")["uses"]
+        starters.append(entry)
+
+    assert starters and (len(starters) == 20 or set(uses) <= reached)
+    return starters, reached
+
+
+def take_introductions(approved, known, starters, reached):
+    """Goes on from where the sentences alone run out, until there's no lesson."""
+    learner = join("keen", "learner")
+    for entry in known:
+        learn(learner, entry)
+    while lesson := call(learner, "GET", "/lesson")["lesson"]:
+        entry = lesson["entry"]["id"]
+        assert entry not in known and ("explanation" in lesson) == (entry in starters)
+        assert bool(lesson["sentences"]) == bool(teachable(approved, known))
+        learn(learner, entry)
+        known = known | {entry}
+    assert known == reached
+
+
+def add_stuck_part(volunteer, reviewer):
+    """Like build_course, but no sentence can teach these entries, since none is said alone."""
+    rng = random.Random(2)
+    ids = {n: add_entry(volunteer, word(n), f"meaning {n}") for n in range(ENTRIES, ENTRIES + 100)}
+    approved = {}
+    for at in range(60):
+        draft = rng.sample(sorted(ids), rng.randint(2, 4))
+        entries = [ids[n] for n in draft]
+        sentence = add_sentence(volunteer, " ".join(map(word, draft)), f"No. {at}", entries)
+        approve(reviewer, sentence)
+        approved[sentence] = set(entries)
+    return list(ids.values()), approved
+
+
+def check_starters(volunteer, reviewer, ids, approved, without):
+    more_ids, stuck = add_stuck_part(volunteer, reviewer)
+    ids, approved = ids + more_ids, approved | stuck
+    starters, reached = take_suggestions(reviewer, approved, without)
+    check_gaps(volunteer, ids, reached)
+    take_introductions(approved, without, starters, reached)
+    at_once(lambda entry: call(reviewer, "DELETE", f"/entries/{entry}/starter"), starters)
+    check_gaps(volunteer, ids, without)
 
 
 def send_largest(volunteer, reviewer):
@@ -163,6 +222,12 @@ def send_largest(volunteer, reviewer):
     total = call(volunteer, "GET", "/gaps")["total"]
     last = call(volunteer, "GET", f"/gaps?offset={total - 100}")["items"]
     assert [len(gap["nearest"]["blockers"]) for gap in last] == [499] * 100
+
+    assert len(call(volunteer, "GET", "/starters/suggested")["items"]) == 20
+    at_once(lambda n: choose(reviewer, ids[n], letters[n] * 2000), range(499))
+    starters = call(volunteer, "GET", "/starters")["items"]
+    assert [each["explanation"] for each in starters] == [c * 2000 for c in letters[:100]]
+    assert call(volunteer, "GET", "/gaps")["total"] == total - 500
 
     learner = join("patient", "learner")
     for entry in ids[1:]:
@@ -198,7 +263,9 @@ def main():
         volunteer, reviewer = join("vai", "volunteer"), join("rosa", "reviewer")
         ids, approved = build_course(volunteer, reviewer)
         at_once(lambda n: take_lessons(join(f"learner {n}", "learner"), approved), range(4))
-        check_gaps(volunteer, ids, approved)
+        reached = taught_from(approved, set())
+        check_gaps(volunteer, ids, reached)
+        check_starters(volunteer, reviewer, ids, approved, reached)
         send_largest(volunteer, reviewer)
     finally:
         server.terminate()
