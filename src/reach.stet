@@ -64,10 +64,28 @@ pub fn follow_sentences(
 
 // A beginner never leaves the reachable entries, and has them all once the lessons run out.
 pub proof fn lessons_lead_to_reachable(sentences: [Outline], starters: [Int], known: Set<Int>) {
-  claim if reachable(sentences, starters).has_all(known) {
-    match teaching.plan_lesson(sentences, starters, known) {
-      some(plan) => reachable(sentences, starters).has(plan.entry) and not known.has(plan.entry)
-      none => known.has_all(reachable(sentences, starters))
+  claim if reachable(sentences, starters) returns reached {
+    if teaching.plan_lesson(sentences, starters, known) returns lesson {
+      if reached.has_all(known) {
+        match lesson {
+          some(plan) => reached.has(plan.entry) and not known.has(plan.entry)
+          none => known == reached
+        }
+      }
+    }
+  }
+
+  prove every reached: Set<Int> {
+    if teach_nothing(sentences, reached) and reached.has_all(known) {
+      every sentence in sentences {
+        every entry: Int { reached.has(entry) or not teaches(sentence, known, entry) }
+      }
+    }
+  }
+
+  prove if teaching.plan_lesson(sentences, starters, known) returns lesson {
+    if lesson is some(plan) and not plan.sentences.is_empty() {
+      sentences.has(plan.sentences[0]) and teaches(plan.sentences[0], known, plan.entry)
     }
   }
 }
@@ -305,6 +323,14 @@ pub fn advise(
 
   found = nearest(Set.of(shown.map(gap => gap.entry)), sentences, reached)
   after_reviews = reachable_after_reviews(sentences, starters)
+
+  // A starter is only a gap while no approved sentence uses it, so its nearest is waiting.
+  prove every gap in shown {
+    every sentence in sentences {
+      if starters.has(gap.entry) and sentence.entries.has(gap.entry) { not sentence.is_approved }
+    }
+  }
+
   prove every gap in shown {
     (found.get(gap.entry) is some(near) and (near.blockers.is_empty() or starters.has(gap.entry)))
       == any sentence in sentences { awaits_review(sentence, starters, reached, gap.entry) }
@@ -327,7 +353,6 @@ pub fn advise(
     }
   }
 
-  // A starter is only a gap while no approved sentence uses it, so its nearest is waiting.
   shown.map(gap => {
     need: Need = if found.get(gap.entry) is some(near)
         and (near.blockers.is_empty() or starters.has(gap.entry)) {

@@ -34,6 +34,14 @@ spec fn add_up(sentences: [Outline], starters: [Int], taken: [Suggestion]) -> Bo
   }
 }
 
+proof fn only_one_reach(sentences: [Outline], starters: [Int], reached: Set<Int>) {
+  require are_reachable(sentences, starters, reached)
+
+  claim every other: Set<Int> {
+    if are_reachable(sentences, starters, other) { other == reached and other.size == reached.size }
+  }
+}
+
 // Each is picked and counted as if those before it were starters.
 pub fn suggest(sentences: [Outline], starters: [Int]) -> List<Suggestion> {
   claim every i, next in result { is_next(sentences, taking(starters, result[..i]), next) }
@@ -50,8 +58,19 @@ pub fn suggest(sentences: [Outline], starters: [Int]) -> List<Suggestion> {
   uses = teaching.count_uses(sentences)
   users = reach.index_by_entry(sentences)
   var reached = reach.reachable(sentences, starters)
+  spec first = reached
+  proof only_one_reach(sentences, starters, first)
   var found = List<Suggestion>()
   while found.size < most_suggestions {
+    invariant are_reachable(sentences, taking(starters, found), reached)
+    invariant reached.has_all(first)
+      and reached.size == first.size + found.sum(each => each.reaches)
+    invariant every i, next in found { is_next(sentences, taking(starters, found[..i]), next) }
+    invariant every few in 0..=found.size { add_up(sentences, starters, found[..few]) }
+
+    spec earlier = found
+    spec before = reached
+    proof only_one_reach(sentences, taking(starters, found), reached)
     gaps = uses.keys().filter(each => not reached.has(each))
     entry = gaps.min_by(each => (-uses[each], each)) else break
 
@@ -59,6 +78,13 @@ pub fn suggest(sentences: [Outline], starters: [Int]) -> List<Suggestion> {
     _ = reached.add(entry)
     reach.follow_sentences(edit reached, sentences, users, users[entry])
     found.push(Suggestion { entry, uses: uses[entry], reaches: reached.size - size_before })
+
+    prove found[..earlier.size] == earlier
+    prove is_next(sentences, taking(starters, earlier), found[earlier.size])
+    prove taking(starters, found) == taking(starters, earlier) + [entry]
+    prove are_reachable(sentences, taking(starters, found), reached)
+    proof only_one_reach(sentences, taking(starters, found), reached)
+    prove add_up(sentences, starters, found)
   }
 
   found
