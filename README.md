@@ -1,6 +1,6 @@
 # Sentences With One New Word
 
-An HTTP service for a Samoan course, on Postgres 14 or later, with a database in UTF-8. Volunteers write sentences and link them to a dictionary, and fluent reviewers approve them. Each learner is given sentences with exactly one entry that they don't know, and volunteers are told which entries no sentence reaches yet. NOTES.md has the open questions and the finer rules.
+An HTTP service for a Samoan course, on Postgres 14 or later, with a database in UTF-8. Volunteers write sentences and link them to a dictionary, and fluent reviewers approve them. Each learner is given sentences with exactly one entry that they don't know, and volunteers are told which entries no lesson reaches yet. Reviewers explain the little words that no sentence can teach. NOTES.md has the open questions and the finer rules.
 
 ## Running it
 
@@ -66,11 +66,13 @@ A list has up to 100 `items`, or `?limit=`. For more, pass its `next` as `?after
 ## What's proved, and what's tested
 The numbers are those of the rules in NOTES.md.
 
-**Proved,** for any texts, any sentences and any set of known entries:
-- **Lessons (1, 6).** Each sentence that's picked is approved, and has exactly one distinct entry that the learner doesn't know. If there is such a sentence, a lesson is picked, and no entry that could be taught instead opens more reading.
+**Proved,** for any texts, any sentences, any starters and any set of known entries:
+- **Lessons (1, 6).** Each sentence that's picked is approved, and has exactly one distinct entry that the learner doesn't know. If there is such a sentence, a lesson with sentences is picked, and no entry that a sentence could teach instead opens more reading.
+- **Introductions (6, 12).** A lesson only has no sentence when none can teach the learner anything, and is then about a starter in use that they don't know. If there is such a starter, a lesson is picked. An introduction is to the one that opens the most, then has the most uses, then has the lowest id.
 - **Links (3).** When links are accepted, each word of the sentence is in exactly one of them, and has the same key as that word of its entry. Headwords that spell the sentence in order are always matched to it. The check for a split phrase finds just the places where several links together spell it.
 - **Marks (4).** Splitting a text leaves every letter, long vowel mark and glottal stop in its word. Two texts get the same key just when they have the same pauses and the same words, mark for mark, once they're in Unicode's decomposed form. A stored key splits back into the keys of its words.
-- **Gaps (7).** The reachable entries are just those that a beginner ends up knowing by taking lessons until none is left. The gaps are the rest of the dictionary, in order of how much they open. A gap's `need` is `review` just when approving one waiting sentence would teach it from the reachable entries, and `nearest` is then such a sentence. It's `sentence` just when approving everything that waits wouldn't reach it. A gap has a `nearest` just when an approved or waiting sentence uses it. None of those has fewer blockers, and its own are listed exactly.
+- **Gaps (7, 13).** The reachable entries are just those that a beginner ends up knowing by taking lessons until none is left. The gaps are the rest of the dictionary, in order of how much they open. A gap's `need` is `review` just when approving one waiting sentence would teach it from the reachable entries or put it in use as a starter, and `nearest` is then such a sentence. It's `sentence` just when approving everything that waits wouldn't reach it. A gap has a `nearest` just when an approved or waiting sentence uses it. None of those has fewer blockers, and its own are listed exactly.
+- **Suggestions (14).** Each is the gap with the most uses, or the lowest id of several, once those before it are starters. Making starters of the first few adds exactly as many reachable entries as their `reaches` add up to, and loses none. There are 20, or fewer just when no gap that's left has any uses.
 - **Choices.** Each wrong choice is one of the meanings that were looked through, and is neither the same as nor near any of the spelling's. No two are the same. There are three, unless no other meaning would do.
 
 The proofs stop at those functions. The SQL that feeds them and the replies that are made from their answers are only tested, and so are Unicode's decomposition and the full lists of spaces, punctuation and apostrophes. That no word decomposes to nothing, a space or a comma is checked on every call, and tested for every character.
@@ -91,11 +93,12 @@ The rules about approvals, phrases and answers check changes, and didn't look at
 - That each correction to another meaning is counted, and that a question which was outdated before they were counted is refused too (11).
 - That objections are shown, in order, and not to learners, and that stored notes became objections (9).
 - That a phrase only returns approved sentences when a reviewer agrees (10).
+- That starters are saved, listed and removed with their entries, that their lessons have their explanations, and the `uses` that's shown with a starter, which SQL counts.
 - That texts come back as they were typed, including the words that each link shows.
 - That a pending sentence splits no phrase, and that the routes accept every valid request.
-- Telling when two meanings or two translations are the same, finding a meaning's words, the reading list, how ties are broken, paging, and requests that race.
+- Telling when two meanings or two translations are the same, finding a meaning's words, the reading list, how ties are broken outside introductions and suggestions, paging, and requests that race.
 - That no reply tells anyone else how a learner answered, or tells a learner of a sentence that's waiting.
 
-src/model.tests runs generated actions on the server, and compares its lessons, reading lists, known entries, gaps and objections with a plain model's. src/database.tests breaks each of the database's rules on purpose, and checks that its keys and split phrases agree with the server's.
+src/model.tests runs generated actions on the server, and compares its lessons, reading lists, known entries, gaps, starters, suggestions and objections with a plain model's. src/database.tests breaks each of the database's rules on purpose, and checks that its keys and split phrases agree with the server's.
 
-test/course.py checks the built server's lessons and gaps on a larger course, and sends the largest requests. With 10,000 entries and 50,000 sentences, no request took over 0.8 s. Each lesson and each page of gaps reads the whole course, each question the whole dictionary, and each new sentence or revision every translation of its words, so their time grows with those. A question took 0.4 s when 10,000 of the longest meanings were all near its own, and so did a sentence whose words had 5,000 of the longest translations. Recording a phrase that 30,000 sentences split took about 3 s.
+test/course.py checks the built server's lessons, gaps and suggestions on a larger course, and sends the largest requests. With 10,000 entries and 50,000 sentences, no request took over 0.8 s. Each lesson, each page of gaps and each list of suggestions reads the whole course, each question the whole dictionary, and each new sentence or revision every translation of its words, so their time grows with those. A question took 0.4 s when 10,000 of the longest meanings were all near its own, and so did a sentence whose words had 5,000 of the longest translations. Recording a phrase that 30,000 sentences split took about 3 s.
