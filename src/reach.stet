@@ -16,14 +16,16 @@ spec fn are_unavoidable(sentences: [Outline], starters: [Int], entries: Set<Int>
   }
 }
 
-// A beginner ends up knowing just these entries: none is missed, and none is extra.
+// A beginner ends up knowing just these entries.
 pub spec fn are_reachable(sentences: [Outline], starters: [Int], entries: Set<Int>) -> Bool {
   is_dead_end(sentences, starters, entries) and are_unavoidable(sentences, starters, entries)
 }
 
 // The starters that are in use, and then all that sentences teach from there.
 pub fn reachable(sentences: [Outline], starters: [Int]) -> Set<Int> {
-  claim are_reachable(sentences, starters, result)
+  // None is missed, and none is extra.
+  claim is_dead_end(sentences, starters, result)
+  claim are_unavoidable(sentences, starters, result)
 
   uses = teaching.count_uses(sentences)
   var reached = Set.of(starters.filter(entry => uses.has(entry)))
