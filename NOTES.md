@@ -1,7 +1,8 @@
 # Notes
 
 ## Open questions about the spec
-None.
+- **What if a learner puts off every entry that a sentence could teach them?** The ticket picks "from the other entries", which would give an introduction or a null lesson. But rule 1 promises a sentence whenever there is one, and rule 12 forbids an introduction then. So they get the lesson that they'd have had without `skip`, about an entry that they put off. If a starter should come first, rules 1 and 12 have to change.
+- **And if no sentence can teach them, and they put off every starter that's left?** A null lesson would say that the course is over while they don't know all of /reachable, against rule 13. So they get their usual introduction. In both cases an app can tell, since the lesson's entry is in the list that it sent.
 
 ## Rules that must always hold
 1. A sentence that I'm taught with has exactly one entry that I don't know, however often that appears in it. If there is such a sentence, I get one.
@@ -9,7 +10,7 @@ None.
 3. Every word of a sentence is linked to an entry, and a recorded phrase counts as one entry.
 4. Long vowel marks and glottal stops come back as I typed them, and words that differ by them are never taken for the same word.
 5. Only my own answers change what I know, and each question counts once.
-6. Of the entries that a sentence could teach me next, I'm taught the one that opens the most reading. If there's none, that goes for the starters that I could be introduced to.
+6. Of the entries that a sentence could teach me next, I'm taught the one that opens the most reading. If there's none, that goes for the starters that I could be introduced to. Either way, those that I've put off are left out, unless I've put off them all.
 7. The volunteers' list has every entry that a beginner can't reach, and no other. It only asks for a sentence where approving those that wait wouldn't do.
 8. Once my token is replaced or my role lowered, I can't use it, even in a request that I'd begun to send.
 9. A reviewer's objection is kept for as long as its sentence is.
@@ -18,6 +19,7 @@ None.
 12. I only get a lesson without a sentence when no sentence can teach me anything, and only about a starter in use that I don't know.
 13. A beginner who takes lessons until none is left knows exactly the entries in /reachable.
 14. Making starters of the first few suggestions takes exactly as many entries off the gaps as their `reaches` add up to.
+15. Putting a word off changes nothing that I know, and no lesson but the one that I asked for.
 
 ## Other rules
 **Spelling**
@@ -64,6 +66,8 @@ None.
 - Ids count up, so a question's id shows how many have been asked in all, though not of whom or about what.
 - An entry opens the approved sentences that it makes fully readable, and those that it leaves with one new entry. Each counts once, and we look no further ahead.
 - Of entries that open equally much, the oldest is taught first. Its sentences with the fewest links come first.
+- An entry that's put off is still new to the learner. So a sentence that has it teaches no other entry, and each entry opens as much as it would anyway.
+- An id in `skip` is written with the digits 0 to 9, and may begin with zeros, which count toward its 18.
 - The volunteers' list is about a beginner who knows nothing, and goes on for as long as there's a lesson. So a course has to begin with starters, or with sentences of one entry, such as "Tālofa!".
 
 **Starters**
