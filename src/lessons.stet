@@ -42,7 +42,7 @@ fn next_lesson(learner: Learner, edit tx: Tx) -> Next {
     from {access.approved_sentences()} join {access.links()} on link.sentence_id = sentence.id
     group by id, status
     """)
-  plan = teaching.plan_lesson(outlines, starters.load_ids(edit tx), known)
+  plan = teaching.plan_lesson(outlines, starters.load_ids(edit tx), known, Set())
     else return Next { lesson: none }
 
   ids = plan.sentences.map(sentence => sentence.id)

@@ -43,7 +43,7 @@ fn outlines(drawn: [Drawn]) -> List<Outline> {
 
 type Chosen = List<SmallEntry> where it.size <= 3
 
-// Each course is tried without its starters too.
+// Each course is tried without its starters too, and each learner without skipping.
 fn none_or(chosen: Chosen) -> List<Int> {
   if each(false, true) { chosen.map(entry => entry) } else { [] }
 }
@@ -51,10 +51,12 @@ fn none_or(chosen: Chosen) -> List<Int> {
 test "a beginner who takes every lesson learns just what's reachable" (
   drawn: List<Drawn>,
   chosen: Chosen,
+  put_off: Chosen,
 ) {
   (sentences, starters) = (outlines(drawn), none_or(chosen))
+  skipped = Set.of(none_or(put_off))
   var known = Set<Int>()
-  while teaching.plan_lesson(sentences, starters, known) is some(plan) {
+  while teaching.plan_lesson(sentences, starters, known, skipped) is some(plan) {
     expect known.add(plan.entry)
   }
 
@@ -85,7 +87,7 @@ test "a sentence is asked for just when approving all that wait leaves the gap" 
   (sentences, starters) = (outlines(drawn), none_or(chosen))
   reviewed = outlines(drawn.map(((_, a, b, c)) => (true, a, b, c)))
   var known = Set<Int>()
-  while teaching.plan_lesson(reviewed, starters, known) is some(plan) {
+  while teaching.plan_lesson(reviewed, starters, known, Set()) is some(plan) {
     expect known.add(plan.entry)
   }
 

@@ -158,8 +158,15 @@ pub data Plan { entry: Int, opens: Int, sentences: List<Outline> }
 const sentences_per_lesson = 5
 
 // Picks the entry that opens the most reading, or the oldest if several do, and its shortest
-// sentences. If no sentence teaches anything, it introduces a starter.
-pub fn plan_lesson(sentences: [Outline], starters: [Int], known: Set<Int>) -> Plan? {
+// sentences. If no sentence teaches anything, it introduces a starter. Either way, skipped entries
+// come last. They aren't left out, since skipping them all mustn't cost a learner their sentences,
+// or make the course seem to be over.
+pub fn plan_lesson(
+  sentences: [Outline],
+  starters: [Int],
+  known: Set<Int>,
+  skipped: Set<Int>,
+) -> Plan? {
   claim if result is some(plan) {
     every sentence in plan.sentences {
       sentences.has(sentence) and teaches(sentence, known, plan.entry)
@@ -177,11 +184,17 @@ pub fn plan_lesson(sentences: [Outline], starters: [Int], known: Set<Int>) -> Pl
     }
   }
 
-  // If a sentence can teach anything there's a lesson, and no other would open more reading.
+  // If a sentence can teach anything there's a lesson. It's only about a skipped entry if they all
+  // are, and only a skipped entry can open more reading.
   claim every sentence in sentences {
     every entry: Int {
       if teaches(sentence, known, entry) {
-        result is some(plan) and reading_opened(sentences, known, entry) <= plan.opens
+        result is some(plan)
+          and if skipped.has(entry) != skipped.has(plan.entry) {
+            skipped.has(entry)
+          } else {
+            reading_opened(sentences, known, entry) <= plan.opens
+          }
       }
     }
   }
@@ -191,9 +204,13 @@ pub fn plan_lesson(sentences: [Outline], starters: [Int], known: Set<Int>) -> Pl
     if can_introduce(sentences, starters, known, entry) {
       result is some(plan)
         and if plan.sentences.is_empty() {
-          reading_opened(sentences, known, entry) < plan.opens
-            or (reading_opened(sentences, known, entry) == plan.opens
-              and leads_by_uses(sentences, plan.entry, entry))
+          if skipped.has(entry) != skipped.has(plan.entry) {
+            skipped.has(entry)
+          } else {
+            reading_opened(sentences, known, entry) < plan.opens
+              or (reading_opened(sentences, known, entry) == plan.opens
+                and leads_by_uses(sentences, plan.entry, entry))
+          }
         }
     }
   }
@@ -202,8 +219,10 @@ pub fn plan_lesson(sentences: [Outline], starters: [Int], known: Set<Int>) -> Pl
 
   counts = count_opened(sentences, known)
   teachable = sentences.filter_map(sentence => sentence.taught(known))
-  entry = teachable.min_by(each => (-(counts.get(each) else 0), each))
-    else return plan_introduction(sentences, starters.filter(each => not known.has(each)), counts)
+  entry = teachable.min_by(each => (skipped.has(each), -(counts.get(each) else 0), each)) else {
+    unknown = starters.filter(each => not known.has(each))
+    return plan_introduction(sentences, unknown, skipped, counts)
+  }
 
   var chosen = sentences.filter(sentence => sentence.taught(known) == some(entry))
   chosen.sort_by(sentence => (sentence.entries.size, sentence.id))
@@ -212,10 +231,16 @@ pub fn plan_lesson(sentences: [Outline], starters: [Int], known: Set<Int>) -> Pl
 }
 
 // Of the starters in use, picks the one that opens the most, then the most used, then the oldest.
-fn plan_introduction(sentences: [Outline], unknown: [Int], opened: Map<Int, Int>) -> Plan? {
+// Those that are skipped come last.
+fn plan_introduction(
+  sentences: [Outline],
+  unknown: [Int],
+  skipped: Set<Int>,
+  opened: Map<Int, Int>,
+) -> Plan? {
   uses = count_uses(sentences)
   entry = try unknown
     .filter(each => uses.has(each))
-    .min_by(each => (-(opened.get(each) else 0), -uses[each], each))
+    .min_by(each => (skipped.has(each), -(opened.get(each) else 0), -uses[each], each))
   Plan { entry, opens: opened.get(entry) else 0, sentences: [] }
 }

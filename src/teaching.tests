@@ -3,8 +3,13 @@ pub fn course(sentences: [List<Int>]) -> List<Outline> {
   List.filled_by(sentences.size, id => Outline { id, is_approved: true, entries: sentences[id] })
 }
 
-fn planned(sentences: [Outline], known: [Int], starters: [Int] = []) -> (Int, Int, List<Int>)? {
-  plan = try plan_lesson(sentences, starters, Set.of(known))
+fn planned(
+  sentences: [Outline],
+  known: [Int],
+  starters: [Int] = [],
+  skipped: [Int] = [],
+) -> (Int, Int, List<Int>)? {
+  plan = try plan_lesson(sentences, starters, Set.of(known), Set.of(skipped))
   (plan.entry, plan.opens, plan.sentences.map(sentence => sentence.id))
 }
 
@@ -56,4 +61,32 @@ test "starters are introduced by what they open, then by their uses, then by age
 test "nobody is introduced to a starter that they know, or that no approved sentence uses" {
   pending = Outline { id: 9, is_approved: false, entries: [4, 5] }
   expect planned(course([[1, 2, 3]]) + [pending], [1], starters: [1, 4, 6]) is none
+}
+
+test "skipping an entry gives the next in the usual order, with its usual lesson" {
+  // 4 opens three sentences and 3 opens two, one of which they share. 1 and 2 tie.
+  sentences = course([[2], [1], [3], [4], [3, 4], [4, 5]])
+  expect planned(sentences, [], skipped: [3]) == (4, 3, [3])
+  expect planned(sentences, [], skipped: [4]) == (3, 2, [2])
+  expect planned(sentences, [], skipped: [4, 3]) == (1, 1, [1])
+  expect planned(sentences, [], skipped: [4, 3, 1]) == (2, 1, [0])
+}
+
+test "skipping a starter gives the next in the usual order" {
+  sentences = course([[5, 9], [4, 7, 8], [4, 8, 7], [3, 10, 11], [2, 12, 13]])
+  starters = [3, 2, 4, 5]
+  expect planned(sentences, [], starters, skipped: [5]) == (4, 0, [])
+  expect planned(sentences, [], starters, skipped: [5, 4]) == (2, 0, [])
+}
+
+test "skipping all that sentences can teach gives the usual lesson, even if a starter waits" {
+  sentences = course([[1], [2], [2, 3], [4, 5]])
+  expect planned(sentences, [], starters: [], skipped: [1, 2]) == (2, 2, [1])
+  expect planned(sentences, [], starters: [4], skipped: [1, 2]) == (2, 2, [1])
+}
+
+test "skipping every starter that's left gives the usual introduction" {
+  // 6 isn't in use, and 7 is known.
+  sentences = course([[1, 2, 3, 7], [4, 5]])
+  expect planned(sentences, [7], starters: [1, 4, 6, 7], skipped: [1, 4]) == (4, 1, [])
 }
