@@ -67,7 +67,7 @@
 - An entry opens the approved sentences that it makes fully readable, and those that it leaves with one new entry. Each counts once, and we look no further ahead.
 - Of entries that open equally much, the oldest is taught first. Its sentences with the fewest links come first.
 - An entry that's put off is still new to the learner. So a sentence that has it teaches no other entry, and each entry opens as much as it would anyway.
-- An id in `skip` is written with the digits 0 to 9, and may begin with zeros, which count toward its 18.
+- An id in `skip` is written with the digits 0 to 9, and may begin with zeros, which count toward its 18. A request that gives `skip` twice is refused.
 - The volunteers' list is about a beginner who knows nothing, and goes on for as long as there's a lesson. So a course has to begin with starters, or with sentences of one entry, such as "Tālofa!".
 
 **Starters**

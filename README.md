@@ -30,7 +30,7 @@ Send a token as `Authorization: Bearer …`. A reviewer may do all that a volunt
 
 | Who | Route | What it does |
 |-|-|-|
-| Anyone with an account | `GET /lesson` | The next `entry`, how many sentences it `opens`, and up to five `sentences` that teach it, or none if it's an introduction (below). A starter's lesson has its `explanation`. `lesson` is null if there's none |
+| Anyone with an account | `GET /lesson` | The next `entry`, how many sentences it `opens`, and up to five `sentences` that teach it, or none if it's an introduction (below). A starter's lesson has its `explanation`. `lesson` is null if there's none. `?skip=1,7` puts entries off (below) |
 | | `POST /questions` `{entry_id}` | Asks what an entry means, with `choices` |
 | | `POST /questions/:id/answer` `{choice}` | Marks the answer. `choice` counts from 0, and null is "I don't know". If the meaning has been corrected since the question, it's refused as `outdated` |
 | | `GET /known`, `GET /reading` | The entries that you know, and the sentences that you can read in full |
@@ -54,6 +54,8 @@ Send a token as `Authorization: Bearer …`. A reviewer may do all that a volunt
 Wherever a sentence is shown with its `status`, it has `objections`: a `{revision, reviewer_id, note}` for each that a reviewer has made, oldest first.
 
 Little words such as le and ʻua are never said alone, so no sentence can teach the first of them. A reviewer can explain one, which makes it a *starter*. It's *in use* while its `uses`, the approved sentences that are linked to it, are above 0. When no sentence can teach a learner anything, they're introduced to a starter in use that they don't know.
+
+A learner who can't get a word can put it off. `?skip=` takes up to 100 entry ids of 1 to 18 digits, separated by commas, and the lesson is picked from the other entries in the usual order. Nothing is stored, so send the list each time. An id that no entry has, or whose entry is known, is ignored. If the list has every entry that a sentence could teach, the lesson is the one that it would have been without `skip`. So it is if no sentence can teach, and the list has every starter that could be introduced.
 
 Each gap has its `entry`, how many approved sentences it `opens` (most first), and a `need`. That's `review` if a pending sentence would teach it now, or put it in use as a starter. It's `other_reviews` if it's reached once pending sentences that teach other entries, or put other starters in use, are approved, and `sentence` if it stays a gap whatever is approved. If a sentence already uses it, `nearest` names the closest one, and the other unreached entries that block it.
 

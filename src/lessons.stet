@@ -1,4 +1,5 @@
 // What a learner is shown: a lesson with one new entry, and the sentences that they can now read.
+import error
 import json { Json }
 import sql { Row }
 import server/db { Page, Tx }
@@ -34,15 +35,38 @@ data Lesson is Json { entry: Entry, opens: Int, sentences: List<Reading>, explan
 data Next { lesson: Lesson? }
 Next is Json { writes_null = true }
 
+// `skip` has the ids of the entries to put off, as in "1,7".
+data PutOff is http.Query { skip: Text? = none }
+
+// It's none unless there are up to 100 ids, each of 1 to 18 digits.
+fn PutOff.ids(self) -> Set<Int>? {
+  listed = @skip else return Set<Int>()
+  parts = listed.split(',').list()
+  if parts.size > 100 { return none }
+
+  var ids = Set<Int>()
+  for part in parts {
+    if part.size > 18 { return none }
+    ids.add(try part.parse_digits(10))
+  }
+
+  ids
+}
+
 // Nothing is stored ahead, so a lesson always follows the latest answers and reviews.
-fn next_lesson(learner: Learner, edit tx: Tx) -> Next {
+fn next_lesson(learner: Learner, edit tx: Tx, put_off: PutOff) -> Next {
+  skipped = error.check_field(
+    "skip",
+    put_off.ids(),
+    "must be up to 100 ids of 1 to 18 digits, separated by commas",
+  )
   known = Set.of(tx.all<Int>("select entry_id from {access.known(learner)}"))
   outlines = tx.all<Outline>("""
     select id, status = 'approved' as is_approved, array_agg(entry_id) as entries
     from {access.approved_sentences()} join {access.links()} on link.sentence_id = sentence.id
     group by id, status
     """)
-  plan = teaching.plan_lesson(outlines, starters.load_ids(edit tx), known, Set())
+  plan = teaching.plan_lesson(outlines, starters.load_ids(edit tx), known, skipped)
     else return Next { lesson: none }
 
   ids = plan.sentences.map(sentence => sentence.id)

@@ -7,27 +7,27 @@ with scenarios
 with Keys, keys.KeyChecks = scene.test_keys()
 
 // The ticket's course, oldest entry first.
-table Word | headword: Str | meaning: Str {
-  talofa   | "tālofa"      | "hello"
-  o        | "ʻo"          | "it is"
-  le       | "le"          | "the"
-  fale     | "fale"        | "house"
-  tama     | "tama"        | "boy"
-  ua       | "ʻua"         | "has now"
-  sau      | "sau"         | "come"
-  alu      | "alu"         | "go"
-  se       | "se"          | "a"
-  ia       | "iʻa"         | "fish"
+pub table Word | headword: Str | meaning: Str {
+  talofa       | "tālofa"      | "hello"
+  o            | "ʻo"          | "it is"
+  le           | "le"          | "the"
+  fale         | "fale"        | "house"
+  tama         | "tama"        | "boy"
+  ua           | "ʻua"         | "has now"
+  sau          | "sau"         | "come"
+  alu          | "alu"         | "go"
+  se           | "se"          | "a"
+  ia           | "iʻa"         | "fish"
 }
 
-fn Word.id(self) -> Int { Int(self) + 1 }
+pub fn Word.id(self) -> Int { Int(self) + 1 }
 
 fn ids_of(words: [Word]) -> List<Int> { words.map(word => word.id()) }
 
 fn Word.explanation(self) -> Text { "About {@headword}." }
 
 // Runs a scene on that course, with these starters and a beginner.
-fn with_course(starters: [Word], play: fn(Team, TestClient)) {
+pub fn with_course(starters: [Word], play: fn(Team, TestClient)) {
   with_server(() => {
     team = scene.team()
     for word in Word.all { expect team.entry(word.headword, word.meaning) == word.id() }
@@ -144,11 +144,11 @@ test "a starter that races its entry's removal isn't left behind" {
 
 // ## Lessons
 
-type Taught = introduced(Word, opens: Int) | by_sentence(Word, opens: Int) | nothing
+pub type Taught = introduced(Word, opens: Int) | by_sentence(Word, opens: Int) | nothing
 
 // Also checks that a lesson has an explanation just when it's about a starter.
-fn lesson(learner: TestClient) -> Taught {
-  reply = learner.get("/lesson")
+pub fn lesson(learner: TestClient, query: Str = "") -> Taught {
+  reply = learner.get("/lesson{query}")
   if reply.body == `{"lesson":null}` { return :nothing }
 
   (word, opens) = (Word.all[reply.int_at("lesson.entry.id") - 1], reply.int_at("lesson.opens"))
