@@ -67,6 +67,7 @@ type Action =
   | ask(Learner, Word)
   | answer(Learner, Word, is_right: Bool)
   | quiz(Learner, Word, is_right: Bool)
+  | put_off(Learner, Word)
   | restart
 
 type Actions = List<Action> where it.size <= 12
@@ -87,6 +88,7 @@ type Model {
   objections: List<Objection> = [],
   questions: Map<(Learner, Word), Question> = Map(),
   latest_was_right: Map<(Learner, Word), Bool> = Map(),
+  put_off: Set<(Learner, Word)> = Set(),
 }
 
 // ## Actions
@@ -131,6 +133,7 @@ fn Model.act(edit self, action: Action) {
       @act(:ask(learner, word))
       @answer(learner, word, is_right)
     }
+    :put_off(learner, word) => if @ids.has(word) { @put_off.add((learner, word)) }
     :restart => {
       kill()
       start([])
@@ -237,15 +240,20 @@ fn Model.uses(self, word: Word, status: Status = :approved) -> Int {
   @with_status(status).count(each => each.wording.words().has(word))
 }
 
-fn Model.next_word(self, known: [Word]) -> Word? {
+// Those that aren't put off, or all of them if that leaves none.
+fn wanted(words: [Word], skipped: [Word]) -> List<Word> {
+  others = words.filter(word => not skipped.has(word))
+  if others.is_empty() { copy words } else { others }
+}
+
+fn Model.next_word(self, known: [Word], skipped: [Word] = []) -> Word? {
   teachable = Word.all.filter(word => not @teaching(word, known).is_empty())
   if not teachable.is_empty() {
-    return teachable.sorted_by(word => -@opens(word, known)).first()
+    return wanted(teachable, skipped).sorted_by(word => -@opens(word, known)).first()
   }
 
   in_use = Word.all.filter(word => @starters.has(word) and @uses(word) > 0)
-  in_use
-    .filter(word => not known.has(word))
+  wanted(in_use.filter(word => not known.has(word)), skipped)
     .sorted_by(word => (-@opens(word, known), -@uses(word)))
     .first()
 }
@@ -262,8 +270,17 @@ fn Model.check_learner(self, learner: Learner) {
   readable = @with_status(:approved).filter(each => each.new_words(known).is_empty())
   expect column(client.get("/reading"), "text") == readable.map(each => copy each.wording.text)
 
-  reply = client.get("/lesson")
-  word = @next_word(known) else {
+  skipped = Word.all.filter(word => @put_off.has((learner, word)))
+  if not skipped.is_empty() {
+    listed = skipped.map(word => "{@ids[word]}").join(",")
+    @check_lesson(client.get("/lesson?skip={listed}"), known, skipped)
+  }
+
+  @check_lesson(client.get("/lesson"), known, skipped: [])
+}
+
+fn Model.check_lesson(self, reply: Reply, known: [Word], skipped: [Word]) {
+  word = @next_word(known, skipped) else {
     expect reply.body == `{"lesson":null}`
     return
   }
@@ -494,5 +511,27 @@ test "the server agrees with the model as starters go in and out of use" {
     :remove(:first),
     :approve(:third),
     :drop_starter(:child),
+  ])
+}
+
+test "the server agrees with the model as words are put off" {
+  play([
+    :put_off(:lea, :the),
+    :write(:first, :paused),
+    :choose(:the, :brief),
+    :approve(:first),
+    :choose(:child, :full),
+    :publish(:second, :lone),
+    :publish(:third, :repeated),
+    :put_off(:manu, :father),
+    :put_off(:lea, :father),
+    :quiz(:lea, :the, true),
+    :quiz(:lea, :father, true),
+    :put_off(:manu, :child),
+    :remove(:second),
+    :quiz(:manu, :the, true),
+    :remove(:third),
+    :choose(:father, :brief),
+    :quiz(:manu, :the, false),
   ])
 }

@@ -133,6 +133,21 @@ def take_lessons(learner, approved):
     assert reading == sorted(id for id, entries in approved.items() if entries <= known)[:100]
 
 
+def put_off_lessons(learner, approved):
+    """Puts off each lesson in turn, in lists that are as long as the limits allow."""
+    near = [entries for entries in approved.values() if len(entries) <= 2]
+    opens = collections.Counter(each for entries in near for each in entries)
+    order = sorted(teachable(approved, set()), key=lambda entry: (-opens[entry], entry))
+    for count in range(min(len(order), 100) + 1):
+        ids = order[:count] + [10**18 - 1 - n for n in range(100 - count)]
+        skip = urllib.parse.quote(",".join(f"{id:018}" for id in ids))
+        lesson = call(learner, "GET", f"/lesson?skip={skip}")["lesson"]
+        entry = order[count] if count < len(order) else order[0]
+        assert (lesson["entry"]["id"], lesson["opens"]) == (entry, opens[entry])
+        assert lesson["sentences"]
+        assert all(approved[sentence["id"]] == {entry} for sentence in lesson["sentences"])
+
+
 def taught_from(approved, known):
     while more := teachable(approved, known):
         known = known | more
@@ -263,6 +278,7 @@ def main():
         volunteer, reviewer = join("vai", "volunteer"), join("rosa", "reviewer")
         ids, approved = build_course(volunteer, reviewer)
         at_once(lambda n: take_lessons(join(f"learner {n}", "learner"), approved), range(4))
+        put_off_lessons(join("choosy", "learner"), approved)
         reached = taught_from(approved, set())
         check_gaps(volunteer, ids, reached)
         check_starters(volunteer, reviewer, ids, approved, reached)
