@@ -103,4 +103,4 @@ The rules about approvals, phrases and answers check changes, and didn't look at
 
 src/model.tests runs generated actions on the server, and compares its lessons, reading lists, known entries, gaps, starters, suggestions and objections with a plain model's. src/database.tests breaks each of the database's rules on purpose, and checks that its keys and split phrases agree with the server's.
 
-test/course.py checks the built server's lessons, gaps and suggestions on a larger course, and sends the largest requests. With 10,000 entries and 50,000 sentences, no request took over 0.8 s. Each lesson, each page of gaps and each list of suggestions reads the whole course, each question the whole dictionary, and each new sentence or revision every translation of its words, so their time grows with those. A question took 0.4 s when 10,000 of the longest meanings were all near its own, and so did a sentence whose words had 5,000 of the longest translations. Recording a phrase that 30,000 sentences split took about 3 s.
+test/course.py checks the built server's lessons, gaps and suggestions on a larger course, and test/largest.py sends the largest requests. With 10,000 entries and 50,000 sentences, no request took over 0.8 s. Each lesson, each page of gaps and each list of suggestions reads the whole course, each question the whole dictionary, and each new sentence or revision every translation of its words, so their time grows with those. A question took 0.4 s when 10,000 of the longest meanings were all near its own, and so did a sentence whose words had 5,000 of the longest translations. Recording a phrase that 30,000 sentences split took about 3 s.
