@@ -68,9 +68,10 @@ A list has up to 100 `items`, or `?limit=`. For more, pass its `next` as `?after
 ## What's proved, and what's tested
 The numbers are those of the rules in NOTES.md.
 
-**Proved,** for any texts, any sentences, any starters and any set of known entries:
-- **Lessons (1, 6).** Each sentence that's picked is approved, and has exactly one distinct entry that the learner doesn't know. If there is such a sentence, a lesson with sentences is picked, and no entry that a sentence could teach instead opens more reading.
-- **Introductions (6, 12).** A lesson only has no sentence when none can teach the learner anything, and is then about a starter in use that they don't know. If there is such a starter, a lesson is picked. An introduction is to the one that opens the most, then has the most uses, then has the lowest id.
+**Proved,** for any texts, any sentences, any starters, and any sets of entries that are known or put off:
+- **Lessons (1, 6).** Each sentence that's picked is approved, and has exactly one distinct entry that the learner doesn't know. If there is such a sentence, a lesson with sentences is picked, and no entry that a sentence could teach instead opens more reading, unless that entry is put off and the lesson's isn't.
+- **Introductions (6, 12).** A lesson only has no sentence when none can teach the learner anything, and is then about a starter in use that they don't know. If there is such a starter, a lesson is picked. An introduction is to one that isn't put off, if there is one, and then to the one that opens the most, then has the most uses, then has the lowest id.
+- **Putting off (6).** A lesson with sentences is only about an entry that's put off if every entry that a sentence could teach is. Putting entries off never changes whether there's a lesson, whether it has sentences, or how much an entry opens.
 - **Links (3).** When links are accepted, each word of the sentence is in exactly one of them, and has the same key as that word of its entry. Headwords that spell the sentence in order are always matched to it. The check for a split phrase finds just the places where several links together spell it.
 - **Marks (4).** Splitting a text leaves every letter, long vowel mark and glottal stop in its word. Two texts get the same key just when they have the same pauses and the same words, mark for mark, once they're in Unicode's decomposed form. A stored key splits back into the keys of its words.
 - **Gaps (7, 13).** The reachable entries are just those that a beginner ends up knowing by taking lessons until none is left. The gaps are the rest of the dictionary, in order of how much they open. A gap's `need` is `review` just when approving one waiting sentence would teach it from the reachable entries or put it in use as a starter, and `nearest` is then such a sentence. It's `sentence` just when approving everything that waits wouldn't reach it. A gap has a `nearest` just when an approved or waiting sentence uses it. None of those has fewer blockers, and its own are listed exactly.
@@ -96,11 +97,12 @@ The rules about approvals, phrases and answers check changes, and didn't look at
 - That objections are shown, in order, and not to learners, and that stored notes became objections (9).
 - That a phrase only returns approved sentences when a reviewer agrees (10).
 - That starters are saved, listed and removed with their entries, that their lessons have their explanations, and the `uses` that's shown with a starter, which SQL counts.
+- That `skip` is read rightly or refused, that it changes nothing that's known and no other lesson (15), and that an entry has the same sentences with it as without.
 - That texts come back as they were typed, including the words that each link shows.
 - That a pending sentence splits no phrase, and that the routes accept every valid request.
 - Telling when two meanings or two translations are the same, finding a meaning's words, the reading list, how ties are broken outside introductions and suggestions, paging, and requests that race.
 - That no reply tells anyone else how a learner answered, or tells a learner of a sentence that's waiting.
 
-src/model.tests runs generated actions on the server, and compares its lessons, reading lists, known entries, gaps, starters, suggestions and objections with a plain model's. src/database.tests breaks each of the database's rules on purpose, and checks that its keys and split phrases agree with the server's.
+src/model.tests runs generated actions on the server, and compares its lessons (with and without `skip`), reading lists, known entries, gaps, starters, suggestions and objections with a plain model's. src/database.tests breaks each of the database's rules on purpose, and checks that its keys and split phrases agree with the server's.
 
 test/course.py checks the built server's lessons, gaps and suggestions on a larger course, and test/largest.py sends the largest requests. With 10,000 entries and 50,000 sentences, no request took over 0.8 s. Each lesson, each page of gaps and each list of suggestions reads the whole course, each question the whole dictionary, and each new sentence or revision every translation of its words, so their time grows with those. A question took 0.4 s when 10,000 of the longest meanings were all near its own, and so did a sentence whose words had 5,000 of the longest translations. Recording a phrase that 30,000 sentences split took about 3 s.

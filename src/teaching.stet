@@ -244,3 +244,22 @@ fn plan_introduction(
     .min_by(each => (skipped.has(each), -(opened.get(each) else 0), -uses[each], each))
   Plan { entry, opens: opened.get(entry) else 0, sentences: [] }
 }
+
+// Whatever a learner skips, they aren't left without a lesson, or without sentences, that they'd
+// have had otherwise.
+pub proof fn skipping_costs_no_lesson(
+  sentences: [Outline],
+  starters: [Int],
+  known: Set<Int>,
+  skipped: Set<Int>,
+) {
+  claim if plan_lesson(sentences, starters, known, Set()) returns usual {
+    if plan_lesson(sentences, starters, known, skipped) returns lesson {
+      match usual {
+        some(plan) =>
+          lesson is some(other) and other.sentences.is_empty() == plan.sentences.is_empty()
+        none => lesson is none
+      }
+    }
+  }
+}
