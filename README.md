@@ -68,22 +68,27 @@ A list has up to 100 `items`, or `?limit=`. For more, pass its `next` as `?after
 ## What's proved, and what's tested
 The numbers are those of the rules in NOTES.md.
 
-**Proved,** for any texts, any sentences, any starters, and any sets of entries that are known or put off:
-- **Lessons (1, 6).** Each sentence that's picked is approved, and has exactly one distinct entry that the learner doesn't know. If there is such a sentence, a lesson with sentences is picked, and no entry that a sentence could teach instead opens more reading, unless that entry is put off and the lesson's isn't.
-- **Introductions (6, 12).** A lesson only has no sentence when none can teach the learner anything, and is then about a starter in use that they don't know. If there is such a starter, a lesson is picked. An introduction is to one that isn't put off, if there is one, and then to the one that opens the most, then has the most uses, then has the lowest id.
-- **Putting off (6).** A lesson with sentences is only about an entry that's put off if every entry that a sentence could teach is. Putting entries off never changes whether there's a lesson, whether it has sentences, or how much an entry opens.
-- **Links (3).** When links are accepted, each word of the sentence is in exactly one of them, and has the same key as that word of its entry. Headwords that spell the sentence in order are always matched to it. The check for a split phrase finds just the places where several links together spell it.
-- **Marks (4).** Splitting a text leaves every letter, long vowel mark and glottal stop in its word. Two texts get the same key just when they have the same pauses and the same words, mark for mark, once they're in Unicode's decomposed form. A stored key splits back into the keys of its words.
-- **Gaps (7, 13).** The reachable entries are just those that a beginner ends up knowing by taking lessons until none is left. The gaps are the rest of the dictionary, in order of how much they open. A gap's `need` is `review` just when approving one waiting sentence would teach it from the reachable entries or put it in use as a starter, and `nearest` is then such a sentence. It's `sentence` just when approving everything that waits wouldn't reach it. A gap has a `nearest` just when an approved or waiting sentence uses it. None of those has fewer blockers, and its own are listed exactly.
-- **Suggestions (14).** Each is the gap with the most uses, or the lowest id of several, once those before it are starters. Making starters of the first few adds exactly as many reachable entries as their `reaches` add up to, and loses none. There are 20, or fewer just when no gap that's left has any uses.
-- **Choices.** Each wrong choice is one of the meanings that were looked through, and is neither the same as nor near any of the spelling's. No two are the same. There are three, unless no other meaning would do.
+**Proved,** for any course and any learner:
+- **Lessons (1, 6).** Each sentence in a lesson is approved, and has exactly one distinct entry that the learner doesn't know. If there is such a sentence, they get a lesson with sentences. Of the entries that a sentence could teach, it's about one that opens the most reading, leaving aside any that are put off (below).
+- **Introductions (6, 12).** A lesson only has no sentence when none can teach the learner anything. It's then about a starter in use that they don't know: the one that opens the most, then the most used, then the oldest. While there is such a starter, there's a lesson.
+- **Putting off (6).** Both kinds of lesson are picked from the entries that aren't put off. If all that could be picked for that kind are put off, the learner still gets one of them. Putting entries off never changes whether there's a lesson, whether it has sentences, or how much an entry opens.
+- **Links (3).** When links are accepted, each word of the sentence is in exactly one of them, and is spelled as its entry has it. Headwords that spell the sentence in order are always matched to it. A phrase counts as split just when several links together spell it.
+- **Marks (4).** Splitting a text into words loses no letter, long vowel mark or glottal stop. Two texts count as spelled the same just when they have the same words, mark for mark, with punctuation between the same words. The case of A to Z doesn't matter, and nor does how a mark is typed.
+- **Reachable entries (7, 13).** They're just what a beginner ends up knowing by learning each lesson's entry until no lesson is left, whatever they put off. That assumes that the course stays as it is, and that they learn nothing outside their lessons.
+- **Gaps (7).** They're the rest of the dictionary, and those that open the most come first. A gap's `need` is `review` just when approving one waiting sentence would teach it from the reachable entries, or put it in use as a starter. It's `sentence` just when approving everything that waits wouldn't reach it.
+- **Nearest sentences.** A gap has a `nearest` just when an approved or waiting sentence uses it. It's one with the fewest blockers, and those are listed exactly. If the gap needs a `review`, it's a sentence whose approval would do.
+- **Suggestions (14).** Each is the gap with the most uses, or the oldest of several, once those before it are starters. Making starters of the first few adds exactly as many reachable entries as their `reaches` add up to, and loses none. There are 20, unless no gap that's left has any uses.
+- **Choices.** A question's wrong choices are meanings from the dictionary. None is the same as another, and none is the same as or near a meaning of the spelling that's asked about. There are three, unless no other meaning would do.
 
-The proofs stop at those functions. The SQL that feeds them and the replies that are made from their answers are only tested, and so are Unicode's decomposition and the full lists of spaces, punctuation and apostrophes. That no word decomposes to nothing, a space or a comma is checked on every call, and tested for every character.
+The proofs cover the functions that make those decisions. The SQL that feeds them, such as finding the phrases that a sentence might split, is only tested, and so are the replies that are made from their answers. So are the things that they take as given:
+- Which characters are spaces, punctuation or apostrophes, though the letters A to Z and Samoan's marks are proved never to end a word.
+- How Unicode takes a letter such as ā apart into a and its mark. That this never turns a word into nothing, a space or a comma is also checked on every call.
+- When two meanings are the same, and what a meaning's words are.
 
 **Checked by the database at every commit,** whichever route writes:
 - **Approval (2).** Only an account that's a reviewer's is recorded as approving a sentence, and a returned one stays returned until it's revised. A sentence's text, translation and links only change while it goes back to pending.
 - **Links (3).** A sentence has links, and they spell all of it. No approved sentence splits a recorded phrase. If an approval races a new phrase, that relies on both being serializable, as all of this server's transactions are.
-- **Keys (3, 4).** The key that's stored for a sentence or a headword is that of its text. This is exact for characters up to U+036F once decomposed, which covers Samoan's letters and marks. Of other scripts it only checks where they stand, since Postgres may know an older Unicode.
+- **Keys (3, 4).** Each sentence and headword is stored with a *key*, the form in which spellings are compared, and that key matches its text. This is exact for characters up to U+036F once decomposed, which covers Samoan's letters and marks. Of other scripts it only checks where they stand, since Postgres may know an older Unicode.
 - **Answers (5).** An entry only becomes known by that learner's right answer about it, and is only forgotten by their wrong one or by its removal. An answer isn't saved without its effect, and a question is answered once.
 - **Objections (9).** A sentence is only recorded as returned by a reviewer if it has that objection. An objection never changes, and only goes when its sentence does.
 - **Corrections (11).** No answer is saved once the server has counted a correction of its entry since the question.
@@ -91,7 +96,7 @@ The proofs stop at those functions. The SQL that feeds them and the replies that
 The rules about approvals, phrases and answers check changes, and didn't look at the rows that were stored before them.
 
 **Only tested:**
-- That the account which is recorded for an answer or an approval is the caller's, and who may do what, including after losing a token or a role (8).
+- That the account which is recorded for an answer or an approval is the caller's, and who may do what, including after losing a token or a role (8). Rule 8 has a known gap: a write that the server is already running can still be saved afterward (REVIEWS.md).
 - That an approval is of the revision which the reviewer read, and that new links make a new revision.
 - That each correction to another meaning is counted, and that a question which was outdated before they were counted is refused too (11).
 - That objections are shown, in order, and not to learners, and that stored notes became objections (9).
@@ -100,7 +105,8 @@ The rules about approvals, phrases and answers check changes, and didn't look at
 - That `skip` is read rightly or refused, that it changes nothing that's known and no other lesson (15), and that an entry has the same sentences with it as without.
 - That texts come back as they were typed, including the words that each link shows.
 - That a pending sentence splits no phrase, and that the routes accept every valid request.
-- Telling when two meanings or two translations are the same, finding a meaning's words, the reading list, how ties are broken outside introductions and suggestions, paging, and requests that race.
+- That a question offers the entry's own meaning, and counts that choice as the right one.
+- Telling when two translations are the same, the reading list, how ties are broken outside introductions and suggestions, paging, and requests that race.
 - That no reply tells anyone else how a learner answered, or tells a learner of a sentence that's waiting.
 
 src/model.tests runs generated actions on the server, and compares its lessons (with and without `skip`), reading lists, known entries, gaps, starters, suggestions and objections with a plain model's. src/database.tests breaks each of the database's rules on purpose, and checks that its keys and split phrases agree with the server's.
