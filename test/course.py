@@ -24,7 +24,8 @@ local = threading.local()
 slowest = collections.defaultdict(float)
 
 
-def call(token, method, path, body=None):
+def send(token, method, path, body=None):
+    """Returns the reply's status and body."""
     if not hasattr(local, "connection"):
         local.connection = http.client.HTTPConnection("127.0.0.1", int(os.environ["PORT"]))
     headers = {"authorization": f"Bearer {token}", "content-type": "application/json"}
@@ -35,8 +36,13 @@ def call(token, method, path, body=None):
     text = response.read()
     route = method + " " + "/".join(":id" if p.isdigit() else p for p in path.split("?")[0].split("/"))
     slowest[route] = max(slowest[route], time.monotonic() - began)
-    assert response.status < 300, (method, path[:80], response.status, text)
-    return json.loads(text) if text else None
+    return response.status, json.loads(text) if text else None
+
+
+def call(token, method, path, body=None):
+    status, reply = send(token, method, path, body)
+    assert status < 300, (method, path[:80], status, reply)
+    return reply
 
 
 def wait_until_up(server):
