@@ -13,14 +13,17 @@ import ./scene { admin, column, insist_on_entry, join }
 with scenarios
 with Keys, keys.KeyChecks = scene.test_keys()
 
-// A change to tasi's account passes through one gate, and any other write through the other. The
-// table `passed` has a row for each time, once that's saved.
-type Gate = tasi | others
+// Each row that's written passes through one gate. Those are for tasi's account, for a sentence
+// that a phrase returns, and for any other. The table `passed` has a row for each that's saved.
+type Gate = tasi | phrase | others
 
 const gates: Sql = """
   create function pass_gate() returns trigger language plpgsql as $$
   declare
-    gate text := case when to_jsonb(new) ->> 'name' = 'tasi' then 'tasi' else 'others' end;
+    gate text := case
+      when to_jsonb(new) @> '\{"name": "tasi"}' then 'tasi'
+      when to_jsonb(new) @> '\{"status": "returned", "reviewer_id": null}' then 'phrase'
+      else 'others' end;
   begin
     perform pg_advisory_xact_lock_shared(hashtext(gate));
     insert into passed values (gate);
@@ -51,7 +54,9 @@ fn rows_saved() -> Int {
 }
 
 fn Gate.close_for(self, time: Duration) {
-  with db.Pool = db.new_pool(), db.Db = test_db.of_scene() {
+  var own = test_db.of_scene()
+  own.idle_transaction_timeout = none
+  with db.Pool = db.new_pool(), db.Db = own {
     db.transaction_no_retry(tx => {
       _ = tx.one<Text>("select pg_advisory_xact_lock(hashtext({@name}))")
       _ = tasks.sleep(time)
@@ -189,5 +194,83 @@ test "nothing is saved by someone once the admin has been told that they're shut
 
     expect rows_saved() == when_told
     expect if when_told == before { status == loss.refusal() } else { status is 200..=204 }
+  })
+}
+
+// ## Beside a slow phrase
+
+// Records "ʻo le", which one sentence splits. It has found that sentence when it's held up for five
+// minutes, and `meanwhile` is then given the ids of its words.
+fn during_phrase(team: scene.Team, meanwhile: concurrent fn([Int])) {
+  words = [team.entry("ʻo", "it is"), team.entry("le", "the")]
+  split = team.approved("ʻO le.", words)
+  _ = tasks.all(
+    () => Gate.phrase.close_for(5m),
+    () => {
+      scenarios.wait(100ms)
+      expect insist_on_entry(team.reviewer, "ʻo le", "it is the").status() == 201
+    },
+    () => {
+      scenarios.wait(200ms)
+      meanwhile(words)
+    },
+  )
+
+  expect team.volunteer.get("/sentences/{split}").text_at("status") == "returned"
+}
+
+test "a slow phrase and any other write are both saved" {
+  set_time_limit(5m)
+  with_gates(() => {
+    write = each(Write.all)
+    (tasi, team) = write.prepare()
+    during_phrase(team, _ => { expect write.send(tasi) is 200..=204 })
+  })
+}
+
+test "no write is refused when more wait for a phrase than there are connections" {
+  set_time_limit(120s)
+  with_gates(() => {
+    (tasi, team) = Write.answer.prepare()
+    during_phrase(team, _ => {
+      statuses = tasks.map_index(32, i => if i < 30 {
+        scene.post_sentence(team.volunteer, "Ioe.", [1], "No. {i}").status()
+      } else {
+        scenarios.wait(1s)
+        if i == 30 { Write.answer.send(tasi) } else { scene.ask(tasi, 2).status() }
+      })
+
+      expect statuses == List.filled(30, 201) + [200, 201]
+    })
+  })
+}
+
+test "no sentence is left splitting a phrase that was being recorded as it was sent" {
+  with_gates(() => {
+    ((tasi, team), is_new) = (Write.revise.prepare(), each(true, false))
+    during_phrase(team, words => {
+      reply = if is_new {
+        scene.post_sentence(tasi, "ʻO le!", words)
+      } else {
+        scene.revise(tasi, 1, "ʻO le!", words)
+      }
+
+      expect reply.status() < 300 or reply.text_at("code") == "split_phrase"
+    })
+
+    expect not column(tasi.get("/sentences?status=pending"), "text").has("ʻO le!")
+  })
+}
+
+test "learners and readers don't wait for a phrase" {
+  with_gates(() => {
+    (tasi, team) = Write.answer.prepare()
+    during_phrase(team, _ => {
+      began = Clock.monotonic()
+      scene.learn(tasi, 1)
+      expect tasi.get("/lesson").status() == 200 and team.volunteer.get("/gaps").status() == 200
+      expect admin().get("/accounts").status() == 200
+      expect Clock.monotonic() - began < 1s
+    })
   })
 }
