@@ -12,7 +12,7 @@
 5. Only my own answers change what I know, and each question counts once.
 6. Of the entries that a sentence could teach me next, I'm taught the one that opens the most reading. If there's none, that goes for the starters that I could be introduced to. Either way, those that I've put off are left out, unless I've put off them all.
 7. The volunteers' list has every entry that a beginner can't reach, and no other. It only asks for a sentence where approving those that wait wouldn't do.
-8. Once my token is replaced or my role lowered, I can't use it, even in a request that I'd begun to send.
+8. Once my token is replaced or my role lowered, I can't use it, even in a request that I'd begun to send. Once the admin has been told so, nothing more is saved by it.
 9. A reviewer's objection is kept for as long as its sentence is.
 10. Recording a phrase takes no approved sentence from learners unless a reviewer has agreed to that.
 11. What I know never changes by a question whose right choice is no longer the entry's meaning.
@@ -20,6 +20,7 @@
 13. A beginner who takes lessons until none is left knows exactly the entries in /reachable.
 14. Making starters of the first few suggestions takes exactly as many entries off the gaps as their `reaches` add up to.
 15. Putting a word off changes nothing that I know, and no lesson but the one that I asked for.
+16. Recording a phrase returns every sentence that splits it, even one that's sent at the same time, or else changes nothing.
 
 ## Other rules
 **Spelling**
@@ -79,6 +80,9 @@
 - Any lesson about a starter has its explanation, even if a sentence teaches it. A starter is asked about, learned and forgotten like any entry.
 - A starter that isn't in use is a gap. It needs a `review` if a pending sentence is linked to it, and otherwise a `sentence`.
 - Each suggestion is the gap with the most uses, or the oldest of several, once those before it are starters. There are at most 20, and none without uses.
+
+**Waiting**
+- Changes to the course and to accounts are made one at a time. So volunteers, reviewers and admins wait for a phrase that's being recorded, even an admin who is shutting its sender out. Learners' questions and answers don't.
 
 **Sizes**
 - In characters, a name or a headword has up to 100, a meaning 200, a sentence 1,000, and a translation, a note or an explanation 2,000. A request's body has up to 64 KiB.

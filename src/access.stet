@@ -10,6 +10,7 @@ import server/db { Tx }
 import server/http { SignedIn, Staff }
 import server/tables
 import server/verbs
+import ./turns
 
 // ## Callers
 
@@ -52,7 +53,8 @@ pub fn sign_in(request: http.SignInRequest, admin_token: keys.Key) -> auth.SignI
 }
 
 // `sign_in` runs on the headers, and the token or the role may be gone before the body arrives. So
-// each caller below reads the account again, in its request's transaction.
+// each caller below takes its turn, and then reads the account again. No admin can change that
+// until the turn is over.
 fn current_role(edit tx: Tx, by: SignedIn<Login>) -> Role {
   tx.one<Role>("""
     select role from {Accounts.readable(by.owner())}
@@ -68,6 +70,7 @@ pub Learner is verbs.Caller<Login> {
   checks = ["account"]
 
   fn admit(take by: SignedIn<Login>, _given: (), edit tx: Tx) -> Learner {
+    turns.lock_progress(edit tx, by.owner())
     _ = current_role(edit tx, by)
     Learner { owner: by.owner() }
   }
@@ -80,6 +83,7 @@ pub Volunteer is verbs.Caller<Login> {
   checks = ["volunteer"]
 
   fn admit(take by: SignedIn<Login>, _given: (), edit tx: Tx) -> Volunteer {
+    turns.lock_course(edit tx)
     role = current_role(edit tx, by)
     if role is not :volunteer | :reviewer { fail error.forbidden() }
     Volunteer { id: by.id.account_id, is_reviewer: role == :reviewer }
@@ -93,6 +97,7 @@ pub Reviewer is verbs.Caller<Login> {
   checks = ["reviewer"]
 
   fn admit(take by: SignedIn<Login>, _given: (), edit tx: Tx) -> Reviewer {
+    turns.lock_course(edit tx)
     if current_role(edit tx, by) != :reviewer { fail error.forbidden() }
     Reviewer { id: by.id.account_id }
   }
@@ -106,6 +111,8 @@ pub Admin is verbs.Caller<Login> {
   checks = ["admin"]
 
   fn admit(take by: Staff<Login>, _given: (), edit tx: Tx) -> Admin {
+    turns.lock_course(edit tx)
+    turns.pause_learners(edit tx)
     if current_role(edit tx, http.caller_of_staff(by)) != :admin { fail error.forbidden() }
     Admin { staff: by }
   }
@@ -132,8 +139,12 @@ pub fn entries() -> sql.Rows<Entries> { Entries.rows().read_only() }
 
 pub fn entries_to_add(_: Volunteer) -> sql.Writable<Entries, sql.Everyone> { Entries.rows() }
 
-// Approved sentences show an entry's meaning, so changing one takes a reviewer.
-pub fn entries_to_correct(_: Reviewer) -> sql.Writable<Entries, sql.Everyone> { Entries.rows() }
+// Approved sentences show an entry's meaning, so changing one takes a reviewer. Questions and
+// answers go by it too.
+pub fn entries_to_correct(edit tx: Tx, _: Reviewer) -> sql.Writable<Entries, sql.Everyone> {
+  turns.pause_learners(edit tx)
+  Entries.rows()
+}
 
 pub type Starters {}
 Starters is tables.Shared { name = "starter" }

@@ -177,9 +177,8 @@ pub Migrations is db.Schema {
         """,
     ).ignorable(),
     // No approved sentence splits a recorded phrase. Only an approval or a new phrase could change
-    // that, since the rules above fix the links and the spellings. As a step of db_rules, this
-    // would have all approvals and new sentences take turns. So it's a plain trigger, and when an
-    // approval races a phrase, it relies on both being serializable.
+    // that, since the rules above fix the links and the spellings. It's a plain trigger, so when an
+    // approval races a phrase, it relies on their taking turns, or on both being serializable.
     db.step(
       "add_phrase_is_whole",
       """

@@ -98,7 +98,7 @@ data NewMeaning is Json { meaning: Meaning }
 
 // A new `meaning_revision` ends the entry's unanswered questions.
 fn correct_meaning(reviewer: Reviewer, edit tx: Tx, id: Int, new: NewMeaning) -> Entry {
-  rows = access.entries_to_correct(reviewer)
+  rows = access.entries_to_correct(edit tx, reviewer)
   before = error.found(tx.find_for_update<Entry>(rows, id))
   step = if spelling.is_same_meaning(before.meaning, new.meaning) { 0 } else { 1 }
   entry = row.required(tx.execute_one<Entry>("""
@@ -116,5 +116,6 @@ fn remove_entry(reviewer: Reviewer, edit tx: Tx, id: Int) {
     fail error.conflict("a sentence is linked to this entry", code: "in_use")
   }
 
-  tx.must_change("delete from {access.entries_to_correct(reviewer)} where id = {id}")
+  rows = access.entries_to_correct(edit tx, reviewer)
+  tx.must_change("delete from {rows} where id = {id}")
 }

@@ -43,10 +43,9 @@ fn ask_question(learner: Learner, edit tx: Tx, new: NewQuestion) -> Created<Aske
 // Another sense of the same spelling would be a right answer too, so nothing that reads like one of
 // those is offered.
 fn wrong_meanings(edit tx: Tx, headword: Str) -> List<Text> {
-  pick_wrong(
-    dictionary.senses(edit tx, headword).map(sense => sense.meaning),
-    tx.all<Text>("select meaning from {access.entries()} order by random()"),
-  )
+  // An entry may be added between these reads. In this order, a new sense can't be offered.
+  meanings = tx.all<Text>("select meaning from {access.entries()} order by random()")
+  pick_wrong(dictionary.senses(edit tx, headword).map(sense => sense.meaning), meanings)
 }
 
 data Question is Row {

@@ -197,6 +197,40 @@ test "nothing is saved by someone once the admin has been told that they're shut
   })
 }
 
+// With each statement slowed, the two overlap at every point.
+test "a question that races a change to the dictionary is asked wholly before it or after" {
+  set_time_limit(5m)
+  with_gates(() => {
+    (team, lea, is_removed) = (scene.team(), join("lea", "learner"), each(false, true))
+    scenarios.set_peer("sql", :slow(10ms))
+    for lead in -10..10 {
+      (word, sense) = ("upu{lead + 10}", "sense{lead + 10}")
+      id = team.entry(word, "first{lead + 10}")
+      (asked, changed) = tasks.all(
+        () => {
+          scenarios.wait(200ms)
+          scene.ask(lea, id)
+        },
+        () => {
+          scenarios.wait(200ms + 10ms * lead)
+          if is_removed {
+            team.reviewer.delete("/entries/{id}")
+          } else {
+            scene.post_entry(team.volunteer, word, sense)
+          }
+        },
+      )
+
+      if is_removed {
+        expect changed.status() == 204 and asked.status() is 201 | 404
+      } else {
+        expect not scene.choices(asked).has(sense)
+        for each in [id, changed.int_at("id")] { _ = team.reviewer.delete("/entries/{each}") }
+      }
+    }
+  })
+}
+
 // ## Beside a slow phrase
 
 // Records "ʻo le", which one sentence splits. It has found that sentence when it's held up for five

@@ -56,7 +56,7 @@ def store_course(sentences, split, fewest_words, most_words):
         insert into link
         select n, position, entry_id, headword, 'everyday'
         from draft join entry on entry.id = entry_id order by n, position""")
-    sql("analyze")
+    sql("analyze entry, sentence, link")
 
 
 def statuses():
