@@ -82,7 +82,8 @@
 - Each suggestion is the gap with the most uses, or the oldest of several, once those before it are starters. There are at most 20, and none without uses.
 
 **Waiting**
-- Changes to the course and to accounts are made one at a time. So volunteers, reviewers and admins wait for a phrase that's being recorded, even an admin who is shutting its sender out. Learners' questions and answers don't.
+- Changes to the course and to accounts are made one at a time. So volunteers, reviewers and admins wait for a phrase that's being recorded, even an admin who is shutting its sender out. Learners' questions and answers don't, and nor do reads, unless the waiting writes have taken all of a server's connections to the database (14 by default).
+- A write may take 10 minutes, counting its wait, and a read 30 seconds.
 
 **Sizes**
 - In characters, a name or a headword has up to 100, a meaning 200, a sentence 1,000, and a translation, a note or an explanation 2,000. A request's body has up to 64 KiB.

@@ -8,12 +8,15 @@ import server/http
 import server/owned
 import server/verbs { Verbs }
 import ./access { Admin, Role }
+import ./turns
 
 pub fn add_routes(edit router: http.Router<access.Login>) {
   router.query("GET /accounts", list_accounts)
-  router.change("POST /accounts", add_account)
-  router.change("PUT /accounts/:id/role", set_role)
-  router.change("POST /accounts/:id/token", replace_token)
+  router.with(turns.may_wait(), group => {
+    group.change("POST /accounts", add_account)
+    group.change("PUT /accounts/:id/role", set_role)
+    group.change("POST /accounts/:id/token", replace_token)
+  })
 }
 
 type Name = Text where 1 <= it.char_count() <= 100

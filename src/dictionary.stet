@@ -13,13 +13,16 @@ import ./links
 import ./phrases
 import ./sentences
 import ./spelling
+import ./turns
 
 pub fn add_routes(edit router: http.Router<access.Login>) {
   router.query("GET /entries", list_entries)
   router.query("GET /entries/:id", show_entry)
-  router.change("POST /entries", add_entry)
-  router.change("PUT /entries/:id/meaning", correct_meaning)
-  router.change("DELETE /entries/:id", remove_entry)
+  router.with(turns.may_wait(), group => {
+    group.change("POST /entries", add_entry)
+    group.change("PUT /entries/:id/meaning", correct_meaning)
+    group.change("DELETE /entries/:id", remove_entry)
+  })
 }
 
 pub data Entry is Json, Row { id: Int, headword: Text, meaning: Text }

@@ -12,11 +12,14 @@ import ./access { Learner }
 import ./choices { pick_wrong }
 import ./dictionary { Entry }
 import ./spelling
+import ./turns
 
 pub fn add_routes(edit router: http.Router<access.Login>) {
-  router.change("POST /questions", ask_question)
-  router.change("POST /questions/:id/answer", answer_question)
   router.query("GET /known", list_known)
+  router.with(turns.may_wait(), group => {
+    group.change("POST /questions", ask_question)
+    group.change("POST /questions/:id/answer", answer_question)
+  })
 }
 
 data Subject is Row { id: Int, headword: Text, meaning: Text, meaning_revision: Int }

@@ -8,10 +8,13 @@ import server/verbs { Verbs }
 import ./access { Reviewer }
 import ./objections
 import ./sentences { Linked, Sentence }
+import ./turns
 
 pub fn add_routes(edit router: http.Router<access.Login>) {
-  router.change("POST /sentences/:id/approve", approve_sentence)
-  router.change("POST /sentences/:id/return", return_sentence)
+  router.with(turns.may_wait(), group => {
+    group.change("POST /sentences/:id/approve", approve_sentence)
+    group.change("POST /sentences/:id/return", return_sentence)
+  })
 }
 
 data Approval is Json { revision: Int }

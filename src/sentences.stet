@@ -13,13 +13,16 @@ import ./access { Volunteer }
 import ./links { Link, NewLink }
 import ./objections { Objection }
 import ./spelling
+import ./turns
 
 pub fn add_routes(edit router: http.Router<access.Login>) {
   router.query("GET /sentences", list_sentences)
   router.query("GET /sentences/:id", show_sentence)
-  router.change("POST /sentences", add_sentence)
-  router.change("PUT /sentences/:id", revise_sentence)
-  router.change("DELETE /sentences/:id", remove_sentence)
+  router.with(turns.may_wait(), group => {
+    group.change("POST /sentences", add_sentence)
+    group.change("PUT /sentences/:id", revise_sentence)
+    group.change("DELETE /sentences/:id", remove_sentence)
+  })
 }
 
 pub type Status = pending | approved | returned

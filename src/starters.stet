@@ -9,11 +9,14 @@ import server/verbs { Verbs }
 import ./access { Learner, Reviewer }
 import ./dictionary { Entry }
 import ./spelling
+import ./turns
 
 pub fn add_routes(edit router: http.Router<access.Login>) {
   router.query("GET /starters", list_starters)
-  router.change("PUT /entries/:id/starter", choose_starter)
-  router.change("DELETE /entries/:id/starter", drop_starter)
+  router.with(turns.may_wait(), group => {
+    group.change("PUT /entries/:id/starter", choose_starter)
+    group.change("DELETE /entries/:id/starter", drop_starter)
+  })
 }
 
 pub fn load_ids(edit tx: Tx) -> List<Int> {

@@ -9,6 +9,11 @@
 // A request that only reads has a snapshot, and there these functions do nothing.
 import server/auth
 import server/db { Tx }
+import server/http
+
+// For every route that writes. They have one limit, so a slow write runs out of time before any
+// that's waiting behind it does.
+pub fn may_wait() -> http.Options { http.Options { time_limit: 10m } }
 
 type Lock = course | learning
 

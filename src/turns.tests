@@ -134,9 +134,16 @@ test "each route that writes is among the writes that are tried here" {
   })
 }
 
+fn join_patiently(name: Str, role: Str) -> TestClient { join(name, role).with_timeout(10m) }
+
 // Returns tasi, who may make the write, and the team.
 fn Write.prepare(self) -> (TestClient, scene.Team) {
-  (tasi, team) = (join("tasi", @role), scene.team())
+  tasi = join_patiently("tasi", @role)
+  team = scene.Team {
+    volunteer: join_patiently("vai", "volunteer"),
+    reviewer: join_patiently("rosa", "reviewer"),
+  }
+
   _ = join("lea", "learner")
   (yes, no) = (team.entry("ioe", "yes"), team.entry("leai", "no"))
   author = if @role == "volunteer" { tasi } else { team.volunteer }
@@ -293,6 +300,22 @@ test "no sentence is left splitting a phrase that was being recorded as it was s
     })
 
     expect not column(tasi.get("/sentences?status=pending"), "text").has("ʻO le!")
+  })
+}
+
+test "a write whose body is slow to arrive keeps nobody waiting" {
+  with_gates(() => {
+    write = each(Write.add_account, :add_sentence, :correct, :ask)
+    (tasi, team) = write.prepare()
+    _ = tasks.all(
+      () => { expect write.send(tasi.with_slow_body(20s)) is 200..=204 },
+      () => {
+        scenarios.wait(1s)
+        began = Clock.monotonic()
+        expect scene.correct(team.reviewer, 2, "none").status() == 200
+        expect Clock.monotonic() - began < 1s
+      },
+    )
   })
 }
 
