@@ -35,11 +35,12 @@ def unchecked(statements):
 
 def store_course(sentences, split, fewest_words, most_words):
     """Stores 10,000 entries and the approved sentences, of which the first `split` begin "ʻO le"."""
-    unchecked(f"""
+    sql("""
         insert into entry (headword, spelling, meaning)
         select word, word, 'meaning ' || n from generate_series(1, 10000) n,
           lateral (select case n when 1 then 'ʻo' when 2 then 'le' else 'upu' || n end as word) _
-        order by n;
+        order by n""")
+    unchecked(f"""
         create temporary table draft on commit drop as
         select n, position, case
             when n <= {split} and position < 2 then position + 1
