@@ -87,4 +87,5 @@
 
 **Sizes**
 - In characters, a name or a headword has up to 100, a meaning 200, a sentence 1,000, and a translation, a note or an explanation 2,000. A request's body has up to 64 KiB.
+- A course has no largest size. A phrase only has to be recorded within a write's 10 minutes, and README.md says how long that takes.
 - There are no quotas, since an admin hands out every account.

@@ -51,14 +51,17 @@ pub fn save(edit tx: Tx, volunteer: Volunteer, sentence_id: Int, text: Str, link
   _ = tx.insert_all(rows, stored)
 }
 
-data Spelled is Row { id: Int, spelling: Text }
+pub data Spelled is Row { id: Int, spelling: Text }
+
+pub fn spellings(edit tx: Tx, entry_ids: [Int]) -> List<Spelled> {
+  tx.all<Spelled>("select id, spelling from {access.entries()} where id = any({entry_ids})")
+}
 
 fn headwords(edit tx: Tx, links: [NewLink]) -> List<List<Text>> {
   ids = links.map(link => link.entry_id)
-  found = tx.all<Spelled>("select id, spelling from {access.entries()} where id = any({ids})")
-  spellings = Map.of(found, entry => (entry.id, entry.spelling))
+  found = Map.of(spellings(edit tx, ids), entry => (entry.id, entry.spelling))
   ids.map(id => {
-    spelling.keys_in(spellings.get(id) else fail refusal("there's no entry {id}", "no_such_entry"))
+    spelling.keys_in(found.get(id) else fail refusal("there's no entry {id}", "no_such_entry"))
   })
 }
 

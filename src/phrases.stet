@@ -5,10 +5,9 @@ import sql { Row }
 import server/db { Tx }
 import ./access { Volunteer }
 import ./linking
+import ./links
 import ./sentences { Status }
 import ./spelling
-
-data Candidate is Row { id: Int, status: Status, spelling: Text, headwords: List<Text> }
 
 // Sends back each sentence that splits the new entry. An approved one is only taken from learners
 // if a reviewer agrees, since recording "ʻo le" by mistake could otherwise empty the course.
@@ -22,19 +21,7 @@ pub fn return_split_sentences(
   phrase = spelling.keys(headword)
   if phrase.size == 1 { return }
 
-  padded = " {phrase.join(" ")} "
-  candidates = tx.all<Candidate>("""
-    select sentence.id, status, sentence.spelling,
-      array_agg(entry.spelling order by position) as headwords
-    from {access.all_sentences(volunteer)}
-      join {access.links()} on link.sentence_id = sentence.id
-      join {access.entries()} on entry.id = link.entry_id
-    where status <> 'returned'
-      and strpos(' ' || sentence.spelling || ' ', {padded}) > 0
-    group by sentence.id, status, sentence.spelling
-    """)
-  split = candidates.filter(candidate => candidate.splits(phrase))
-
+  split = find_split(edit tx, volunteer, phrase)
   approved = split.count(sentence => sentence.status == :approved)
   if approved > 0 and not volunteer.is_reviewer {
     fail error.forbidden(
@@ -58,9 +45,45 @@ pub fn return_split_sentences(
     """)
 }
 
-fn Candidate.splits(self, phrase: [Text]) -> Bool {
+data Split { id: Int, status: Status }
+data Candidate is Row { id: Int, status: Status, spelling: Text, entry_ids: List<Int> }
+
+// The words of this many sentences are within a request's memory and CPU time, however long they
+// are. Those of a whole course needn't be.
+const batch_size = 200
+
+fn find_split(edit tx: Tx, volunteer: Volunteer, phrase: [Text]) -> List<Split> {
+  padded = " {phrase.join(" ")} "
+  ids = tx.all<Int>("""
+    select id from {access.all_sentences(volunteer)}
+    where status <> 'returned' and strpos(' ' || spelling || ' ', {padded}) > 0 order by id
+    """)
+
+  var split = List<Split>(), headwords = Map<Int, List<Text>>()
+  for batch in ids.chunks(batch_size) {
+    candidates = tx.all<Candidate>("""
+      select id, status, spelling, array(
+        select link.entry_id from {access.links()}
+        where link.sentence_id = sentence.id order by link.position) as entry_ids
+      from {access.all_sentences(volunteer)} where id = any({batch})
+      """)
+
+    unseen = candidates.flat_map(each => each.entry_ids).filter(id => not headwords.has(id))
+    for entry in links.spellings(edit tx, Set.of(unseen).keys()) {
+      headwords[entry.id] = spelling.keys_in(entry.spelling)
+    }
+
+    for each in candidates {
+      if each.splits(phrase, headwords) { split.push(Split { id: each.id, status: each.status }) }
+    }
+  }
+
+  split
+}
+
+fn Candidate.splits(self, phrase: [Text], headwords: Map<Int, List<Text>>) -> Bool {
   sentence = spelling.keys_in(@spelling)
-  spans = linking.link(sentence, @headwords.map(joined => spelling.keys_in(joined))) catch _ {
+  spans = linking.link(sentence, @entry_ids.map(id => headwords[id])) catch _ {
     panic("a stored sentence's links spell it")
   }
 

@@ -1,6 +1,7 @@
 import keys
 import tasks
 import server/scenarios
+import server/test_db
 import ./scene { approve, column, insist_on_entry, post_entry, post_sentence, revise, with_server }
 
 with scenarios
@@ -125,5 +126,30 @@ test "an approval that races a phrase isn't taken back unless the reviewer agree
     } else {
       expect replies[0].status() == 201 and status == "returned"
     }
+  })
+}
+
+// Every third sentence links a phrase that overlaps the new one, and each has a word that no other
+// does.
+test "a phrase returns just the sentences that split it, when they fill several batches" {
+  set_time_limit(120s)
+  with_server(() => {
+    team = scene.team()
+    (le, house, meal) =
+      (team.entry("le", "the"), team.entry("fale", "house"), team.entry("ʻaiga", "meal"))
+    overlapping = team.entry("le fale", "the house")
+    count = 2 * batch_size + 1
+    for i in 0..count {
+      own = team.entry("upu{i}", "word {i}")
+      _ = if i % 3 == 0 {
+        team.pending("Le fale ʻaiga upu{i}.", [overlapping, meal, own])
+      } else {
+        team.pending("Le, fale ʻaiga upu{i}.", [le, house, meal, own])
+      }
+    }
+
+    _ = team.entry("fale ʻaiga", "restaurant")
+    stored = test_db.rows("select status from sentence order by id").map(row => row[0] else "")
+    expect stored == List.filled_by(count, i => if i % 3 == 0 { "pending" } else { "returned" })
   })
 }
