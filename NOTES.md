@@ -21,6 +21,7 @@
 14. Making starters of the first few suggestions takes exactly as many entries off the gaps as their `reaches` add up to.
 15. Putting a word off changes nothing that I know, and no lesson but the one that I asked for.
 16. Recording a phrase returns every sentence that splits it, even one that's sent at the same time, or else changes nothing.
+17. A sentence never becomes pending while another pending or approved one has the same words, pauses and translation.
 
 ## Other rules
 **Spelling**
@@ -44,7 +45,8 @@
 - An open question stays open if one of its wrong choices becomes a meaning of its spelling, by a new sense or by a correction of another.
 
 **Sentences**
-- A sentence is sent with all of its links. One with the same words and pauses as another is refused if its translation is the same too, compared as meanings are. That goes for a revision as well. Duplicates that were already stored stay, but one can't be revised unless its translation changes or its twin goes.
+- A sentence is sent with all of its links. One with the same words and pauses as another is refused as a `duplicate` if its translation is the same too, compared as meanings are. But a returned sentence only blocks one that's also linked just the same, entry for entry and usage for usage. That goes for a revision as well, and the `error` has the id of the oldest sentence that blocks it.
+- Duplicates that were already stored stay, but one can't be revised in a way that its twin blocks.
 - Links that split a recorded phrase are refused. Where two phrases overlap, either may be linked.
 - Recording a phrase returns the sentences that split it. If any of those is approved, a volunteer gets 403, and a reviewer gets 409 `splits_approved` with their number, unless the request has `"return_approved": true`. A duplicate is refused as a duplicate first.
 - Removing a phrase doesn't restore the sentences that it returned. Each has to be sent and approved again.
@@ -55,7 +57,7 @@
 **Objections**
 - Each return by a reviewer adds an objection, unless that reviewer has already given that note, typed just the same, on that revision. A return that a phrase causes adds none.
 - Objections outlast revision and approval, and block neither. Volunteers and reviewers see them, oldest first, and learners never do.
-- An author may remove a sentence that has objections, and they go with it. If the same words are then sent as a new sentence, it has none.
+- An author may remove a sentence that has objections, and they go with it. If the same words are then sent as a new sentence, it has none. Nor has one that mends a returned sentence's links.
 - A sentence's `note` is only that of its latest return, and a revision clears it. A reviewer's note that was stored before objections were kept is its sentence's first objection.
 
 **Learning**

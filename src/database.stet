@@ -333,5 +333,15 @@ pub Migrations is db.Schema {
           explanation text not null)
         """,
     ),
+    // A returned sentence may be sent again with other links.
+    db.step(
+      "let_returned_sentence_repeat",
+      """
+        drop index sentence_is_new;
+        create unique index sentence_is_new on sentence (md5(spelling), md5(translation))
+          where status <> 'returned';
+        create index sentence_by_spelling on sentence (md5(spelling))
+        """,
+    ).ignorable(),
   ]
 }

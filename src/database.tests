@@ -87,6 +87,20 @@ test "a returned sentence stays returned until it's revised" {
   })
 }
 
+test "a returned sentence can't become pending beside one that's typed just the same" {
+  with_server(() => {
+    team = scene.team()
+    id = team.pending("Ioe.", [team.entry("ioe", "yes")])
+    expect scene.send_back(team.reviewer, id).status() == 200
+    twin = team.pending("Ioe.", [team.entry("ioe", "indeed")])
+    if each(true, false) { expect scene.approve(team.reviewer, twin).status() == 200 }
+    expect_breaks(
+      "sentence_is_new",
+      "update sentence set status = 'pending', revision = 2 where id = {id}",
+    )
+  })
+}
+
 test "a reviewer's objection is recorded, and kept for as long as its sentence" {
   with_server(() => {
     team = scene.team()

@@ -12,7 +12,7 @@ pub type Usage = everyday | respectful
 pub Usage is Json
 pub Usage is Row
 
-pub data NewLink is Json { entry_id: Int, usage: Usage }
+pub data NewLink is Json, Row { entry_id: Int, usage: Usage }
 
 // `text` is the words as the sentence has them.
 pub data Link is Json, Row {
@@ -94,6 +94,12 @@ fn word_number(tokens: [Token], at: Size) -> Int {
 
 fn refusal(take reason: error.Sentence, code: error.Sentence) -> error.Error {
   error.with_field(error.bad_request(reason, code), "links")
+}
+
+pub fn as_sent(edit tx: Tx, sentence_id: Int) -> List<NewLink> {
+  tx.all<NewLink>("""
+    select entry_id, usage from {access.links()} where sentence_id = {sentence_id} order by position
+    """)
 }
 
 data LinkOf is Row { sentence_id: Int, link: Link }

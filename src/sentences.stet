@@ -108,7 +108,7 @@ type Translation = Text
 data NewSentence is Json { text: NewSamoan, translation: Translation, links: List<NewLink> }
 
 fn add_sentence(volunteer: Volunteer, edit tx: Tx, new: NewSentence) -> Created<Linked> {
-  check_is_new(edit tx, access.all_sentences(volunteer), new.text, new.translation)
+  check_is_new(edit tx, access.all_sentences(volunteer), new.text, new.translation, new.links)
   sentence = row.required(tx.execute_one<Sentence>("""
     insert into {access.sentences_to_write(volunteer)} (author_id, text, spelling, translation)
     values ({volunteer.id}, {new.text}, {spelling.key(new.text)}, {new.translation})
@@ -118,14 +118,28 @@ fn add_sentence(volunteer: Volunteer, edit tx: Tx, new: NewSentence) -> Created<
   Created(describe(edit tx, volunteer, sentence))
 }
 
-// The unique index only refuses a translation that's typed just as another is. It also finds the
-// rows here, by its `md5(spelling)`.
-fn check_is_new(edit tx: Tx, others: sql.Rows<access.Sentences>, text: Str, translation: Str) {
+data Other is Row { id: Int, status: Status, translation: Text }
+
+// A returned sentence only blocks one that's linked just the same, so that anyone may mend its
+// links. The unique index only refuses a translation that's typed just as another is.
+fn check_is_new(
+  edit tx: Tx,
+  others: sql.Rows<access.Sentences>,
+  text: Str,
+  translation: Str,
+  linked: [NewLink],
+) {
   key = spelling.meaning_key(translation)
-  found =
-    tx.all<Text>("select translation from {others} where md5(spelling) = md5({spelling.key(text)})")
-  if found.any(other => spelling.meaning_key(other) == key) {
-    fail error.conflict("that sentence is already recorded", code: "duplicate")
+  found = tx.all<Other>("""
+    select id, status, translation from {others}
+    where md5(spelling) = md5({spelling.key(text)}) order by id
+    """)
+
+  for other in found {
+    if spelling.meaning_key(other.translation) != key { continue }
+    if other.status != :returned or links.as_sent(edit tx, other.id) == linked {
+      fail error.conflict("that's already recorded, as sentence {other.id}", code: "duplicate")
+    }
   }
 }
 
@@ -141,7 +155,7 @@ fn revise_sentence(volunteer: Volunteer, edit tx: Tx, id: Int, new: Revision) ->
   rows = access.sentences_to_write(volunteer)
   error.found(tx.find_for_update<Sentence>(rows, id)).check_revision(new.revision)
   others = access.all_sentences(volunteer).where("id <> {id}")
-  check_is_new(edit tx, others, new.text, new.translation)
+  check_is_new(edit tx, others, new.text, new.translation, new.links)
 
   sentence = row.required(tx.execute_one<Sentence>("""
     update {rows}
