@@ -68,3 +68,42 @@ test "text that shows nothing is refused" {
 test "text that shows something comes back as typed" {
   with_course(team => expect_kept(team, each("Hel\u{200b}lo!", "No\u{2800}", "?")))
 }
+
+// Some of each kind: spaces, control characters, those that Unicode calls ignorable, and U+2800.
+const unseen: List<Char> = [
+  ' ', '\t', '\n', '\u{85}', '\u{a0}', '\u{2028}', '\u{3000}', '\u{1}', '\u{7f}', '\u{9f}',
+  '\u{ad}', '\u{34f}', '\u{115f}', '\u{200b}', '\u{202e}', '\u{3164}', '\u{fe0f}', '\u{feff}',
+  '\u{e0020}', '\u{2800}',
+]
+
+table Shown   | text: Str {
+  letter      | "a"
+  mark        | "ʻ"
+  punctuation | "."
+  braille     | "\u{2801}"
+}
+
+type Padding = List<u8> where it.size <= 6
+
+fn padding(drawn: Padding) -> Text {
+  Text.from_chars(drawn.map(each => unseen[Int(each) % unseen.size]))
+}
+
+test "each place takes a text just when some of it shows, and keeps it as typed" (
+  before: Padding,
+  shown: Shown,
+  after: Padding,
+) {
+  with_course(team => {
+    expect_refused(team, padding(before) + padding(after))
+    expect_kept(team, padding(before) + shown.text + padding(after))
+  })
+}
+
+test "each character that shows nothing is refused by itself, and kept around a letter" {
+  with_course(team => {
+    c = each(unseen)
+    expect_refused(team, "{c}")
+    expect_kept(team, "{c}a{c}")
+  })
+}
