@@ -75,13 +75,16 @@
 
 **Starters**
 - A reviewer may make any entry a starter, and each sense of a spelling is chosen by itself. Choosing or dropping one changes no sentence, no question and nothing that anyone knows.
-- An explanation comes back as typed. One that has only spaces and invisible characters is blank.
 - Correcting an entry's meaning keeps its starter and its explanation, and removing the entry removes them.
 - An entry's `uses` are the approved sentences that are linked to it, each counted once. A starter is in use while it has any.
 - Of starters that open equally much, the one with the most uses is introduced first, and then the oldest entry.
 - Any lesson about a starter has its explanation, even if a sentence teaches it. A starter is asked about, learned and forgotten like any entry.
 - A starter that isn't in use is a gap. It needs a `review` if a pending sentence is linked to it, and otherwise a `sentence`.
 - Each suggestion is the gap with the most uses, or the oldest of several, once those before it are starters. There are at most 20, and none without uses.
+
+**Blank text**
+- A translation, a note, a meaning, an explanation or an account's name is blank if it has only spaces, invisible characters and U+2800, and then gets 400 for its field. The invisible ones are control characters and those that Unicode calls ignorable. Any other text comes back as typed, including the spaces around it.
+- Blank text that's already stored can still be read, approved, corrected and removed.
 
 **Waiting**
 - Changes to the course and to accounts are made one at a time. So volunteers, reviewers and admins wait for a phrase that's being recorded, even an admin who is shutting its sender out. Learners' questions and answers don't, and nor do reads, unless the waiting writes have taken all of a server's connections to the database (14 by default).

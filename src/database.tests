@@ -485,6 +485,36 @@ test "text that was stored with a pasted hyphen can still be found, approved and
   })
 }
 
+test "text that was stored blank can still be read, approved, corrected and removed" {
+  blank: Sql = """
+    insert into account (name, role) values (' ', 'learner');
+    insert into entry (headword, spelling, meaning) values ('ioe', 'ioe', '\u{2800}');
+    insert into starter values (1, '\u{2800}');
+    with added as (
+      insert into sentence (author_id, text, spelling, translation)
+      values (1, 'Ioe.', 'ioe', '\u{200b}') returning id)
+    insert into link select id, 0, 1, 'Ioe', 'everyday' from added;
+    insert into objection (sentence_id, revision, reviewer_id, note) values (1, 1, 1, '\u{200b}')
+    """
+  test_db.run(main.main, Migrations.steps, inserts: [blank], () => {
+    reviewer = join("rosa", "reviewer")
+    expect column(scene.admin().get("/accounts"), "name") == [" ", "rosa"]
+    expect scene.admin().put("/accounts/2/role", `{"role":"volunteer"}`).status() == 204
+    expect column(reviewer.get("/sentences?status=pending"), "translation") == ["\u{200b}"]
+    expect column(scene.approve(reviewer, 1), "note", "objections") == ["\u{200b}"]
+    expect reviewer.get("/lesson").text_at("lesson.explanation") == "\u{2800}"
+    expect scene.choices(ask(reviewer, 1)) == ["\u{2800}"]
+
+    if each(false, true) {
+      expect scene.correct(reviewer, 1, "yes").status() == 200
+      expect scene.choose(reviewer, 1, "It agrees.").status() == 200
+      expect scene.revise(reviewer, 1, "Ioe.", [1]).status() == 200
+    }
+
+    for path in ["/sentences/1", "/entries/1"] { expect reviewer.delete(path).status() == 204 }
+  })
+}
+
 test "a stored note becomes its sentence's first objection, if a reviewer wrote it" {
   reviewed: Sql = """
     with added as (

@@ -2,7 +2,6 @@
 import error
 import json { Json }
 import sql { Row }
-import unicode
 import server/db { Page, Tx }
 import server/http { Created }
 import server/owned
@@ -48,7 +47,7 @@ type Headword = Text
     "needs a word, at most 100 characters, and none that are invisible"
 
 type Meaning = Text
-  where it.char_count() <= 200 and not spelling.meaning_key(it).is_empty(),
+  where it.char_count() <= 200 and spelling.shows_something(it),
     "can't be blank, or over 200 characters"
 
 data Filter is http.Query { spelled: Headword? = none, in_text: sentences.Samoan? = none }
@@ -76,7 +75,7 @@ data NewEntry is Json { headword: NewHeadword, meaning: Meaning, return_approved
 fn add_entry(volunteer: Volunteer, edit tx: Tx, new: NewEntry) -> Created<Entry> {
   entry = tx.execute_one<Entry>("""
     insert into {access.entries_to_add(volunteer)} (headword, spelling, meaning)
-    values ({new.headword}, {spelling.key(new.headword)}, {unicode.trim(new.meaning)})
+    values ({new.headword}, {spelling.key(new.headword)}, {new.meaning})
     on conflict (spelling, meaning) do nothing returning *
     """)
     else fail duplicate()
@@ -106,7 +105,7 @@ fn correct_meaning(reviewer: Reviewer, edit tx: Tx, id: Int, new: NewMeaning) ->
   step = if spelling.is_same_meaning(before.meaning, new.meaning) { 0 } else { 1 }
   entry = row.required(tx.execute_one<Entry>("""
     update {rows}
-    set meaning = {unicode.trim(new.meaning)}, meaning_revision = meaning_revision + {step}
+    set meaning = {new.meaning}, meaning_revision = meaning_revision + {step}
     where id = {id} returning *
     """))
   check_is_new_sense(edit tx, entry)

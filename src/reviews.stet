@@ -1,13 +1,13 @@
 // Reviewers approve sentences, or return them to their authors.
 import error
 import json { Json }
-import unicode
 import server/db { Tx }
 import server/http
 import server/verbs { Verbs }
 import ./access { Reviewer }
 import ./objections
 import ./sentences { Linked, Sentence }
+import ./spelling
 import ./turns
 
 pub fn add_routes(edit router: http.Router<access.Login>) {
@@ -35,7 +35,7 @@ fn approve_sentence(reviewer: Reviewer, edit tx: Tx, id: Int, approval: Approval
 }
 
 type Note = Text
-  where it.char_count() <= 2000 and not unicode.trim(it).is_empty(),
+  where it.char_count() <= 2000 and spelling.shows_something(it),
     "can't be blank, or over 2000 characters"
 
 data NewObjection is Json { revision: Int, note: Note }

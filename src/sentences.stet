@@ -3,7 +3,6 @@ import error
 import format
 import json { Json }
 import sql { Row }
-import unicode
 import server/db { Page, Tx }
 import server/http { Created }
 import server/owned
@@ -102,7 +101,7 @@ type NewSamoan = Samoan
     "type a keyboard's hyphen (-) for U+2010 or U+2011, and remove any U+2800"
 
 type Translation = Text
-  where it.char_count() <= 2000 and not unicode.trim(it).is_empty(),
+  where it.char_count() <= 2000 and spelling.shows_something(it),
     "can't be blank, or over 2000 characters"
 
 data NewSentence is Json { text: NewSamoan, translation: Translation, links: List<NewLink> }

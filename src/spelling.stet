@@ -252,9 +252,16 @@ pub fn meaning_words(meaning: Str) -> Set<Text> {
   Set.of(found.filter(word => not word.is_empty()))
 }
 
+fn is_invisible(c: Char) -> Bool {
+  unicode.category(c) == :control or unicode.is_default_ignorable(c)
+}
+
 // An invisible character would make two words that look the same differ.
-pub fn is_visible(text: Str) -> Bool {
-  text.char_list().all(c => unicode.category(c) != :control and not unicode.is_default_ignorable(c))
+pub fn is_visible(text: Str) -> Bool { text.char_list().all(c => not is_invisible(c)) }
+
+// U+2800 is the braille pattern with no dots.
+pub fn shows_something(text: Str) -> Bool {
+  text.char_list().any(c => not c.is_space() and not is_invisible(c) and c != '\u{2800}')
 }
 
 // Whether `text` is fit to be a headword or a sentence.

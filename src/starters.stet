@@ -55,7 +55,7 @@ fn list_starters(_: Learner, edit tx: Tx, paging: owned.Wanted<100>) -> Page<Sta
 }
 
 type Explanation = Text
-  where it.char_count() <= 2000 and not spelling.meaning_key(it).is_empty(),
+  where it.char_count() <= 2000 and spelling.shows_something(it),
     "can't be blank, or over 2000 characters"
 
 data NewStarter is Json { explanation: Explanation }
