@@ -1,8 +1,7 @@
 # Notes
 
 ## Open questions about the spec
-- **What if a learner puts off every entry that a sentence could teach them?** The ticket picks "from the other entries", which would give an introduction or a null lesson. But rule 1 promises a sentence whenever there is one, and rule 12 forbids an introduction then. So they get the lesson that they'd have had without `skip`, about an entry that they put off. If a starter should come first, rules 1 and 12 have to change.
-- **And if no sentence can teach them, and they put off every starter that's left?** A null lesson would say that the course is over while they don't know all of /reachable, against rule 13. So they get their usual introduction. In both cases an app can tell, since the lesson's entry is in the list that it sent.
+None.
 
 ## Rules that must always hold
 1. A sentence that I'm taught with has exactly one entry that I don't know, however often that appears in it. If there is such a sentence, I get one.
@@ -70,7 +69,8 @@
 - An entry opens the approved sentences that it makes fully readable, and those that it leaves with one new entry. Each counts once, and we look no further ahead.
 - Of entries that open equally much, the oldest is taught first. Its sentences with the fewest links come first.
 - An entry that's put off is still new to the learner. So a sentence that has it teaches no other entry, and each entry opens as much as it would anyway.
-- An id in `skip` is written with the digits 0 to 9, and may begin with zeros, which count toward its 18. A request that gives `skip` twice is refused.
+- A learner who puts off every entry that a sentence could teach gets their usual lesson, even if a starter waits. If no sentence can teach them and they put off every starter that's left, they get their usual introduction.
+- An id in `skip` is written with the digits 0 to 9, and may begin with zeros, which count toward its 18. A request that gives `skip` twice is refused, unless both are empty.
 - The volunteers' list is about a beginner who knows nothing, and goes on for as long as there's a lesson. So a course has to begin with starters, or with sentences of one entry, such as "Tālofa!".
 
 **Starters**

@@ -109,6 +109,23 @@ test "putting off all that could be taught gives the usual lesson" {
   })
 }
 
+test "a starter waits for the last word that a sentence can teach, as the owner settled" {
+  scene.with_server(() => {
+    (team, lea) = (scene.team(), join("lea", "learner"))
+    (talofa, o) = (team.entry("tālofa", "hello"), team.entry("ʻo", "it is"))
+    (le, fale) = (team.entry("le", "the"), team.entry("fale", "house"))
+    (_, _) = (team.approved("Tālofa!", [talofa]), team.approved("ʻO le fale.", [o, le, fale]))
+    expect scene.choose(team.reviewer, le, "About le.").status() == 200
+    expect lesson(lea, "?skip={talofa}") == :by_sentence(:talofa, 1)
+    expect taught(lea, "?skip={talofa}") == ["Tālofa!"]
+
+    learn(lea, talofa)
+    for query in ["", "?skip={le}", "?skip=&skip="] {
+      expect lesson(lea, query) == :introduced(:le, 0)
+    }
+  })
+}
+
 test "lessons that are asked for at once each follow their own list" {
   with_course([], (_, lea) => {
     manu = join("manu", "learner")
