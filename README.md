@@ -8,7 +8,7 @@ An HTTP service for a Samoan course, on Postgres 14 or later, with a database in
     export ADMIN_TOKEN=$(openssl rand -hex 16)
     kit/bin/with-database tmp/main &
 
-That serves http://127.0.0.1:8080 on a development database. To use your own, set `DATABASE_URL` and run tmp/main itself. `HOST` and `PORT` say where it listens, and `HOSTS` lists the names that it answers to.
+That serves http://127.0.0.1:8080 on a development database. To use your own, set `DATABASE_URL` and run tmp/main itself. `HOST` and `PORT` say where it listens, and `HOSTS` lists the names that it answers to. Several copies can share a database. Their writes take turns by the locks in src/turns.stet, so stop any build that lacks those before you start this one.
 
 Once it's up, this builds a course of one sentence, and takes its lesson:
 
@@ -37,7 +37,7 @@ Send a token as `Authorization: Bearer …`. A reviewer may do all that a volunt
 | | `GET /entries`, `GET /entries/:id` | The dictionary. `?spelled=` finds a headword, and `?in_text=` the entries that a sentence could be linked to |
 | | `GET /starters` | The starters, oldest entry first, each as `{entry, explanation, uses}` |
 | Volunteer | `POST /entries` `{headword, meaning}` | Records a word or a phrase, and returns the sentences that split it. If any is approved, that takes a reviewer, who is refused with `splits_approved` unless they add `"return_approved": true` |
-| | `POST /sentences` `{text, translation, links}` | Contributes a sentence. `links` has an `{entry_id, usage}` for each word or phrase, in order, and `usage` is `everyday` or `respectful` |
+| | `POST /sentences` `{text, translation, links}` | Contributes a sentence. `links` has an `{entry_id, usage}` for each word or phrase, in order, and `usage` is `everyday` or `respectful`. If it's refused as a `duplicate`, the `error` has the other sentence's id |
 | | `GET /sentences`, `GET /sentences/:id` | All sentences. `?status=` is `pending`, `approved` or `returned`, and `?entry_id=` finds an entry's |
 | | `PUT /sentences/:id` `{revision, text, translation, links}`, `DELETE /sentences/:id` | Revises or removes your own. A reviewer may change anyone's |
 | | `GET /gaps` | The entries that a beginner can't reach (below) |
@@ -87,8 +87,9 @@ The proofs cover the functions that make those decisions. The SQL that feeds the
 
 **Checked by the database at every commit,** whichever route writes:
 - **Approval (2).** Only an account that's a reviewer's is recorded as approving a sentence, and a returned one stays returned until it's revised. A sentence's text, translation and links only change while it goes back to pending.
-- **Links (3).** A sentence has links, and they spell all of it. No approved sentence splits a recorded phrase. If an approval races a new phrase, that relies on both being serializable, as all of this server's transactions are.
+- **Links (3).** A sentence has links, and they spell all of it. No approved sentence splits a recorded phrase. If an approval races a new phrase, that relies on their taking turns, which is only tested.
 - **Keys (3, 4).** Each sentence and headword is stored with a *key*, the form in which spellings are compared, and that key matches its text. This is exact for characters up to U+036F once decomposed, which covers Samoan's letters and marks. Of other scripts it only checks where they stand, since Postgres may know an older Unicode.
+- **Duplicates (17).** No two sentences that are pending or approved have the same key and a translation that's typed just the same.
 - **Answers (5).** An entry only becomes known by that learner's right answer about it, and is only forgotten by their wrong one or by its removal. An answer isn't saved without its effect, and a question is answered once.
 - **Objections (9).** A sentence is only recorded as returned by a reviewer if it has that objection. An objection never changes, and only goes when its sentence does.
 - **Corrections (11).** No answer is saved once the server has counted a correction of its entry since the question.
@@ -96,19 +97,29 @@ The proofs cover the functions that make those decisions. The SQL that feeds the
 The rules about approvals, phrases and answers check changes, and didn't look at the rows that were stored before them.
 
 **Only tested:**
-- That the account which is recorded for an answer or an approval is the caller's, and who may do what, including after losing a token or a role (8). Rule 8 has a known gap: a write that the server is already running can still be saved afterward (REVIEWS.md).
+- That the account which is recorded for an answer or an approval is the caller's, and who may do what, including after losing a token or a role (8).
 - That an approval is of the revision which the reviewer read, and that new links make a new revision.
 - That each correction to another meaning is counted, and that a question which was outdated before they were counted is refused too (11).
 - That objections are shown, in order, and not to learners, and that stored notes became objections (9).
-- That a phrase only returns approved sentences when a reviewer agrees (10).
+- That a phrase only returns approved sentences when a reviewer agrees (10), that it returns all that split it (16), and that other writes aren't refused meanwhile.
+- Which sentences block a new one or a revision, including when two translations are the same though they're typed differently (17).
 - That starters are saved, listed and removed with their entries, that their lessons have their explanations, and the `uses` that's shown with a starter, which SQL counts.
 - That `skip` is read rightly or refused, that it changes nothing that's known and no other lesson (15), and that an entry has the same sentences with it as without.
-- That texts come back as they were typed, including the words that each link shows.
+- That blank texts are refused, and others come back as they were typed, including the words that each link shows.
 - That a pending sentence splits no phrase, and that the routes accept every valid request.
 - That a question offers the entry's own meaning, and counts that choice as the right one.
-- Telling when two translations are the same, the reading list, how ties are broken outside introductions and suggestions, paging, and requests that race.
+- The reading list, how ties are broken outside introductions and suggestions, paging, and requests that race.
 - That no reply tells anyone else how a learner answered, or tells a learner of a sentence that's waiting.
 
-src/model.tests runs generated actions on the server, and compares its lessons (with and without `skip`), reading lists, known entries, gaps, starters, suggestions and objections with a plain model's. src/database.tests breaks each of the database's rules on purpose, and checks that its keys and split phrases agree with the server's.
+src/model.tests runs generated actions on the server, and compares its lessons (with and without `skip`), reading lists, known entries, gaps, starters, suggestions and objections with a plain model's. src/database.tests breaks each of the database's rules on purpose, and checks that its keys and split phrases agree with the server's. src/turns.tests holds each kind of write up in the database while its sender is shut out, and sends each during a slow phrase.
 
-test/course.py checks the built server's lessons, gaps and suggestions on a larger course, and test/largest.py sends the largest requests. With 10,000 entries and 50,000 sentences, no request took over 0.8 s. Each lesson, each page of gaps and each list of suggestions reads the whole course, each question the whole dictionary, and each new sentence or revision every translation of its words, so their time grows with those. A question took 0.4 s when 10,000 of the longest meanings were all near its own, and so did a sentence whose words had 5,000 of the longest translations. Recording a phrase that 30,000 sentences split took about 3 s.
+test/course.py checks the built server's lessons, gaps and suggestions on a larger course, and test/largest.py sends the largest requests. With 10,000 entries and 50,000 sentences, no request took over 0.8 s. Each lesson, each page of gaps and each list of suggestions reads the whole course, each question the whole dictionary, and each new sentence or revision every translation of its words, so their time grows with those. A question took 0.4 s when 10,000 of the longest meanings were all near its own, and so did a sentence whose words had 5,000 of the longest translations.
+
+test/phrase.py records a phrase that 30,000 of 50,000 sentences split, beside other writes and as its sender is shut out. That took about 3 s. There's no largest course, but a phrase's time grows with the sentences that have its words, and has to be under 10 minutes. With 40,000 sentences of 50 to 100 words it took 12 s, or about 1 s to be refused. With 40,000 of 120 words it took 18 s, and with 300,000 of three words 21 s. Those are the largest courses that we've tried, and no other request took over 2 s on them.
+
+The scripts for those are in slow/, and take a minute or more each. Like test/phrase.py they need psql, and an empty database:
+
+    stet build
+    for script in slow/*.py; do
+      DATA=$(mktemp -d) PROGRAM=tmp/main PORT=8090 kit/bin/with-database $script
+    done
