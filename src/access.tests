@@ -1,7 +1,7 @@
 import keys
 import tasks
 import server/scenarios { TestClient }
-import ./scene { admin, join, with_server }
+import ./testing/scene { admin, join, with_server }
 
 with scenarios
 with Keys, keys.KeyChecks = scene.test_keys()

@@ -1,7 +1,7 @@
 import keys
 import tasks
 import server/scenarios { anonymous }
-import ./scene { admin, join, with_server, with_token }
+import ./testing/scene { admin, join, with_server, with_token }
 
 with scenarios
 with Keys, keys.KeyChecks = scene.test_keys()

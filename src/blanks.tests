@@ -2,7 +2,7 @@
 import json
 import keys
 import server/scenarios { Reply }
-import ./scene { Team, admin, with_server }
+import ./testing/scene { Team, admin, with_server }
 
 with scenarios
 with Keys, keys.KeyChecks = scene.test_keys()

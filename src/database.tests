@@ -6,8 +6,8 @@ import server/scenarios
 import server/test_db
 import ./linking
 import ./main
-import ./scene { answer, ask, column, join, learn, with_server }
 import ./spelling
+import ./testing/scene { answer, ask, column, join, learn, with_server }
 
 with scenarios
 with Keys, keys.KeyChecks = scene.test_keys()

@@ -1,7 +1,7 @@
 import json
 import keys
 import server/scenarios
-import ./scene { admin, column, join, post_entry, post_sentence, with_server }
+import ./testing/scene { admin, column, join, post_entry, post_sentence, with_server }
 
 with scenarios
 with Keys, keys.KeyChecks = scene.test_keys()

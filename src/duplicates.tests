@@ -4,7 +4,7 @@ import keys
 import tasks
 import server/scenarios { Reply, TestClient }
 import ./links { NewLink, Usage }
-import ./scene { approve, join, send_back, with_server }
+import ./testing/scene { approve, join, send_back, with_server }
 
 with scenarios
 with Keys, keys.KeyChecks = scene.test_keys()

@@ -1,6 +1,6 @@
 import keys
 import server/scenarios
-import ./scene { approve, column, join, learn, send_back, with_server }
+import ./testing/scene { approve, column, join, learn, send_back, with_server }
 
 with scenarios
 with Keys, keys.KeyChecks = scene.test_keys()

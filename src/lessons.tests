@@ -1,6 +1,6 @@
 import keys
 import server/scenarios { TestClient }
-import ./scene { answer, approve, ask, column, join, learn, revise, send_back, with_server }
+import ./testing/scene { answer, approve, ask, column, join, learn, revise, send_back, with_server }
 
 with scenarios
 with Keys, keys.KeyChecks = scene.test_keys()

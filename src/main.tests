@@ -3,7 +3,7 @@ import keys
 import server/access_test { Customer }
 import server/scenarios { kill, start }
 import server/two_worlds
-import ./scene { admin, answer, ask, join, learn, sentence_body, with_server }
+import ./testing/scene { admin, answer, ask, join, learn, sentence_body, with_server }
 
 with scenarios
 with Keys, keys.KeyChecks = scene.test_keys()

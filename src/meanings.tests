@@ -2,10 +2,10 @@
 import keys
 import tasks
 import server/scenarios
-import ./scene {
+import ./spelling
+import ./testing/scene {
   answer, ask, choices, correct, join, post_entry, post_sentence, revise, with_server,
 }
-import ./spelling
 
 with scenarios
 with Keys, keys.KeyChecks = scene.test_keys()

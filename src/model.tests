@@ -3,7 +3,7 @@
 // and shows that the database's rules let honest requests through.
 import keys
 import server/scenarios { Reply, TestClient, kill, start }
-import ./scene { Team, column, join, post_entry, with_server }
+import ./testing/scene { Team, column, join, post_entry, with_server }
 
 with scenarios
 with Keys, keys.KeyChecks = scene.test_keys()

@@ -2,7 +2,9 @@ import keys
 import tasks
 import server/scenarios
 import server/test_db
-import ./scene { approve, column, insist_on_entry, post_entry, post_sentence, revise, with_server }
+import ./testing/scene {
+  approve, column, insist_on_entry, post_entry, post_sentence, revise, with_server,
+}
 
 with scenarios
 with Keys, keys.KeyChecks = scene.test_keys()

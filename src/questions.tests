@@ -1,7 +1,7 @@
 import keys
 import tasks
 import server/scenarios
-import ./scene { answer, ask, choices, column, correct, join, learn, with_server }
+import ./testing/scene { answer, ask, choices, column, correct, join, learn, with_server }
 
 with scenarios
 with Keys, keys.KeyChecks = scene.test_keys()

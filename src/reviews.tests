@@ -1,7 +1,7 @@
 import keys
 import tasks
 import server/scenarios { kill, start }
-import ./scene { admin, approve, column, join, revise, send_back, with_server }
+import ./testing/scene { admin, approve, column, join, revise, send_back, with_server }
 
 with scenarios
 with Keys, keys.KeyChecks = scene.test_keys()

@@ -1,6 +1,6 @@
 import keys
 import server/scenarios
-import ./scene { column, join, post_sentence, revise, with_server }
+import ./testing/scene { column, join, post_sentence, revise, with_server }
 
 with scenarios
 with Keys, keys.KeyChecks = scene.test_keys()

@@ -2,8 +2,8 @@
 import keys
 import tasks
 import server/scenarios { TestClient }
-import ./scene { answer, ask, column, join, learn }
 import ./starters { Word, lesson, with_course }
+import ./testing/scene { answer, ask, column, join, learn }
 
 with scenarios
 with Keys, keys.KeyChecks = scene.test_keys()

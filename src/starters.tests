@@ -1,7 +1,9 @@
 import keys
 import tasks
 import server/scenarios { TestClient, kill, start }
-import ./scene { Team, answer, approve, ask, choose, column, correct, join, learn, with_server }
+import ./testing/scene {
+  Team, answer, approve, ask, choose, column, correct, join, learn, with_server,
+}
 
 with scenarios
 with Keys, keys.KeyChecks = scene.test_keys()

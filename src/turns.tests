@@ -8,7 +8,7 @@ import server/scenarios { TestClient }
 import server/test_db
 import ./database
 import ./main
-import ./scene { admin, column, insist_on_entry, join }
+import ./testing/scene { admin, column, insist_on_entry, join }
 
 with scenarios
 with Keys, keys.KeyChecks = scene.test_keys()
