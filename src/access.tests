@@ -1,10 +1,19 @@
 import keys
 import tasks
-import server/scenarios { TestClient }
+import server/scenarios { TestClient, anonymous }
+import ./testing/courses { with_small_course }
 import ./testing/scene { admin, join, with_server }
 
 with scenarios
 with Keys, keys.KeyChecks = scene.test_keys()
+
+test "the health check needs no token, and a lesson does" {
+  with_small_course(_ => {
+    health = anonymous().get("/healthz")
+    expect health.status() == 200 and health.body == "ok"
+    expect anonymous().get("/lesson").status() == 401
+  })
+}
 
 // Each route's name and status. The body suits no route and the id no row, so nothing is changed,
 // and a caller who is let in gets further than a 401 or a 403.

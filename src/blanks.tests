@@ -2,35 +2,27 @@
 import json
 import keys
 import server/scenarios { Reply }
-import ./testing/scene { Team, admin, with_server }
+import ./testing/courses { with_small_course }
+import ./testing/scene { Team, admin, expect_bad_field }
 
 with scenarios
 with Keys, keys.KeyChecks = scene.test_keys()
 
-table Place    | field: Str {
-  new_sentence | "translation"
-  revision     | "translation"
-  objection    | "note"
-  new_entry    | "meaning"
-  correction   | "meaning"
-  starter      | "explanation"
-  account      | "name"
-}
-
-// There's one entry and one sentence.
-fn with_course(play: fn(Team)) {
-  with_server(() => {
-    team = scene.team()
-    _ = team.pending("Tālofa!", [team.entry("tālofa", "hello")])
-    play(team)
-  })
+table Place    | field: Str    | most: Size {
+  new_sentence | "translation" | 2000
+  revision     | "translation" | 2000
+  objection    | "note"        | 2000
+  new_entry    | "meaning"     | 200
+  correction   | "meaning"     | 200
+  starter      | "explanation" | 2000
+  account      | "name"        | 100
 }
 
 fn Place.send(self, team: Team, text: Str) -> Reply {
   revision = team.volunteer.get("/sentences/1").int_at("revision")
   match self {
-    :new_sentence => scene.post_sentence(team.volunteer, "Tālofa, tālofa!", [1, 1], text)
-    :revision => scene.revise(team.volunteer, 1, "Tālofa!", [1], revision, text)
+    :new_sentence => scene.post_sentence(team.volunteer, "Sau, sau!", [1, 1], text)
+    :revision => scene.revise(team.volunteer, 1, "Sau!", [1], revision, text)
     :objection => scene.send_back(team.reviewer, 1, revision, text)
     :new_entry => scene.post_entry(team.volunteer, "fale", text)
     :correction => scene.correct(team.reviewer, 1, text)
@@ -47,11 +39,7 @@ fn stored(team: Team) -> List<Text> {
 
 fn expect_refused(team: Team, text: Str) {
   before = stored(team)
-  for place in Place.all {
-    reply = place.send(team, text)
-    expect reply.status() == 400 and reply.text_at("field") == place.field
-  }
-
+  for place in Place.all { expect_bad_field(place.send(team, text), place.field) }
   expect stored(team) == before
 }
 
@@ -60,13 +48,13 @@ fn expect_kept(team: Team, text: Str) {
 }
 
 test "text that shows nothing is refused" {
-  with_course(team => {
+  with_small_course(team => {
     expect_refused(team, each(" ", "\u{200b}", "\u{2800}", "\u{3164}", "\u{2800} \u{200b}"))
   })
 }
 
 test "text that shows something comes back as typed" {
-  with_course(team => expect_kept(team, each("Hel\u{200b}lo!", "No\u{2800}", "?")))
+  with_small_course(team => expect_kept(team, each("Hel\u{200b}lo!", "No\u{2800}", "?")))
 }
 
 // Some of each kind: spaces, control characters, those that Unicode calls ignorable, and U+2800.
@@ -94,16 +82,37 @@ test "each place takes a text just when some of it shows, and keeps it as typed"
   shown: Shown,
   after: Padding,
 ) {
-  with_course(team => {
+  with_small_course(team => {
     expect_refused(team, padding(before) + padding(after))
     expect_kept(team, padding(before) + shown.text + padding(after))
   })
 }
 
 test "each character that shows nothing is refused by itself, and kept around a letter" {
-  with_course(team => {
+  with_small_course(team => {
     c = each(unseen)
     expect_refused(team, "{c}")
     expect_kept(team, "{c}a{c}")
+  })
+}
+
+test "each text may have as many characters as its limit, and no more" {
+  with_small_course(team => {
+    for place in Place.all {
+      expect place.send(team, "ā".repeat(place.most)).status() < 300
+      refused = place.send(team, "ā".repeat(place.most + 1))
+      expect_bad_field(refused, place.field)
+      expect refused.text_at("error")
+        == "{place.field}: can't be blank, or over {place.most} characters"
+    }
+
+    expect scene.post_entry(team.volunteer, "ā".repeat(100), "long").status() == 201
+    expect_bad_field(scene.post_entry(team.volunteer, "ā".repeat(101), "long"), "headword")
+
+    expect scene.post_sentence(team.volunteer, "Sau" + "!".repeat(997), [1]).status() == 201
+    too_long = scene.post_sentence(team.volunteer, "Sau" + "!".repeat(998), [1])
+    expect_bad_field(too_long, "text")
+    expect too_long.text_at("error")
+      == "text: needs a word, at most 1000 characters, and none that are invisible"
   })
 }

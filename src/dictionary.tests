@@ -1,6 +1,7 @@
 import json
 import keys
 import server/scenarios
+import ./testing/courses { with_small_course }
 import ./testing/scene { admin, column, join, post_entry, post_sentence, with_server }
 
 with scenarios
@@ -73,6 +74,18 @@ test "a volunteer can look up the entries that a sentence might be linked to" {
 
     found = team.volunteer.get("/entries?in_text={"Le fale 'aiga.".percent_encode()}")
     expect column(found, "headword") == ["le", "fale", "fale ʻaiga"]
+  })
+}
+
+test "both filters apply at once, and a phrase isn't found across a pause" {
+  with_small_course(team => {
+    for (query, ids) in [
+      ("spelled=SAU&in_text=Sau%20le%20tama.", "1 5"),
+      ("spelled=sau&in_text=Le%20tama.", ""),
+      ("in_text=Le,%20tama.", "2 3"),
+    ] {
+      expect column(team.volunteer.get("/entries?{query}"), "id").join(" ") == ids
+    }
   })
 }
 

@@ -1,5 +1,6 @@
 import keys
 import server/scenarios
+import ./testing/courses { with_small_course }
 import ./testing/scene { approve, column, join, learn, send_back, with_server }
 
 with scenarios
@@ -55,6 +56,18 @@ test "the list comes a page at a time" {
     expect column(page, "entry.headword") == ["lua"] and page.int_at("total") == 3
     expect team.volunteer.get("/gaps?offset=9").int_at("items.size") == 0
     expect team.volunteer.get("/gaps?offset=-1").status() == 400
+  })
+}
+
+test "the reachable entries come a page at a time, of 1 to 100 as in the dictionary" {
+  with_small_course(team => {
+    for (query, ids) in [("", "1 4"), ("?offset=1&limit=1", "4"), ("?offset=2", "")] {
+      page = team.volunteer.get("/reachable{query}")
+      expect page.int_at("total") == 2 and column(page, "id").join(" ") == ids
+    }
+
+    path = "{each("/reachable", "/entries")}?limit={each(0, 101)}"
+    scene.expect_bad_field(team.volunteer.get(path), "limit")
   })
 }
 

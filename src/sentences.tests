@@ -1,6 +1,9 @@
 import keys
 import server/scenarios
-import ./testing/scene { column, join, post_sentence, revise, with_server }
+import ./testing/courses { with_small_course }
+import ./testing/scene {
+  column, expect_bad_field, join, post_sentence, revise, sentence_body, with_server,
+}
 
 with scenarios
 with Keys, keys.KeyChecks = scene.test_keys()
@@ -67,6 +70,18 @@ test "an entry's sentences can be listed, and keep it from being removed" {
   })
 }
 
+test "sentences are listed by status and by entry at once" {
+  with_small_course(team => {
+    expect column(team.volunteer.get("/sentences?status=approved&entry_id=1"), "id") == ["2"]
+    for query in ["status=pending&entry_id=4", "entry_id=3", "entry_id=999"] {
+      listed = team.volunteer.get("/sentences?{query}")
+      expect listed.status() == 200 and listed.int_at("items.size") == 0
+    }
+
+    expect_bad_field(team.volunteer.get("/sentences?status=waiting"), "status")
+  })
+}
+
 test "only its author or a reviewer changes a sentence" {
   with_server(() => {
     (team, other) = (scene.team(), join("tasi", "volunteer"))
@@ -90,6 +105,43 @@ test "a revision that's refused changes nothing" {
     expect revise(team.volunteer, id, "Ioe, leai.", [yes]).status() == 400
     expect revise(team.volunteer, id, "Leai.", [no]).status() == 409
     expect team.volunteer.get("/sentences/{id}").body == before
+  })
+}
+
+test "a revision is refused for its text, then its number, then as a duplicate, then for its links" {
+  with_small_course(team => {
+    (vai, tama) = (team.volunteer, [3])
+    before = vai.get("/sentences/2")
+    expect_bad_field(revise(vai, 2, "Sau!", tama, 7, " "), "translation")
+
+    stale = revise(vai, 2, "Sau!", tama, 7, "come!")
+    expect stale.status() == 409 and stale.text_at("code") == "stale_revision"
+
+    repeated = revise(vai, 2, "Sau!", tama, 1, "come!")
+    expect repeated.status() == 409 and repeated.text_at("code") == "duplicate"
+    expect repeated.text_at("error") == "that's already recorded, as sentence 1"
+
+    mislinked = revise(vai, 2, "Sau!", tama, 1, "Come here!")
+    expect_bad_field(mislinked, "links")
+    expect mislinked.text_at("code") == "other_word"
+
+    expect vai.get("/sentences/2").body == before.body
+    expect before.text_at("status") == "approved" and before.int_at("revision") == 1
+    expect before.text_at("text") == "Sau le tama."
+  })
+}
+
+test "a revision needs its number, and a new sentence can't have one" {
+  with_small_course(team => {
+    before = team.volunteer.get("/sentences").body
+    numbered = sentence_body("Tama!", [3]).put("revision", 1).finish()
+    refused = team.volunteer.post("/sentences", numbered)
+    expect_bad_field(refused, "revision")
+    expect refused.text_at("code") == "unknown_name"
+
+    unnumbered = sentence_body("Tama!", [3]).finish()
+    expect_bad_field(team.volunteer.put("/sentences/3", unnumbered), "revision")
+    expect team.volunteer.get("/sentences").body == before
   })
 }
 

@@ -125,3 +125,7 @@ pub fn learn(learner: TestClient, entry_id: Int) {
 pub fn column(page: Reply, field: Str, list: Str = "items") -> List<Text> {
   List.filled_by(page.int_at("{list}.size"), i => page.text_at("{list}.{i}.{field}"))
 }
+
+pub fn expect_bad_field(reply: Reply, field: Str) {
+  expect reply.status() == 400 and reply.text_at("field") == field
+}
