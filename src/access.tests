@@ -38,8 +38,8 @@ test "a request that's on its way when access is lost fares as one that's sent a
 
       scenarios.wait(500ms)
       match loss {
-        :token => expect admin().post("/accounts/2/token", "").status() == 201
-        :role => expect admin().put("/accounts/2/role", `{"role":"learner"}`).status() == 204
+        :token => expect scene.replace_token(admin(), "tasi").status() == 201
+        :role => expect scene.set_role(admin(), "tasi", "learner").status() == 204
       }
 
       try_every_route(client)

@@ -1,7 +1,7 @@
 import keys
 import tasks
 import server/scenarios { anonymous }
-import ./testing/scene { admin, join, with_server, with_token }
+import ./testing/scene { admin, join, with_server }
 
 with scenarios
 with Keys, keys.KeyChecks = scene.test_keys()
@@ -22,21 +22,21 @@ test "only an admin adds accounts, and each name once" {
 test "an admin changes a role, and a new token ends the last one" {
   with_server(() => {
     sina = join("sina", "learner")
-    id = admin().get("/accounts").int_at("items.0.id")
-    expect sina.put("/accounts/{id}/role", `{"role":"admin"}`).status() == 403
-    expect admin().put("/accounts/{id}/role", `{"role":"admin"}`).status() == 204
+    expect admin().get("/accounts").int_at("items.0.id") == scene.account_id("sina")
+    expect scene.set_role(sina, "sina", "admin").status() == 403
+    expect scene.set_role(admin(), "sina", "admin").status() == 204
     expect sina.get("/accounts").text_at("items.0.role") == "admin"
 
-    token = admin().post("/accounts/{id}/token", "").text_at("token")
+    renewed = scene.rejoin("sina")
     expect sina.get("/accounts").status() == 401
-    expect with_token("sina", token).get("/accounts").status() == 200
+    expect renewed.get("/accounts").status() == 200
   })
 }
 
 test "the first admin can't be demoted or given a second token" {
   with_server(() => {
-    expect admin().put("/accounts/1/role", `{"role":"learner"}`).status() == 404
-    expect admin().post("/accounts/1/token", "").status() == 404
+    expect scene.set_role(admin(), "admin", "learner").status() == 404
+    expect scene.replace_token(admin(), "admin").status() == 404
   })
 }
 
@@ -47,7 +47,7 @@ test "an admin who is shut out can't finish a request that would let them back i
       slow.post("/accounts", `{"name":"tasi again","role":"admin"}`).status()
     } else {
       scenarios.wait(500ms)
-      admin().post("/accounts/2/token", "").status()
+      scene.replace_token(admin(), "tasi").status()
     })
 
     expect statuses == [401, 201]

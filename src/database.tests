@@ -7,7 +7,7 @@ import server/test_db
 import ./linking
 import ./main
 import ./spelling
-import ./testing/scene { answer, ask, column, join, learn, with_server }
+import ./testing/scene { account_id, answer, ask, column, join, learn, with_server }
 
 with scenarios
 with Keys, keys.KeyChecks = scene.test_keys()
@@ -58,15 +58,15 @@ test "only a reviewer approves, and an approval outlasts their role" {
     team = scene.team()
     yes = team.entry("ioe", "yes")
     (_, waiting) = (team.approved("Ioe.", [yes]), team.pending("Ioe, ioe.", [yes, yes]))
-    expect scene.admin().put("/accounts/3/role", `{"role":"volunteer"}`).status() == 204
-    for account in 1..=3 {
+    expect scene.set_role(scene.admin(), "rosa", "volunteer").status() == 204
+    for account in ["admin", "vai", "rosa"].map(name => account_id(name)) {
       expect_breaks(
         "only a reviewer",
         "update sentence set status = 'approved', reviewer_id = {account} where id = {waiting}",
       )
     }
 
-    expect_breaks("only a reviewer", "update sentence set reviewer_id = 2")
+    expect_breaks("only a reviewer", "update sentence set reviewer_id = {account_id("vai")}")
     expect refusal("update sentence set note = null") is none
     expect column(team.volunteer.get("/sentences"), "status") == ["approved", "pending"]
   })
@@ -107,12 +107,12 @@ test "a reviewer's objection is recorded, and kept for as long as its sentence" 
     id = team.pending("Ioe.", [team.entry("ioe", "yes")])
     expect_breaks(
       "return_is_recorded",
-      "update sentence set status = 'returned', reviewer_id = 3, note = 'Rude'",
+      "update sentence set status = 'returned', reviewer_id = {account_id("rosa")}, note = 'Rude'",
     )
 
     expect scene.send_back(team.reviewer, id).status() == 200
     expect_breaks("return_is_recorded", "update sentence set note = 'Rude'")
-    expect_breaks("return_is_recorded", "update sentence set reviewer_id = 1")
+    expect_breaks("return_is_recorded", "update sentence set reviewer_id = {account_id("admin")}")
     expect_breaks("objection_is_final", "update objection set note = 'Fine'")
     expect_breaks("objection_is_kept", "delete from objection")
     expect refusal("delete from sentence") is none
@@ -207,7 +207,9 @@ fn record(phrase: Str) -> sql.Statement {
   "insert into entry (headword, spelling, meaning) values ({phrase}, key_of({phrase}), 'a phrase')"
 }
 
-fn approve_all() -> sql.Statement { "update sentence set status = 'approved', reviewer_id = 3" }
+fn approve_all() -> sql.Statement {
+  "update sentence set status = 'approved', reviewer_id = {account_id("rosa")}"
+}
 
 test "no phrase is recorded while an approved sentence splits it" {
   with_server(() => {
@@ -247,12 +249,13 @@ test "of an approval and a phrase that it splits, just one is saved when they ra
   with_server(() => {
     team = scene.team()
     _ = team.pending("Fale ʻaiga.", [team.entry("fale", "house"), team.entry("ʻaiga", "meal")])
+    writes = [approve_all(), record("fale ʻaiga")]
     outcomes = tasks.map_index(2, i => {
       with db.Pool = db.new_pool(), db.Db = test_db.of_scene() {
         db.transaction(tx => {
           // Each takes its snapshot before the other commits.
           _ = tx.one<Int>("select count(*) from account")
-          tx.execute(if i == 0 { approve_all() } else { record("fale ʻaiga") })
+          tx.execute(writes[i])
           "saved"
         }) catch e {
           "{e.detail()}"
@@ -288,7 +291,7 @@ test "the database and the server agree on which phrases a sentence splits" (par
       _ = db.execute("""
         with added as (
           insert into sentence (author_id, text, spelling, translation)
-          values (2, {text}, {spelling.key(text)}, 'Something.') returning id)
+          values ({account_id("vai")}, {text}, {spelling.key(text)}, 'Something.') returning id)
         insert into link
         select added.id, position, entry_id, '', 'everyday'
         from added, unnest({parts.map(part => ids[Int(part.0)])}::bigint[])
@@ -373,7 +376,7 @@ test "a question is answered once, as it was asked" {
     (yes, no) = (team.entry("ioe", "yes"), team.entry("leai", "no"))
     question = ask(lea, yes)
     changes: List<sql.Fragment<sql.Statement>> = [
-      "learner_id = 1",
+      "learner_id = {account_id("admin")}",
       "entry_id = {no}",
       "choices = array['no', 'no']",
       "right_choice = 1 - right_choice",
@@ -430,8 +433,7 @@ const older_course: Sql = """
 
 test "a course that was stored before the newer rules is still served" {
   test_db.run(main.main, Migrations.steps[..11], inserts: [older_course], () => {
-    token = scene.admin().post("/accounts/2/token", "").text_at("token")
-    (lea, reviewer) = (scene.with_token("lea", token), join("rosa", "reviewer"))
+    (lea, reviewer) = (scene.rejoin("lea"), join("rosa", "reviewer"))
     expect scene.approve(reviewer, 1).status() == 200
     expect column(lea.get("/reading"), "text") == ["‘Ai!"]
     expect lea.post("/questions/1/answer", `{"choice":null}`).status() == 200
@@ -443,7 +445,7 @@ test "a course that was stored before the newer rules is still served" {
 test "a stored question is outdated by a correction that was made before revisions were counted" {
   corrected: Sql = "update entry set meaning = 'food'"
   test_db.run(main.main, Migrations.steps[..11], inserts: [older_course, corrected], () => {
-    lea = scene.with_token("lea", scene.admin().post("/accounts/2/token", "").text_at("token"))
+    lea = scene.rejoin("lea")
     expect lea.post("/questions/1/answer", `{"choice":null}`).text_at("code") == "outdated"
     expect column(lea.get("/known"), "meaning") == ["food"]
   })
@@ -499,7 +501,7 @@ test "text that was stored blank can still be read, approved, corrected and remo
   test_db.run(main.main, Migrations.steps, inserts: [blank], () => {
     reviewer = join("rosa", "reviewer")
     expect column(scene.admin().get("/accounts"), "name") == [" ", "rosa"]
-    expect scene.admin().put("/accounts/2/role", `{"role":"volunteer"}`).status() == 204
+    expect scene.set_role(scene.admin(), " ", "volunteer").status() == 204
     expect column(reviewer.get("/sentences?status=pending"), "translation") == ["\u{200b}"]
     expect column(scene.approve(reviewer, 1), "note", "objections") == ["\u{200b}"]
     expect reviewer.get("/lesson").text_at("lesson.explanation") == "\u{2800}"

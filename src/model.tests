@@ -388,9 +388,8 @@ fn Model.check_sentences(self) {
       (@objections.filter(each => each.sentence_id == sentence.id), "items.{i}.objections")
     expect column(reply, "revision", list) == kept.map(each => "{each.revision}")
     expect column(reply, "note", list) == kept.map(each => copy each.note.name)
-
-    // The reviewers' accounts follow the admin's and the volunteer's.
-    expect column(reply, "reviewer_id", list) == kept.map(each => "{Int(each.by) + 3}")
+    expect column(reply, "reviewer_id", list)
+      == kept.map(each => "{scene.account_id(each.by.name)}")
   }
 }
 

@@ -1,3 +1,4 @@
+import json
 import keys
 import tasks
 import server/scenarios { kill, start }
@@ -75,6 +76,12 @@ test "an approval that races a revision doesn't cover the new words" {
   })
 }
 
+// One to the first revision, as a reply has it.
+fn objection(reviewer: Str, note: Str) -> Text {
+  id = scene.account_id(reviewer)
+  json.object().put("revision", 1).put("reviewer_id", id).put("note", note).finish()
+}
+
 test "objections outlast revision, approval and a restart, and learners see none" {
   with_server(() => {
     (team, other, lea) = (scene.team(), join("tasi", "reviewer"), join("lea", "learner"))
@@ -87,8 +94,7 @@ test "objections outlast revision, approval and a restart, and learners see none
       expect send_back(team.reviewer, id, note: "Rude to a chief").int_at("objections.size") == 1
     }
 
-    both = `[{"revision":1,"reviewer_id":3,"note":"Rude to a chief"},`
-      + `{"revision":1,"reviewer_id":4,"note":"Drop the comma"}]`
+    both = "[{objection("rosa", "Rude to a chief")},{objection("tasi", "Drop the comma")}]"
     returned = send_back(other, id, note: "Drop the comma")
     expect returned.json_at("objections") == both and returned.text_at("note") == "Drop the comma"
     expect revise(team.volunteer, id, "Sau, sau!", [sau, sau]).json_at("objections") == both

@@ -66,11 +66,11 @@ fn Gate.close_for(self, time: Duration) {
 
 type Loss = token | role
 
-// Takes it from tasi, whose account is the first that a test adds.
+// Takes it from tasi.
 fn Loss.inflict(self) {
   match self {
-    :token => expect admin().post("/accounts/2/token", "").status() == 201
-    :role => expect admin().put("/accounts/2/role", `{"role":"learner"}`).status() == 204
+    :token => expect scene.replace_token(admin(), "tasi").status() == 201
+    :role => expect scene.set_role(admin(), "tasi", "learner").status() == 204
   }
 }
 
@@ -157,8 +157,8 @@ fn Write.prepare(self) -> (TestClient, scene.Team) {
 fn Write.send(self, by: TestClient) -> Int {
   reply = match self {
     :add_account => by.post("/accounts", `{"name":"sina","role":"admin"}`)
-    :set_role => by.put("/accounts/5/role", `{"role":"admin"}`)
-    :replace_token => by.post("/accounts/5/token", "")
+    :set_role => scene.set_role(by, "lea", "admin")
+    :replace_token => scene.replace_token(by, "lea")
     :add_entry => scene.post_entry(by, "fale", "house")
     :correct => scene.correct(by, 1, "indeed")
     :remove_entry => by.delete("/entries/2")

@@ -16,7 +16,7 @@ pub fn test_keys() -> FakeKeys {
 
 pub fn with_server(scene: fn()) { test_db.run(main.main, database.Migrations.steps, scene) }
 
-pub fn with_token(name: Str, token: Str) -> TestClient {
+fn with_token(name: Str, token: Str) -> TestClient {
   as_user(name).with_header("authorization", "Bearer {token}")
 }
 
@@ -25,6 +25,25 @@ pub fn admin() -> TestClient { with_token("admin", admin_token) }
 pub fn join(name: Str, role: Str) -> TestClient {
   body = json.object().put("name", name).put("role", role).finish()
   with_token(name, admin().post("/accounts", body).text_at("token"))
+}
+
+pub fn account_id(name: Str) -> Int {
+  accounts = test_db.rows("select name, id from account")
+  found = accounts.first_where(row => (row[0] else "") == name) else panic("nobody has that name")
+  (found[1] else "").to_int() else panic("an id is a number")
+}
+
+pub fn set_role(by: TestClient, name: Str, role: Str) -> Reply {
+  by.put("/accounts/{account_id(name)}/role", json.object().put("role", role).finish())
+}
+
+pub fn replace_token(by: TestClient, name: Str) -> Reply {
+  by.post("/accounts/{account_id(name)}/token", "")
+}
+
+// A client for an account that's there already, whose last token then stops working.
+pub fn rejoin(name: Str) -> TestClient {
+  with_token(name, replace_token(admin(), name).text_at("token"))
 }
 
 // A volunteer and a reviewer, who build a course.
