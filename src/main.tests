@@ -3,7 +3,7 @@ import keys
 import server/access_test { Customer }
 import server/scenarios { kill, start }
 import server/two_worlds
-import ./testing/scene { admin, answer, ask, join, learn, sentence_body, with_server }
+import ./testing/scene { admin, answer, ask, join, learn, with_server }
 
 with scenarios
 with Keys, keys.KeyChecks = scene.test_keys()
@@ -40,11 +40,11 @@ fn set_up_learner(name: Str) -> Customer {
 
   // The test copies these requests, since it can't make up links that spell a sentence.
   for usage in ["everyday", "respectful"] {
-    body = sentence_body("upu{number} upu{number + 1}", entries[..2])
-    draft = team.volunteer.post("/sentences", body.finish().replace("everyday", usage)).int_at("id")
-    revision = sentence_body("upu{number + 1} upu{number}", [entries[1], entries[0]])
-    revised = revision.put("revision", 1).finish().replace("everyday", usage)
-    expect team.reviewer.put("/sentences/{draft}", revised).status() == 200
+    (text, turned, usages) =
+      ("upu{number} upu{number + 1}", "upu{number + 1} upu{number}", [usage, usage])
+    draft = scene.post_sentence(team.volunteer, text, entries[..2], usages: usages).int_at("id")
+    revised = scene.revise(team.reviewer, draft, turned, entries[..2].reversed(), usages: usages)
+    expect revised.status() == 200
     expect team.reviewer.delete("/sentences/{draft}").status() == 204
   }
 

@@ -3,34 +3,11 @@ import keys
 import tasks
 import server/scenarios
 import ./spelling
-import ./testing/scene {
-  answer, ask, choices, correct, join, post_entry, post_sentence, revise, with_server,
-}
+import ./testing/scene { answer, ask, choices, correct, join, post_entry, with_server }
+import ./testing/typings { Sense, Typing }
 
 with scenarios
 with Keys, keys.KeyChecks = scene.test_keys()
-
-// The first three differ only by a mark, and so are different.
-table Sense  | text: Str {
-  plain      | "the tamas sister"
-  long       | "the tamās sister"
-  apostrophe | "the tamā's sister"
-  house      | "a house"
-  boat       | "a boat"
-}
-
-type Typing = as_is | capitals | decomposed | curly | spaced | pasted
-
-fn Sense.typed(self, typing: Typing) -> Text {
-  match typing {
-    :as_is => @text
-    :capitals => @text.upper_ascii().replace("ā", "Ā")
-    :decomposed => @text.replace("ā", "a\u{304}")
-    :curly => @text.replace("'", "’")
-    :spaced => @text.replace(" ", " \u{a0}")
-    :pasted => "{@text}\u{200b}"
-  }
-}
 
 type Drawn = List<(Sense, Typing)> where 1 <= it.size <= 8
 
@@ -166,75 +143,5 @@ test "the wrong choices are as many as can be, and none is near a sense of the s
     _ = wrong.remove(wrong.find(entry.text_at("meaning")) else panic("the right one is offered"))
     expect wrong.all(choice => allowed.has(choice))
     expect wrong.size == min(3, Set.of(allowed.map(each => spelling.meaning_key(each))).size)
-  })
-}
-
-// The first two have the same words and pauses.
-table Wording | text: Str   | has_pause: Bool {
-  plain       | "Sau sau!"  | false
-  shouted     | "SAU  SAU." | false
-  paused      | "Sau, sau!" | true
-}
-
-type Slot = first | second | third
-type Writes = List<(Slot, Wording, Sense, Typing)> where it.size <= 12
-data Held { id: Int, revision: Int, reads_as: (Bool, Sense) }
-
-// Sends each slot's sentence, or revises it if there is one.
-fn check_writes(writes: [(Slot, Wording, Sense, Typing)]) {
-  with_server(() => {
-    team = scene.team()
-    sau = team.entry("sau", "come")
-    var held = Map<Slot, Held>()
-    for (slot, wording, sense, typing) in writes {
-      translation = sense.typed(typing)
-      reads_as = (wording.has_pause, sense)
-      reply = match held.get(slot) {
-        some(own) =>
-          revise(team.volunteer, own.id, wording.text, [sau, sau], own.revision, translation)
-        none => post_sentence(team.volunteer, wording.text, [sau, sau], translation)
-      }
-
-      if held.any((other, sentence) => other != slot and sentence.reads_as == reads_as) {
-        expect reply.status() == 409 and reply.text_at("code") == "duplicate"
-      } else {
-        expect reply.text_at("translation") == translation
-        held[slot] = Held { id: reply.int_at("id"), revision: reply.int_at("revision"), reads_as }
-      }
-    }
-
-    expect team.volunteer.get("/sentences").int_at("items.size") == held.size
-  })
-}
-
-test "a sentence is refused just when another reads the same in both languages" (writes: Writes) {
-  check_writes(writes)
-}
-
-// Generated writes seldom meet.
-test "a translation is one however it's typed, on sending and on revising" {
-  first = each(Typing.all)
-  var writes: List<(Slot, Wording, Sense, Typing)> = [(:first, :plain, :apostrophe, first)]
-  for again in Typing.all {
-    for sense in [Sense.apostrophe, :long] { writes.push((:second, :shouted, sense, again)) }
-    writes.push((:third, :paused, :apostrophe, again))
-  }
-
-  check_writes(writes)
-}
-
-test "of a new sentence and a revision that read the same and are sent at once, one is saved" {
-  with_server(() => {
-    team = scene.team()
-    sau = [team.entry("sau", "come")]
-    id = team.pending("Sau!", sau)
-    replies = tasks.map_index(3, i => match i {
-      0 => revise(team.volunteer, id, "Sau!", sau, translation: "Come!")
-      1 => post_sentence(team.volunteer, "Sau!", sau, "come!")
-      else => post_sentence(team.reviewer, "Sau.", sau, "COME! ")
-    })
-
-    expect replies.count(reply => reply.status() < 300) == 1
-    expect replies.all(reply => reply.status() < 300 or reply.text_at("code") == "duplicate")
   })
 }

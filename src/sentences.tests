@@ -144,24 +144,3 @@ test "a revision needs its number, and a new sentence can't have one" {
     expect team.volunteer.get("/sentences").body == before
   })
 }
-
-test "a sentence isn't recorded again with its translation typed another way" {
-  with_server(() => {
-    team = scene.team()
-    (vai, sau) = (team.volunteer, [team.entry("sau", "come")])
-    first = post_sentence(vai, "Sau!", sau, "Come!").int_at("id")
-    for again in ["Come! ", "come!"] {
-      refused = post_sentence(vai, "Sau!", sau, again)
-      expect refused.status() == 409 and refused.text_at("code") == "duplicate"
-    }
-
-    second = post_sentence(vai, "Sau!", sau, "Come here!").int_at("id")
-    for again in [" COME!", "Come!"] {
-      refused = revise(vai, second, "Sau!", sau, translation: again)
-      expect refused.status() == 409 and refused.text_at("code") == "duplicate"
-    }
-
-    expect revise(vai, first, "Sau!", sau, translation: "come! ").status() == 200
-    expect column(vai.get("/sentences"), "translation") == ["come! ", "Come here!"]
-  })
-}

@@ -75,16 +75,32 @@ pub fn choose(by: TestClient, id: Int, explanation: Str) -> Reply {
   by.put("/entries/{id}/starter", json.object().put("explanation", explanation).finish())
 }
 
-data LinkBody is Json { entry_id: Int, usage: Text = "everyday" }
+data LinkBody is Json { entry_id: Int, usage: Text }
 
-pub fn sentence_body(text: Str, entries: [Int], translation: Str? = none) -> json.Writer {
-  links = entries.map(entry_id => LinkBody { entry_id })
+// `usages` has one for each entry, or is empty if they're all everyday.
+pub fn sentence_body(
+  text: Str,
+  entries: [Int],
+  translation: Str? = none,
+  usages: [Str] = [],
+) -> json.Writer {
+  links = List.filled_by(entries.size, i => LinkBody {
+    entry_id: entries[i],
+    usage: if usages.is_empty() { "everyday" } else { usages[i] },
+  })
+
   english = translation.map(given => copy given) else "In English: {text}"
   json.object().put("text", text).put("translation", english).put("links", links)
 }
 
-pub fn post_sentence(by: TestClient, text: Str, entries: [Int], translation: Str? = none) -> Reply {
-  by.post("/sentences", sentence_body(text, entries, translation).finish())
+pub fn post_sentence(
+  by: TestClient,
+  text: Str,
+  entries: [Int],
+  translation: Str? = none,
+  usages: [Str] = [],
+) -> Reply {
+  by.post("/sentences", sentence_body(text, entries, translation, usages).finish())
 }
 
 pub fn revise(
@@ -94,8 +110,9 @@ pub fn revise(
   entries: [Int],
   revision: Int = 1,
   translation: Str? = none,
+  usages: [Str] = [],
 ) -> Reply {
-  body = sentence_body(text, entries, translation).put("revision", revision)
+  body = sentence_body(text, entries, translation, usages).put("revision", revision)
   by.put("/sentences/{id}", body.finish())
 }
 
