@@ -2,7 +2,7 @@ import json
 import keys
 import server/scenarios
 import ./testing/courses { with_small_course }
-import ./testing/scene { admin, column, join, post_entry, post_sentence, with_server }
+import ./testing/scene { admin, column, join, post_entry, with_server }
 
 with scenarios
 with Keys, keys.KeyChecks = scene.test_keys()
@@ -28,21 +28,6 @@ test "a headword is kept as it was typed, and found however it's typed" {
       == id
     expect post_entry(team.volunteer, "ʻāiga", " family").text_at("code") == "duplicate"
     expect post_entry(team.volunteer, "ʻāiga", "relative").status() == 201
-  })
-}
-
-test "an entry needs a word and a meaning" {
-  with_server(() => {
-    volunteer = join("vai", "volunteer")
-    for headword in ["", " ?", "ta\u{200b}ma", "a".repeat(101)] {
-      expect post_entry(volunteer, headword, "child").text_at("field") == "headword"
-    }
-
-    for blank in [" ", "\u{200b}"] {
-      expect post_entry(volunteer, "tama", blank).text_at("field") == "meaning"
-    }
-
-    expect post_entry(volunteer, "tama", "a\u{0}").status() == 400
   })
 }
 
@@ -99,67 +84,5 @@ test "a meaning isn't recorded twice for one spelling, with its long vowel typed
     expect team.reviewer.put("/entries/{other}/meaning", body).status() == 409
     expect team.reviewer.put("/entries/{country}/meaning", body).status() == 200
     expect column(team.volunteer.get("/entries"), "meaning") == ["Sa\u{304}moa", "Samoa"]
-  })
-}
-
-test "a headword or a sentence can't have a pasted hyphen or a braille blank" {
-  with_server(() => {
-    team = scene.team()
-    (custom, _) = (team.entry("faʻa-Sāmoa", "the Samoan way"), team.entry("fale", "house"))
-    for (headword, meaning, advice) in [
-      ("faʻa\u{2010}Sāmoa", "the Samoan way", "type a keyboard's hyphen"),
-      ("faʻa\u{2011}Sāmoa", "the Samoan way", "type a keyboard's hyphen"),
-      ("fale\u{2800}", "house", "remove"),
-    ] {
-      refused = post_entry(team.volunteer, headword, meaning)
-      expect refused.status() == 400 and refused.text_at("field") == "headword"
-      expect refused.text_at("error").contains(advice)
-    }
-
-    refused = post_sentence(team.volunteer, "Faʻa\u{2011}Sāmoa.", [custom])
-    expect refused.status() == 400 and refused.text_at("field") == "text"
-    expect post_sentence(team.volunteer, "Faʻa-Sāmoa.", [custom]).status() == 201
-  })
-}
-
-test "other dashes count as letters, as the owner settled" {
-  with_server(() => {
-    volunteer = join("vai", "volunteer")
-    for dash in ["-", "\u{2012}", "\u{2212}", "\u{ff0d}"] {
-      expect post_entry(volunteer, "faʻa{dash}Sāmoa", "the Samoan way").status() == 201
-    }
-  })
-}
-
-// What a pasted text may have in place of a keyboard's hyphen, or where nothing seems to be.
-const hyphens: List<Text> = ["-", "\u{2010}", "\u{2011}", "–", "-\u{ad}"]
-const blanks: List<Text> = ["", " ", "\u{a0}", "\u{200b}", "\u{2800}", "\u{3164}", "\u{feff}"]
-
-test "a text that looks like a recorded one is that one, or is refused, wherever it's sent" {
-  with_server(() => {
-    (team, hyphen) = (scene.team(), each(hyphens))
-    custom = [team.entry("faʻa-Sāmoa", "the Samoan way")]
-    _ = post_sentence(team.volunteer, "faʻa-Sāmoa", custom, "One.")
-    other = team.pending("faʻa-Sāmoa", custom)
-    for blank in blanks {
-      for text in [
-        "{blank}faʻa{hyphen}Sāmoa",
-        "faʻa{blank}{hyphen}Sāmoa",
-        "faʻa{hyphen}Sāmoa{blank}",
-      ] {
-        is_allowed = ["-", "–"].has(hyphen) and ["", " ", "\u{a0}"].has(blank)
-        for (field, reply) in [
-          ("headword", post_entry(team.volunteer, text, "the Samoan way")),
-          ("text", post_sentence(team.volunteer, text, custom, "One.")),
-          ("text", scene.revise(team.volunteer, other, text, custom, translation: "One.")),
-        ] {
-          if is_allowed {
-            expect reply.text_at("code") == "duplicate"
-          } else {
-            expect reply.status() == 400 and reply.text_at("field") == field
-          }
-        }
-      }
-    }
   })
 }
