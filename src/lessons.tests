@@ -1,18 +1,11 @@
 import keys
 import server/scenarios { TestClient }
-import ./testing/scene { answer, approve, ask, column, join, learn, revise, send_back, with_server }
+import ./testing/scene {
+  answer, approve, ask, column, join, learn, revise, send_back, taught, with_server,
+}
 
 with scenarios
 with Keys, keys.KeyChecks = scene.test_keys()
-
-fn taught(learner: TestClient) -> List<Text> {
-  reply = learner.get("/lesson")
-  if reply.body == `{"lesson":null}` { return [] }
-  List.filled_by(
-    reply.int_at("lesson.sentences.size"),
-    i => reply.text_at("lesson.sentences.{i}.text"),
-  )
-}
 
 test "a beginner is led through a course, one entry at a time" {
   with_server(() => {

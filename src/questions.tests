@@ -142,7 +142,7 @@ test "a correction ends no question about another entry, and none if the meaning
   })
 }
 
-test "a question stays open when a wrong choice becomes right, as the owner settled" {
+test "a question stays open when a wrong choice becomes right" {
   with_server(() => {
     (team, lea) = (scene.team(), join("lea", "learner"))
     (tama, sense) = (team.entry("tama", "child"), team.entry("tama", "lad"))

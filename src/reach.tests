@@ -1,5 +1,4 @@
-import ./suggestions
-import ./teaching { course }
+import ./testing/outlines { Chosen, Drawn, course, drawn_course, none_or }
 
 expect reachable([], []).is_empty()
 expect reachable(course([[3, 2, 1], [1, 1], [2, 1]]), []).keys() == [1, 2, 3]
@@ -30,30 +29,12 @@ test "the nearest sentence is the first with the fewest blockers" {
   expect found == Map.of_pairs([(2, Nearest { sentence: 1, is_approved: true, blockers: [3] })])
 }
 
-type SmallEntry = Int where 0 <= it < 8
-
-type Drawn = (Bool, SmallEntry, SmallEntry?, SmallEntry?)
-
-fn outlines(drawn: [Drawn]) -> List<Outline> {
-  List.filled_by(drawn.size, id => {
-    (is_approved, a, b, c) = drawn[id]
-    Outline { id, is_approved, entries: [a, b else a, c else a] }
-  })
-}
-
-type Chosen = List<SmallEntry> where it.size <= 3
-
-// Each course is tried without its starters too, and each learner without skipping.
-fn none_or(chosen: Chosen) -> List<Int> {
-  if each(false, true) { chosen.map(entry => entry) } else { [] }
-}
-
 test "a beginner who takes every lesson learns just what's reachable" (
   drawn: List<Drawn>,
   chosen: Chosen,
   put_off: Chosen,
 ) {
-  (sentences, starters) = (outlines(drawn), none_or(chosen))
+  (sentences, starters) = (drawn_course(drawn), none_or(chosen))
   skipped = Set.of(none_or(put_off))
   var known = Set<Int>()
   while teaching.plan_lesson(sentences, starters, known, skipped) is some(plan) {
@@ -64,7 +45,7 @@ test "a beginner who takes every lesson learns just what's reachable" (
 }
 
 test "approving the sentence that a gap waits for closes it" (drawn: List<Drawn>, chosen: Chosen) {
-  (sentences, starters) = (outlines(drawn), none_or(chosen))
+  (sentences, starters) = (drawn_course(drawn), none_or(chosen))
   reached = reachable(sentences, starters)
   for advice in advise(
     gaps(List.filled_by(8, i => i), sentences, reached),
@@ -84,8 +65,8 @@ test "a sentence is asked for just when approving all that wait leaves the gap" 
   drawn: List<Drawn>,
   chosen: Chosen,
 ) {
-  (sentences, starters) = (outlines(drawn), none_or(chosen))
-  reviewed = outlines(drawn.map(((_, a, b, c)) => (true, a, b, c)))
+  (sentences, starters) = (drawn_course(drawn), none_or(chosen))
+  reviewed = drawn_course(drawn.map(((_, a, b, c)) => (true, a, b, c)))
   var known = Set<Int>()
   while teaching.plan_lesson(reviewed, starters, known, Set()) is some(plan) {
     expect known.add(plan.entry)
@@ -99,19 +80,5 @@ test "a sentence is asked for just when approving all that wait leaves the gap" 
     reached,
   ) {
     expect (advice.need == :sentence) == not known.has(advice.gap.entry)
-  }
-}
-
-test "taking the first few suggestions closes as many gaps as they reach" (
-  drawn: List<Drawn>,
-  chosen: Chosen,
-) {
-  (sentences, dictionary) = (outlines(drawn), List.filled_by(8, i => i))
-  var starters = none_or(chosen)
-  var left = gaps(dictionary, sentences, reachable(sentences, starters)).size
-  for suggestion in suggestions.suggest(sentences, starters) {
-    starters.push(suggestion.entry)
-    left -= suggestion.reaches
-    expect gaps(dictionary, sentences, reachable(sentences, starters)).size == left
   }
 }

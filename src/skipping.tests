@@ -1,9 +1,9 @@
-// Putting words off with `?skip=`, on the course in starters.tests.
+// Putting words off with `?skip=`.
 import keys
 import tasks
 import server/scenarios { TestClient }
-import ./starters { Word, lesson, with_course }
-import ./testing/scene { answer, ask, column, join, learn }
+import ./testing/courses { Word, lesson, with_beginners_course }
+import ./testing/scene { answer, ask, column, join, learn, taught }
 
 with scenarios
 with Keys, keys.KeyChecks = scene.test_keys()
@@ -12,12 +12,8 @@ fn learn_all(learner: TestClient, words: [Word]) {
   for word in words { learn(learner, word.id()) }
 }
 
-fn taught(learner: TestClient, query: Str) -> List<Text> {
-  column(learner.get("/lesson{query}"), "text", "lesson.sentences")
-}
-
 test "putting a word off only changes the lesson that's asked for" {
-  with_course([], (team, lea) => {
+  with_beginners_course([], (team, lea) => {
     manu = join("manu", "learner")
     lists = ["/gaps", "/reachable"].map(path => team.volunteer.get(path).body)
     for learner in [lea, manu] { expect lesson(learner) == :by_sentence(:talofa, 1) }
@@ -30,7 +26,7 @@ test "putting a word off only changes the lesson that's asked for" {
 }
 
 test "a word that's put off may open more than the one that's taught" {
-  with_course([], (_, lea) => {
+  with_beginners_course([], (_, lea) => {
     learn_all(lea, [:talofa, :sau, :o, :le])
     expect lesson(lea) == :by_sentence(:tama, 2)
     expect lesson(lea, "?skip=5") == :by_sentence(:fale, 1)
@@ -40,7 +36,7 @@ test "a word that's put off may open more than the one that's taught" {
 }
 
 test "a tie goes to the oldest entry that's left, in whatever order the ids come" {
-  with_course([], (_, lea) => {
+  with_beginners_course([], (_, lea) => {
     learn_all(lea, [:o, :le, :tama])
     expect lesson(lea) == :by_sentence(:sau, 2)
     expect lesson(lea, "?skip=7") == :by_sentence(:talofa, 1)
@@ -51,7 +47,7 @@ test "a tie goes to the oldest entry that's left, in whatever order the ids come
 }
 
 test "an introduction can be put off" {
-  with_course([:o, :le], (_, lea) => {
+  with_beginners_course([:o, :le], (_, lea) => {
     learn_all(lea, [:talofa, :sau])
     expect lesson(lea) == :introduced(:le, 0)
     expect lesson(lea, "?skip=3") == :introduced(:o, 0)
@@ -59,7 +55,7 @@ test "an introduction can be put off" {
 }
 
 test "a word that's put off can be learned, and ids that are known or unused are ignored" {
-  with_course([], (_, lea) => {
+  with_beginners_course([], (_, lea) => {
     question = ask(lea, Word.talofa.id())
     expect lesson(lea, "?skip=1") == :by_sentence(:sau, 1)
     expect answer(lea, question, "hello").json_at("is_right") == "true"
@@ -76,7 +72,7 @@ fn ids_between(first: Int, last: Int) -> Text {
 }
 
 test "anything but up to 100 ids of 1 to 18 digits is refused" {
-  with_course([], (_, lea) => {
+  with_beginners_course([], (_, lea) => {
     malformed: List<Text> = [
       "fale", "1,,7", "1,", ",1", ",", "-1", "%2B1", "1,%207", "1.0", "%EF%BC%91", "%00", "%FF",
       "1&skip=7",
@@ -98,7 +94,7 @@ test "anything but up to 100 ids of 1 to 18 digits is refused" {
 }
 
 test "putting off all that could be taught gives the usual lesson" {
-  with_course(each(List<Word>(), [:o, :le]), (team, lea) => {
+  with_beginners_course(each(List<Word>(), [:o, :le]), (team, lea) => {
     expect lesson(lea, "?skip=1,7") == :by_sentence(:talofa, 1)
 
     learn(lea, Word.talofa.id())
@@ -109,7 +105,7 @@ test "putting off all that could be taught gives the usual lesson" {
   })
 }
 
-test "a starter waits for the last word that a sentence can teach, as the owner settled" {
+test "a starter waits for the last word that a sentence can teach" {
   scene.with_server(() => {
     (team, lea) = (scene.team(), join("lea", "learner"))
     (talofa, o) = (team.entry("tālofa", "hello"), team.entry("ʻo", "it is"))
@@ -127,7 +123,7 @@ test "a starter waits for the last word that a sentence can teach, as the owner 
 }
 
 test "lessons that are asked for at once each follow their own list" {
-  with_course([], (_, lea) => {
+  with_beginners_course([], (_, lea) => {
     manu = join("manu", "learner")
     asked = [(lea, "?skip=1"), (lea, ""), (manu, "?skip=7"), (manu, "?skip=1")]
     ids = tasks.map(

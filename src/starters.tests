@@ -1,57 +1,16 @@
 import keys
 import tasks
 import server/scenarios { TestClient, kill, start }
-import ./testing/scene {
-  Team, answer, approve, ask, choose, column, correct, join, learn, with_server,
-}
+import ./testing/courses { Taught, Word, ids_of, lesson, with_beginners_course }
+import ./testing/scene { Team, answer, approve, ask, choose, column, correct, learn, taught }
 
 with scenarios
 with Keys, keys.KeyChecks = scene.test_keys()
 
-// The ticket's course, oldest entry first.
-pub table Word | headword: Str | meaning: Str {
-  talofa       | "tālofa"      | "hello"
-  o            | "ʻo"          | "it is"
-  le           | "le"          | "the"
-  fale         | "fale"        | "house"
-  tama         | "tama"        | "boy"
-  ua           | "ʻua"         | "has now"
-  sau          | "sau"         | "come"
-  alu          | "alu"         | "go"
-  se           | "se"          | "a"
-  ia           | "iʻa"         | "fish"
-}
-
-pub fn Word.id(self) -> Int { Int(self) + 1 }
-
-fn ids_of(words: [Word]) -> List<Int> { words.map(word => word.id()) }
-
-fn Word.explanation(self) -> Text { "About {@headword}." }
-
-// Runs a scene on that course, with these starters and a beginner.
-pub fn with_course(starters: [Word], play: fn(Team, TestClient)) {
-  with_server(() => {
-    team = scene.team()
-    for word in Word.all { expect team.entry(word.headword, word.meaning) == word.id() }
-    _ = team.approved("Tālofa!", ids_of([:talofa]))
-    _ = team.approved("ʻO le fale.", ids_of([:o, :le, :fale]))
-    _ = team.approved("ʻO le tama.", ids_of([:o, :le, :tama]))
-    _ = team.approved("ʻUa sau le tama.", ids_of([:ua, :sau, :le, :tama]))
-    _ = team.approved("ʻUa alu le tama.", ids_of([:ua, :alu, :le, :tama]))
-    _ = team.approved("Sau!", ids_of([:sau]))
-    for word in starters { team.make_starter(word) }
-    play(team, join("lea", "learner"))
-  })
-}
-
-fn Team.make_starter(self, word: Word) {
-  expect choose(@reviewer, word.id(), word.explanation()).status() == 200
-}
-
 // ## Choosing
 
 test "a reviewer explains a starter, and is told how many approved sentences use it" {
-  with_course([], (team, lea) => {
+  with_beginners_course([], (team, lea) => {
     (le, typed) = (Word.le.id(), " Comes before a noun: le tamā. ")
     chosen = choose(team.reviewer, le, typed)
     expect chosen.status() == 200 and chosen.json_at("entry") == lea.get("/entries/{le}").body
@@ -69,7 +28,7 @@ test "a reviewer explains a starter, and is told how many approved sentences use
 }
 
 test "only a reviewer chooses or drops a starter, and anyone with an account lists them" {
-  with_course([:le], (team, lea) => {
+  with_beginners_course([:le], (team, lea) => {
     le = Word.le.id()
     for other in [team.volunteer, lea, scene.admin()] {
       expect choose(other, le, "Mine.").status() == 403
@@ -91,7 +50,7 @@ test "only a reviewer chooses or drops a starter, and anyone with an account lis
 }
 
 test "starters are listed by their entries' age, and last as long as those do" {
-  with_course([:se, :le], (team, lea) => {
+  with_beginners_course([:se, :le], (team, lea) => {
     _ = team.entry("le", "not")
     kill()
     start([])
@@ -110,7 +69,7 @@ test "starters are listed by their entries' age, and last as long as those do" {
 }
 
 test "of explanations that are sent at once, one is kept" {
-  with_course([], (team, lea) => {
+  with_beginners_course([], (team, lea) => {
     replies = tasks.map_index(3, i => choose(team.reviewer, Word.le.id(), "No. {i}"))
     for i, reply in replies { expect reply.text_at("explanation") == "No. {i}" }
     listed = lea.get("/starters")
@@ -120,7 +79,7 @@ test "of explanations that are sent at once, one is kept" {
 }
 
 test "a starter that races its entry's removal isn't left behind" {
-  with_course([], (team, lea) => {
+  with_beginners_course([], (team, lea) => {
     (se, chooser) = (Word.se.id(), each(0, 1))
     replies = tasks.map_index(2, i => {
       if i == chooser {
@@ -137,42 +96,21 @@ test "a starter that races its entry's removal isn't left behind" {
 
 // ## Lessons
 
-pub type Taught = introduced(Word, opens: Int) | by_sentence(Word, opens: Int) | nothing
-
-// Also checks that a lesson has an explanation just when it's about a starter.
-pub fn lesson(learner: TestClient, query: Str = "") -> Taught {
-  reply = learner.get("/lesson{query}")
-  if reply.body == `{"lesson":null}` { return :nothing }
-
-  (word, opens) = (Word.all[reply.int_at("lesson.entry.id") - 1], reply.int_at("lesson.opens"))
-  if column(learner.get("/starters"), "entry.id").has("{word.id()}") {
-    expect reply.text_at("lesson.explanation") == word.explanation()
-  } else {
-    expect not reply.body.contains("explanation")
-  }
-
-  if reply.json_at("lesson.sentences") == "[]" {
-    :introduced(word, opens)
-  } else {
-    :by_sentence(word, opens)
-  }
-}
-
 // Takes lessons and answers rightly, until there's none or it has taken `most`.
 fn take_lessons(learner: TestClient, most: Int = 20) -> List<Taught> {
   var taken = List<Taught>()
   while taken.size < most {
-    taught = lesson(learner)
-    (:introduced(word, _) | :by_sentence(word, _)) = taught else break
+    next = lesson(learner)
+    (:introduced(word, _) | :by_sentence(word, _)) = next else break
     learn(learner, word.id())
-    taken.push(taught)
+    taken.push(next)
   }
 
   taken
 }
 
 test "a beginner is introduced to starters when the sentences run out" {
-  with_course([:o, :le], (team, lea) => {
+  with_beginners_course([:o, :le], (team, lea) => {
     expect take_lessons(lea) == [
       :by_sentence(:talofa, 1),
       :by_sentence(:sau, 1),
@@ -189,15 +127,15 @@ test "a beginner is introduced to starters when the sentences run out" {
 }
 
 test "a sentence teaches a starter if it can, and the lesson still has the explanation" {
-  with_course([:o, :le, :tama], (_, lea) => {
+  with_beginners_course([:o, :le, :tama], (_, lea) => {
     expect take_lessons(lea, 4)[2..] == [:introduced(:le, 0), :introduced(:tama, 2)]
     expect lesson(lea) == :by_sentence(:o, 2)
-    expect column(lea.get("/lesson"), "text", "lesson.sentences") == ["ʻO le tama."]
+    expect taught(lea) == ["ʻO le tama."]
   })
 }
 
 test "a starter is asked about, learned and forgotten like any entry" {
-  with_course([:le], (team, lea) => {
+  with_beginners_course([:le], (team, lea) => {
     le = Word.le.id()
     for word in [Word.talofa, :sau] { learn(lea, word.id()) }
     for _ in 0..2 { expect lesson(lea) == :introduced(:le, 0) }
@@ -241,23 +179,23 @@ fn Team.suggested(self) -> List<(Text, Int, Int)> {
 }
 
 test "the suggested starters close gaps, and change what the rest open" {
-  with_course([], (team, lea) => {
+  with_beginners_course([], (team, lea) => {
     expect take_lessons(lea) == [:by_sentence(:talofa, 1), :by_sentence(:sau, 1)]
     expect team.suggested() == [("le", 4, 1), ("tama", 3, 5)]
 
-    team.make_starter(:le)
+    Word.le.make_starter(team)
     expect team.suggested() == [("tama", 3, 5)]
     expect team.reachable() == ["tālofa", "le", "sau"]
     expect team.gaps("opens") == ["ʻo 2", "tama 2", "fale 1", "ʻua 1", "alu 0", "se 0", "iʻa 0"]
 
-    team.make_starter(:tama)
+    Word.tama.make_starter(team)
     expect team.gaps("opens") == ["se 0", "iʻa 0"]
     expect team.volunteer.get("/starters/suggested").body == `{"items":[]}`
   })
 }
 
 test "only volunteers and reviewers see the suggestions, and looking takes none" {
-  with_course([], (team, lea) => {
+  with_beginners_course([], (team, lea) => {
     for other in [lea, scene.admin()] { expect other.get("/starters/suggested").status() == 403 }
     expect column(team.reviewer.get("/starters/suggested"), "entry.headword") == ["le", "tama"]
     expect lea.get("/starters").int_at("items.size") == 0
@@ -265,7 +203,7 @@ test "only volunteers and reviewers see the suggestions, and looking takes none"
 }
 
 test "a starter is a gap until an approved sentence uses it" {
-  with_course([:o, :le, :se], (team, lea) => {
+  with_beginners_course([:o, :le, :se], (team, lea) => {
     expect column(lea.get("/starters"), "uses") == ["2", "4", "0"]
     expect take_lessons(lea).size == 8 and lesson(lea) == :nothing
     expect team.gaps("need") == ["se sentence", "iʻa sentence"]
@@ -280,7 +218,7 @@ test "a starter is a gap until an approved sentence uses it" {
     if each(true, false) {
       learn(lea, Word.se.id())
       expect lesson(lea) == :by_sentence(:ia, 1)
-      expect column(lea.get("/lesson"), "text", "lesson.sentences") == ["ʻO se iʻa."]
+      expect taught(lea) == ["ʻO se iʻa."]
     } else {
       _ = scene.send_back(team.reviewer, sent)
       expect lesson(lea) == :nothing and team.gaps("need") == ["se sentence", "iʻa sentence"]

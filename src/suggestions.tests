@@ -1,4 +1,4 @@
-import ./teaching { course }
+import ./testing/outlines { Chosen, Drawn, course, drawn_course, none_or }
 
 fn suggested(sentences: [Outline], starters: [Int]) -> List<(Int, Int, Int)> {
   suggest(sentences, starters).map(each => (each.entry, each.uses, each.reaches))
@@ -21,4 +21,18 @@ test "there are at most 20 suggestions" {
   pairs = each(19, 20, 21)
   sentences = course(List.filled_by(pairs, i => [2 * i, 2 * i + 1]))
   expect suggested(sentences, []) == List.filled_by(min(pairs, 20), i => (2 * i, 1, 2))
+}
+
+test "taking the first few suggestions closes as many gaps as they reach" (
+  drawn: List<Drawn>,
+  chosen: Chosen,
+) {
+  (sentences, dictionary) = (drawn_course(drawn), List.filled_by(8, i => i))
+  var starters = none_or(chosen)
+  var left = reach.gaps(dictionary, sentences, reach.reachable(sentences, starters)).size
+  for suggestion in suggest(sentences, starters) {
+    starters.push(suggestion.entry)
+    left -= suggestion.reaches
+    expect reach.gaps(dictionary, sentences, reach.reachable(sentences, starters)).size == left
+  }
 }

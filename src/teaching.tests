@@ -1,7 +1,4 @@
-// Approved sentences, numbered from 0.
-pub fn course(sentences: [List<Int>]) -> List<Outline> {
-  List.filled_by(sentences.size, id => Outline { id, is_approved: true, entries: sentences[id] })
-}
+import ./testing/outlines { course }
 
 fn planned(
   sentences: [Outline],

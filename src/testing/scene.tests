@@ -165,3 +165,10 @@ pub fn column(page: Reply, field: Str, list: Str = "items") -> List<Text> {
 pub fn expect_bad_field(reply: Reply, field: Str) {
   expect reply.status() == 400 and reply.text_at("field") == field
 }
+
+// The texts of a learner's next lesson. There are none if there's no lesson.
+pub fn taught(learner: TestClient, query: Str = "") -> List<Text> {
+  reply = learner.get("/lesson{query}")
+  if reply.body == `{"lesson":null}` { return [] }
+  column(reply, "text", "lesson.sentences")
+}
