@@ -1,8 +1,10 @@
 import json
 import keys
+import tasks
 import server/scenarios
 import ./testing/courses { with_small_course }
 import ./testing/scene { admin, column, join, post_entry, with_server }
+import ./testing/typings { Sense, Typing }
 
 with scenarios
 with Keys, keys.KeyChecks = scene.test_keys()
@@ -84,5 +86,26 @@ test "a meaning isn't recorded twice for one spelling, with its long vowel typed
     expect team.reviewer.put("/entries/{other}/meaning", body).status() == 409
     expect team.reviewer.put("/entries/{country}/meaning", body).status() == 200
     expect column(team.volunteer.get("/entries"), "meaning") == ["Sa\u{304}moa", "Samoa"]
+  })
+}
+
+test "a spelling has just one entry for each sense" {
+  with_server(() => {
+    (volunteer, first) = (join("vai", "volunteer"), each(Typing.all))
+    for sense in Sense.all {
+      expect post_entry(volunteer, "upu", sense.typed(first)).status() == 201
+      for again in Typing.all {
+        expect post_entry(volunteer, "upu", sense.typed(again)).text_at("code") == "duplicate"
+      }
+    }
+  })
+}
+
+test "of two ways to type a sense that are sent at once, one is recorded" {
+  with_server(() => {
+    volunteer = join("vai", "volunteer")
+    meanings = [Sense.long.typed(:as_is), Sense.long.typed(:decomposed)]
+    statuses = tasks.map_index(2, i => post_entry(volunteer, "upu", meanings[i]).status())
+    expect statuses.sorted() == [201, 409]
   })
 }

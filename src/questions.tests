@@ -2,6 +2,7 @@ import keys
 import tasks
 import server/scenarios
 import ./testing/scene { answer, ask, choices, column, correct, join, learn, with_server }
+import ./testing/typings { Typed }
 
 with scenarios
 with Keys, keys.KeyChecks = scene.test_keys()
@@ -55,21 +56,6 @@ test "nobody answers for another learner" {
   })
 }
 
-test "just one choice is right, and it's not always in one place" {
-  with_server(() => {
-    (team, lea) = (scene.team(), join("lea", "learner"))
-    price = team.entry("tau", "price")
-    others = [("tau", "weather"), ("tau o le aso", "Weather"), ("totogi", "Price")]
-    wrong = [("fale", "house"), ("maota", "house"), ("taʻu", "tell"), ("ioe", "yes")]
-    for (headword, meaning) in others { _ = team.entry(headword, meaning) }
-    for (headword, meaning) in wrong { _ = team.entry(headword, meaning) }
-
-    asked = List.filled_by(16, _ => choices(ask(lea, price)))
-    expect asked.all(offered => offered.sorted() == ["house", "price", "tell", "yes"])
-    expect asked.any(offered => offered.find("price") != asked[0].find("price"))
-  })
-}
-
 test "of two answers that are sent at once, one counts" {
   with_server(() => {
     (team, lea) = (scene.team(), join("lea", "learner"))
@@ -90,15 +76,6 @@ test "an answer can be sent again when its reply is lost" {
     _ = simulate(only: [:lost_reply], () => answer(lea, question, "yes"))
     expect answer(lea, question, "yes").json_at("is_right") == "true"
     expect lea.get("/known").int_at("items.size") == 1
-  })
-}
-
-test "the right meaning isn't offered as a wrong one too, with its long vowel typed another way" {
-  with_server(() => {
-    (team, lea) = (scene.team(), join("lea", "learner"))
-    country = team.entry("Sāmoa", "Sāmoa")
-    (_, _) = (team.entry("atunuʻu", "Sa\u{304}moa"), team.entry("ioe", "yes"))
-    expect choices(ask(lea, country)).sorted() == ["Sāmoa", "yes"]
   })
 }
 
@@ -142,6 +119,35 @@ test "a correction ends no question about another entry, and none if the meaning
   })
 }
 
+test "an answer counts just when its entry has kept one sense since the question" (
+  drawn: Typed,
+  asked_at: u8,
+) {
+  with_server(() => {
+    (team, lea) = (scene.team(), join("lea", "learner"))
+    meanings = drawn.map(((sense, typing)) => sense.typed(typing))
+    (id, _) = (team.entry("upu", meanings[0]), team.entry("ioe", "yes"))
+    at = Int(asked_at) % drawn.size
+    for meaning in meanings[1..at + 1] {
+      expect correct(team.reviewer, id, meaning).status() == 200
+    }
+
+    // Each would change what its learner knows.
+    manu = join("manu", "learner")
+    learn(manu, id)
+    questions = (ask(lea, id), ask(manu, id))
+    for meaning in meanings[at + 1..] { expect correct(team.reviewer, id, meaning).status() == 200 }
+
+    counts = drawn[at..].all(each => each.0 == drawn[at].0)
+    for reply in [answer(lea, questions.0, meanings[at]), answer(manu, questions.1, "yes")] {
+      expect if counts { reply.status() == 200 } else { reply.text_at("code") == "outdated" }
+    }
+
+    expect lea.get("/known").int_at("items.size") == if counts { 1 } else { 0 }
+    expect manu.get("/known").int_at("items.size") == if counts { 0 } else { 1 }
+  })
+}
+
 test "a question stays open when a wrong choice becomes right" {
   with_server(() => {
     (team, lea) = (scene.team(), join("lea", "learner"))
@@ -171,23 +177,5 @@ test "an answer that races a correction counts in full, or not at all" {
     is_known = lea.get("/known").int_at("items.size") == 1
     expect replies[1].status() == if is_known { 200 } else { 409 }
     expect answer(lea, question, "father").body == replies[1].body
-  })
-}
-
-test "no wrong choice is near the right one" {
-  with_server(() => {
-    (team, lea) = (scene.team(), join("lea", "learner"))
-    (fale, maota) = (team.entry("fale", "house"), team.entry("maota", "house (of a chief)"))
-    laoa = team.entry("laoa", "a house")
-    (alu, _) = (team.entry("alu", "to go"), team.entry("ʻai", "to eat"))
-    for _ in 0..8 {
-      expect choices(ask(lea, fale)).sorted() == ["house", "to eat", "to go"]
-      expect choices(ask(lea, laoa)).sorted() == ["a house", "to eat", "to go"]
-    }
-
-    for id in [maota, laoa] { expect team.reviewer.delete("/entries/{id}").status() == 204 }
-    for _ in 0..8 {
-      expect choices(ask(lea, alu)).sorted() == ["house", "to eat", "to go"]
-    }
   })
 }

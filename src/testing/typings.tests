@@ -21,3 +21,5 @@ pub fn Sense.typed(self, typing: Typing) -> Text {
     :pasted => "{@text}\u{200b}"
   }
 }
+
+pub type Typed = List<(Sense, Typing)> where 1 <= it.size <= 8

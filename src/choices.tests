@@ -1,17 +1,37 @@
-// Meanings that read the same are one meaning, wherever two are compared.
+// Which choices a question offers.
 import keys
-import tasks
 import server/scenarios
-import ./spelling
-import ./testing/scene { answer, ask, choices, correct, join, post_entry, with_server }
-import ./testing/typings { Sense, Typing }
+import ./testing/scene { ask, choices, join, post_entry, with_server }
+import ./testing/typings { Typed }
 
 with scenarios
 with Keys, keys.KeyChecks = scene.test_keys()
 
-type Drawn = List<(Sense, Typing)> where 1 <= it.size <= 8
+test "just one choice is right, and it's not always in one place" {
+  with_server(() => {
+    (team, lea) = (scene.team(), join("lea", "learner"))
+    price = team.entry("tau", "price")
+    others = [("tau", "weather"), ("tau o le aso", "Weather"), ("totogi", "Price")]
+    wrong = [("fale", "house"), ("maota", "house"), ("taʻu", "tell"), ("ioe", "yes")]
+    for (headword, meaning) in others { _ = team.entry(headword, meaning) }
+    for (headword, meaning) in wrong { _ = team.entry(headword, meaning) }
 
-test "a question offers as many senses as it can, and none twice" (drawn: Drawn) {
+    asked = List.filled_by(16, _ => choices(ask(lea, price)))
+    expect asked.all(offered => offered.sorted() == ["house", "price", "tell", "yes"])
+    expect asked.any(offered => offered.find("price") != asked[0].find("price"))
+  })
+}
+
+test "the right meaning isn't offered as a wrong one too, with its long vowel typed another way" {
+  with_server(() => {
+    (team, lea) = (scene.team(), join("lea", "learner"))
+    country = team.entry("Sāmoa", "Sāmoa")
+    (_, _) = (team.entry("atunuʻu", "Sa\u{304}moa"), team.entry("ioe", "yes"))
+    expect choices(ask(lea, country)).sorted() == ["Sāmoa", "yes"]
+  })
+}
+
+test "a question offers as many senses as it can, and none twice" (drawn: Typed) {
   with_server(() => {
     team = scene.team()
     meanings = drawn.map(((sense, typing)) => sense.typed(typing))
@@ -25,53 +45,23 @@ test "a question offers as many senses as it can, and none twice" (drawn: Drawn)
   })
 }
 
-test "a spelling has just one entry for each sense" {
-  with_server(() => {
-    (volunteer, first) = (join("vai", "volunteer"), each(Typing.all))
-    for sense in Sense.all {
-      expect post_entry(volunteer, "upu", sense.typed(first)).status() == 201
-      for again in Typing.all {
-        expect post_entry(volunteer, "upu", sense.typed(again)).text_at("code") == "duplicate"
-      }
-    }
-  })
-}
+// ## Near meanings
 
-test "of two ways to type a sense that are sent at once, one is recorded" {
-  with_server(() => {
-    volunteer = join("vai", "volunteer")
-    meanings = [Sense.long.typed(:as_is), Sense.long.typed(:decomposed)]
-    statuses = tasks.map_index(2, i => post_entry(volunteer, "upu", meanings[i]).status())
-    expect statuses.sorted() == [201, 409]
-  })
-}
-
-test "an answer counts just when its entry has kept one sense since the question" (
-  drawn: Drawn,
-  asked_at: u8,
-) {
+test "no wrong choice is near the right one" {
   with_server(() => {
     (team, lea) = (scene.team(), join("lea", "learner"))
-    meanings = drawn.map(((sense, typing)) => sense.typed(typing))
-    (id, _) = (team.entry("upu", meanings[0]), team.entry("ioe", "yes"))
-    at = Int(asked_at) % drawn.size
-    for meaning in meanings[1..at + 1] {
-      expect correct(team.reviewer, id, meaning).status() == 200
+    (fale, maota) = (team.entry("fale", "house"), team.entry("maota", "house (of a chief)"))
+    laoa = team.entry("laoa", "a house")
+    (alu, _) = (team.entry("alu", "to go"), team.entry("ʻai", "to eat"))
+    for _ in 0..8 {
+      expect choices(ask(lea, fale)).sorted() == ["house", "to eat", "to go"]
+      expect choices(ask(lea, laoa)).sorted() == ["a house", "to eat", "to go"]
     }
 
-    // Each would change what its learner knows.
-    manu = join("manu", "learner")
-    scene.learn(manu, id)
-    questions = (ask(lea, id), ask(manu, id))
-    for meaning in meanings[at + 1..] { expect correct(team.reviewer, id, meaning).status() == 200 }
-
-    counts = drawn[at..].all(each => each.0 == drawn[at].0)
-    for reply in [answer(lea, questions.0, meanings[at]), answer(manu, questions.1, "yes")] {
-      expect if counts { reply.status() == 200 } else { reply.text_at("code") == "outdated" }
+    for id in [maota, laoa] { expect team.reviewer.delete("/entries/{id}").status() == 204 }
+    for _ in 0..8 {
+      expect choices(ask(lea, alu)).sorted() == ["house", "to eat", "to go"]
     }
-
-    expect lea.get("/known").int_at("items.size") == if counts { 1 } else { 0 }
-    expect manu.get("/known").int_at("items.size") == if counts { 0 } else { 1 }
   })
 }
 
@@ -142,6 +132,6 @@ test "the wrong choices are as many as can be, and none is near a sense of the s
     var wrong = choices(ask(join("lea", "learner"), entry.int_at("id")))
     _ = wrong.remove(wrong.find(entry.text_at("meaning")) else panic("the right one is offered"))
     expect wrong.all(choice => allowed.has(choice))
-    expect wrong.size == min(3, Set.of(allowed.map(each => spelling.meaning_key(each))).size)
+    expect wrong.size == min(3, Set.of(allowed.map(each => meaning_key(each))).size)
   })
 }
