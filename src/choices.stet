@@ -1,18 +1,18 @@
 // Picks a question's wrong choices, so that a learner who knows the word isn't offered two answers.
-import ./spelling { is_same_meaning, meaning_key, meaning_words }
+import ./english
 
 const wrong_choices = 3
 
 // `inner` has a word, and each of its words is among those of `outer`.
 spec fn is_within(inner: Str, outer: Str) -> Bool {
-  not meaning_words(inner).is_empty()
-    and every word in meaning_words(inner) { meaning_words(outer).has(word) }
+  not english.words(inner).is_empty()
+    and every word in english.words(inner) { english.words(outer).has(word) }
 }
 
 // It's neither the same as any of the senses, nor near one.
 spec fn is_wrong(choice: Str, senses: [Text]) -> Bool {
   every sense in senses {
-    not is_same_meaning(choice, sense)
+    not english.is_same(choice, sense)
       and not is_within(choice, sense)
       and not is_within(sense, choice)
   }
@@ -20,14 +20,14 @@ spec fn is_wrong(choice: Str, senses: [Text]) -> Bool {
 
 spec fn are_different(choices: [Text]) -> Bool {
   every i in 0..choices.size {
-    every j in 0..i { not is_same_meaning(choices[i], choices[j]) }
+    every j in 0..i { not english.is_same(choices[i], choices[j]) }
   }
 }
 
 // No other candidate could be added.
 spec fn offers_all(choices: [Text], candidates: [Text], senses: [Text]) -> Bool {
   every candidate in candidates {
-    not is_wrong(candidate, senses) or choices.any(choice => is_same_meaning(choice, candidate))
+    not is_wrong(candidate, senses) or choices.any(choice => english.is_same(choice, candidate))
   }
 }
 
@@ -45,7 +45,7 @@ pub fn pick_wrong(senses: [Text], candidates: [Text]) -> List<Text> {
 
     reading = Reading(candidate)
     if right.any(sense => sense.is_like(reading)) { continue }
-    if chosen.any(choice => meaning_key(choice) == reading.key) { continue }
+    if chosen.any(choice => english.key(choice) == reading.key) { continue }
     chosen.push(candidate)
     if chosen.size == wrong_choices { break }
   }
@@ -57,7 +57,7 @@ pub fn pick_wrong(senses: [Text], candidates: [Text]) -> List<Text> {
 type Reading { key: Text, words: Set<Text> }
 
 fn Reading.new(meaning: Str) -> Reading {
-  Reading { key: meaning_key(meaning), words: meaning_words(meaning) }
+  Reading { key: english.key(meaning), words: english.words(meaning) }
 }
 
 fn Reading.is_like(self, other: Reading) -> Bool {

@@ -132,6 +132,6 @@ test "the wrong choices are as many as can be, and none is near a sense of the s
     var wrong = choices(ask(join("lea", "learner"), entry.int_at("id")))
     _ = wrong.remove(wrong.find(entry.text_at("meaning")) else panic("the right one is offered"))
     expect wrong.all(choice => allowed.has(choice))
-    expect wrong.size == min(3, Set.of(allowed.map(each => meaning_key(each))).size)
+    expect wrong.size == min(3, Set.of(allowed.map(each => english.key(each))).size)
   })
 }

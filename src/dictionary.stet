@@ -8,6 +8,7 @@ import server/owned
 import server/row
 import server/verbs { Verbs }
 import ./access { Learner, Reviewer, Volunteer }
+import ./english
 import ./links
 import ./phrases
 import ./sentences
@@ -86,9 +87,9 @@ fn add_entry(volunteer: Volunteer, edit tx: Tx, new: NewEntry) -> Created<Entry>
 
 // The unique key only refuses a meaning that's typed just as another sense's is.
 fn check_is_new_sense(edit tx: Tx, entry: Entry) {
-  key = spelling.meaning_key(entry.meaning)
+  key = english.key(entry.meaning)
   for other in senses(edit tx, entry.headword) {
-    if other.id != entry.id and spelling.meaning_key(other.meaning) == key { fail duplicate() }
+    if other.id != entry.id and english.key(other.meaning) == key { fail duplicate() }
   }
 }
 
@@ -102,7 +103,7 @@ data NewMeaning is Json { meaning: Meaning }
 fn correct_meaning(reviewer: Reviewer, edit tx: Tx, id: Int, new: NewMeaning) -> Entry {
   rows = access.entries_to_correct(edit tx, reviewer)
   before = error.found(tx.find_for_update<Entry>(rows, id))
-  step = if spelling.is_same_meaning(before.meaning, new.meaning) { 0 } else { 1 }
+  step = if english.is_same(before.meaning, new.meaning) { 0 } else { 1 }
   entry = row.required(tx.execute_one<Entry>("""
     update {rows}
     set meaning = {new.meaning}, meaning_revision = meaning_revision + {step}

@@ -11,7 +11,7 @@ import server/verbs { Verbs }
 import ./access { Learner }
 import ./choices { pick_wrong }
 import ./dictionary { Entry }
-import ./spelling
+import ./english
 import ./turns
 
 pub fn add_routes(edit router: http.Router<access.Login>) {
@@ -66,7 +66,7 @@ data Question is Row {
 fn Question.is_outdated(self, edit tx: Tx) -> Bool {
   entry = row.required(tx.find<Subject>(access.entries(), @entry_id))
   entry.meaning_revision != @meaning_revision
-    or not spelling.is_same_meaning(entry.meaning, @choices[@right_choice])
+    or not english.is_same(entry.meaning, @choices[@right_choice])
 }
 
 // `choice` has to be sent, and null means "I don't know".

@@ -9,6 +9,7 @@ import server/owned
 import server/row
 import server/verbs { Verbs }
 import ./access { Volunteer }
+import ./english
 import ./links { Link, NewLink }
 import ./objections { Objection }
 import ./spelling
@@ -128,14 +129,14 @@ fn check_is_new(
   translation: Str,
   linked: [NewLink],
 ) {
-  key = spelling.meaning_key(translation)
+  key = english.key(translation)
   found = tx.all<Other>("""
     select id, status, translation from {others}
     where md5(spelling) = md5({spelling.key(text)}) order by id
     """)
 
   for other in found {
-    if spelling.meaning_key(other.translation) != key { continue }
+    if english.key(other.translation) != key { continue }
     if other.status != :returned or links.as_sent(edit tx, other.id) == linked {
       fail error.conflict("that's already recorded, as sentence {other.id}", code: "duplicate")
     }

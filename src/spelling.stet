@@ -51,7 +51,7 @@ fn fold(chars: [Char]) -> List<Char> {
   chars.map(c => if is_glottal_stop(c) { glottal_stop } else { c.lower_ascii() })
 }
 
-fn key_of_word(word: [Char]) -> Text {
+pub fn key_of_word(word: [Char]) -> Text {
   claim result.char_list() == fold(decomposed(word))
 
   Text.from_chars(fold(decomposed(word)))
@@ -146,7 +146,8 @@ pub fn tokens(text: Str) -> List<Token> {
   found
 }
 
-fn word_spans(chars: [Char]) -> List<(Size, Size)> {
+// Where each word begins and ends.
+pub fn word_spans(chars: [Char]) -> List<(Size, Size)> {
   claim every span in result { is_word(chars, span.0, span.1) }
   claim every i in 1..result.size { result[i - 1].1 < result[i].0 }
   claim every at, c in chars {
@@ -231,25 +232,6 @@ pub fn marks_tell_texts_apart(a: Str, b: Str) -> ProofOnly<Bool> {
           and (first[i].key == pause or is_same_word(first[i].word_in(a), second[i].word_in(b)))
       })
   )
-}
-
-// Two meanings read the same if they have the same key. Unlike a headword's, it isn't stored.
-pub fn meaning_key(meaning: Str) -> Text {
-  shown = unicode.lower(meaning)
-    .char_list()
-    .filter(c => not unicode.is_default_ignorable(c))
-    .map(c => if c.is_space() { ' ' } else { c })
-  key_of_word(shown).words().list().join(" ")
-}
-
-pub fn is_same_meaning(a: Str, b: Str) -> Bool { meaning_key(a) == meaning_key(b) }
-
-// A meaning's words end where a sentence's do, and each is compared as a meaning is. So one that's
-// all invisible is no word.
-pub fn meaning_words(meaning: Str) -> Set<Text> {
-  chars = meaning.char_list()
-  found = word_spans(chars).map(((from, to)) => meaning_key(Text.from_chars(chars[from..to])))
-  Set.of(found.filter(word => not word.is_empty()))
 }
 
 fn is_invisible(c: Char) -> Bool {
