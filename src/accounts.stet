@@ -8,7 +8,7 @@ import server/http
 import server/owned
 import server/verbs { Verbs }
 import ./access { Admin, Role }
-import ./spelling
+import ./texts { Name }
 import ./turns
 
 pub fn add_routes(edit router: http.Router<access.Login>) {
@@ -19,10 +19,6 @@ pub fn add_routes(edit router: http.Router<access.Login>) {
     group.change("POST /accounts/:id/token", replace_token)
   })
 }
-
-type Name = Text
-  where it.char_count() <= 100 and spelling.shows_something(it),
-    "can't be blank, or over 100 characters"
 
 data NewAccount is Json { name: Name, role: Role }
 data Account is Json, Row { id: Int, name: Text, role: Role }

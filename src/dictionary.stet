@@ -11,8 +11,8 @@ import ./access { Learner, Reviewer, Volunteer }
 import ./english
 import ./links
 import ./phrases
-import ./sentences
 import ./spelling
+import ./texts { Headword, Meaning, NewHeadword, Samoan }
 import ./turns
 
 pub fn add_routes(edit router: http.Router<access.Login>) {
@@ -43,15 +43,7 @@ pub fn senses(edit tx: Tx, headword: Str) -> List<Entry> {
   tx.all<Entry>("select * from {access.entries()} where spelling = {spelling.key(headword)}")
 }
 
-type Headword = Text
-  where it.char_count() <= 100 and spelling.is_wording(it),
-    "needs a word, at most 100 characters, and none that are invisible"
-
-type Meaning = Text
-  where it.char_count() <= 200 and spelling.shows_something(it),
-    "can't be blank, or over 200 characters"
-
-data Filter is http.Query { spelled: Headword? = none, in_text: sentences.Samoan? = none }
+data Filter is http.Query { spelled: Headword? = none, in_text: Samoan? = none }
 
 fn list_entries(_: Learner, edit tx: Tx, filter: Filter, paging: owned.Wanted<100>) -> Page<Entry> {
   var rows = match filter.in_text {
@@ -66,10 +58,6 @@ fn list_entries(_: Learner, edit tx: Tx, filter: Filter, paging: owned.Wanted<10
 fn show_entry(_: Learner, edit tx: Tx, id: Int) -> Entry {
   error.found(tx.find<Entry>(access.entries(), id))
 }
-
-type NewHeadword = Headword
-  where not spelling.has_lookalike(it),
-    "type a keyboard's hyphen (-) for U+2010 or U+2011, and remove any U+2800"
 
 data NewEntry is Json { headword: NewHeadword, meaning: Meaning, return_approved: Bool = false }
 

@@ -7,7 +7,7 @@ import server/verbs { Verbs }
 import ./access { Reviewer }
 import ./objections
 import ./sentences { Linked, Sentence }
-import ./spelling
+import ./texts { Prose }
 import ./turns
 
 pub fn add_routes(edit router: http.Router<access.Login>) {
@@ -34,11 +34,7 @@ fn approve_sentence(reviewer: Reviewer, edit tx: Tx, id: Int, approval: Approval
   sentences.describe(edit tx, reviewer.as_volunteer(), approved)
 }
 
-type Note = Text
-  where it.char_count() <= 2000 and spelling.shows_something(it),
-    "can't be blank, or over 2000 characters"
-
-data NewObjection is Json { revision: Int, note: Note }
+data NewObjection is Json { revision: Int, note: Prose }
 
 // This also takes back an approval.
 fn return_sentence(reviewer: Reviewer, edit tx: Tx, id: Int, objection: NewObjection) -> Linked {

@@ -13,6 +13,7 @@ import ./english
 import ./links { Link, NewLink }
 import ./objections { Objection }
 import ./spelling
+import ./texts { NewSamoan, Prose }
 import ./turns
 
 pub fn add_routes(edit router: http.Router<access.Login>) {
@@ -93,19 +94,7 @@ fn show_sentence(volunteer: Volunteer, edit tx: Tx, id: Int) -> Linked {
   describe(edit tx, volunteer, sentence)
 }
 
-pub type Samoan = Text
-  where it.char_count() <= 1000 and spelling.is_wording(it),
-    "needs a word, at most 1000 characters, and none that are invisible"
-
-type NewSamoan = Samoan
-  where not spelling.has_lookalike(it),
-    "type a keyboard's hyphen (-) for U+2010 or U+2011, and remove any U+2800"
-
-type Translation = Text
-  where it.char_count() <= 2000 and spelling.shows_something(it),
-    "can't be blank, or over 2000 characters"
-
-data NewSentence is Json { text: NewSamoan, translation: Translation, links: List<NewLink> }
+data NewSentence is Json { text: NewSamoan, translation: Prose, links: List<NewLink> }
 
 fn add_sentence(volunteer: Volunteer, edit tx: Tx, new: NewSentence) -> Created<Linked> {
   check_is_new(edit tx, access.all_sentences(volunteer), new.text, new.translation, new.links)
@@ -143,12 +132,7 @@ fn check_is_new(
   }
 }
 
-data Revision is Json {
-  revision: Int,
-  text: NewSamoan,
-  translation: Translation,
-  links: List<NewLink>,
-}
+data Revision is Json { revision: Int, text: NewSamoan, translation: Prose, links: List<NewLink> }
 
 // Any change sends the sentence back for review.
 fn revise_sentence(volunteer: Volunteer, edit tx: Tx, id: Int, new: Revision) -> Linked {

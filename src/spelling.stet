@@ -233,28 +233,3 @@ pub fn marks_tell_texts_apart(a: Str, b: Str) -> ProofOnly<Bool> {
       })
   )
 }
-
-fn is_invisible(c: Char) -> Bool {
-  unicode.category(c) == :control or unicode.is_default_ignorable(c)
-}
-
-// An invisible character would make two words that look the same differ.
-pub fn is_visible(text: Str) -> Bool { text.char_list().all(c => not is_invisible(c)) }
-
-// U+2800 is the braille pattern with no dots.
-pub fn shows_something(text: Str) -> Bool {
-  text.char_list().any(c => not c.is_space() and not is_invisible(c) and c != '\u{2800}')
-}
-
-// Whether `text` is fit to be a headword or a sentence.
-pub fn is_wording(text: Str) -> Bool {
-  claim if keys(text) returns found { not result or not found.is_empty() }
-
-  is_visible(text) and not word_spans(text.char_list()).is_empty()
-}
-
-// These would be part of a word, though they look like a keyboard's hyphen or like nothing. Text
-// that was stored with one can still be looked up, so `is_wording` allows them.
-pub fn has_lookalike(text: Str) -> Bool {
-  text.char_list().any(c => c is '\u{2010}' | '\u{2011}' | '\u{2800}')
-}

@@ -1,8 +1,7 @@
 expect keys("ʻUa sau le teine.") == ["ʻua", "sau", "le", "teine"]
 expect keys(`  "Ioe," - (sau)!  `) == ["ioe", ",", "sau"]
 expect keys("le\u{a0}fale") == ["le", "fale"]
-expect keys("?!").is_empty() and not is_wording("?!") and not is_wording("")
-expect not is_wording("ta\u{200b}ma") and not is_wording("tama\u{0}") and is_wording("tamā")
+expect keys("?!").is_empty()
 
 test "words that differ by a mark have different keys" {
   words = ["tama", "tamā", "tāma", "ai", "ʻai", "aʻi", "ʻaʻi", "āi", "aiʻ", "sau", "saʻu", "saū"]

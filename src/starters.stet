@@ -8,7 +8,7 @@ import server/owned
 import server/verbs { Verbs }
 import ./access { Learner, Reviewer }
 import ./dictionary { Entry }
-import ./spelling
+import ./texts { Prose }
 import ./turns
 
 pub fn add_routes(edit router: http.Router<access.Login>) {
@@ -54,11 +54,7 @@ fn list_starters(_: Learner, edit tx: Tx, paging: owned.Wanted<100>) -> Page<Sta
   Page { items: describe_all(edit tx, page.items), next: page.next }
 }
 
-type Explanation = Text
-  where it.char_count() <= 2000 and spelling.shows_something(it),
-    "can't be blank, or over 2000 characters"
-
-data NewStarter is Json { explanation: Explanation }
+data NewStarter is Json { explanation: Prose }
 
 fn choose_starter(reviewer: Reviewer, edit tx: Tx, id: Int, new: NewStarter) -> Starter {
   _ = error.found(tx.find<Entry>(access.entries(), id))

@@ -131,6 +131,9 @@ test "each text may have as many characters as its limit, and no more" {
 
 // ## Samoan
 
+expect not is_wording("?!") and not is_wording("")
+expect not is_wording("ta\u{200b}ma") and not is_wording("tama\u{0}") and is_wording("tamā")
+
 test "a headword or a sentence needs a word, and no invisible character" {
   with_small_course(team => {
     for text in ["", " ?", "?!", "ta\u{200b}ma", "tama\u{0}"] {
@@ -172,6 +175,17 @@ test "a headword or a sentence can't have a pasted hyphen or a braille blank" {
     refused = post_sentence(team.volunteer, "Faʻa\u{2011}Sāmoa.", [custom])
     expect refused.status() == 400 and refused.text_at("field") == "text"
     expect post_sentence(team.volunteer, "Faʻa-Sāmoa.", [custom]).status() == 201
+  })
+}
+
+test "a look-alike gets the same advice in a headword and a sentence, unless more is wrong" {
+  with_small_course(team => {
+    advice = "type a keyboard's hyphen (-) for U+2010 or U+2011, and remove any U+2800"
+    (pasted, worse) = ("a\u{2010}e", "a\u{2010}e\u{200b}")
+    expect post_entry(team.volunteer, pasted, "x").text_at("error") == "headword: {advice}"
+    expect post_sentence(team.volunteer, pasted, [1]).text_at("error") == "text: {advice}"
+    expect post_entry(team.volunteer, worse, "x").text_at("error").contains("invisible")
+    expect post_sentence(team.volunteer, worse, [1]).text_at("error").contains("invisible")
   })
 }
 
