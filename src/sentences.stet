@@ -97,7 +97,7 @@ fn show_sentence(volunteer: Volunteer, edit tx: Tx, id: Int) -> Linked {
 data NewSentence is Json { text: NewSamoan, translation: Prose, links: List<NewLink> }
 
 fn add_sentence(volunteer: Volunteer, edit tx: Tx, new: NewSentence) -> Created<Linked> {
-  check_is_new(edit tx, access.all_sentences(volunteer), new.text, new.translation, new.links)
+  check_is_new(edit tx, access.all_sentences(volunteer), new)
   sentence = row.required(tx.execute_one<Sentence>("""
     insert into {access.sentences_to_write(volunteer)} (author_id, text, spelling, translation)
     values ({volunteer.id}, {new.text}, {spelling.key(new.text)}, {new.translation})
@@ -111,35 +111,37 @@ data Other is Row { id: Int, status: Status, translation: Text }
 
 // A returned sentence only blocks one that's linked just the same, so that anyone may mend its
 // links. The unique index only refuses a translation that's typed just as another is.
-fn check_is_new(
-  edit tx: Tx,
-  others: sql.Rows<access.Sentences>,
-  text: Str,
-  translation: Str,
-  linked: [NewLink],
-) {
-  key = english.key(translation)
+fn check_is_new(edit tx: Tx, others: sql.Rows<access.Sentences>, new: NewSentence) {
+  key = english.key(new.translation)
   found = tx.all<Other>("""
     select id, status, translation from {others}
-    where md5(spelling) = md5({spelling.key(text)}) order by id
+    where md5(spelling) = md5({spelling.key(new.text)}) order by id
     """)
 
   for other in found {
     if english.key(other.translation) != key { continue }
-    if other.status != :returned or links.as_sent(edit tx, other.id) == linked {
+    if other.status != :returned or links.as_sent(edit tx, other.id) == new.links {
       fail error.conflict("that's already recorded, as sentence {other.id}", code: "duplicate")
     }
   }
 }
 
+// It lists a sentence's fields again. With `format.Flat<NewSentence>` in their place, a body that
+// has two faults could be refused for the other one.
 data Revision is Json { revision: Int, text: NewSamoan, translation: Prose, links: List<NewLink> }
 
+fn Revision.sentence(self) -> NewSentence {
+  NewSentence { text: @text, translation: @translation, links: @links }
+}
+
 // Any change sends the sentence back for review.
-fn revise_sentence(volunteer: Volunteer, edit tx: Tx, id: Int, new: Revision) -> Linked {
+fn revise_sentence(volunteer: Volunteer, edit tx: Tx, id: Int, sent: Revision) -> Linked {
   rows = access.sentences_to_write(volunteer)
-  error.found(tx.find_for_update<Sentence>(rows, id)).check_revision(new.revision)
+  error.found(tx.find_for_update<Sentence>(rows, id)).check_revision(sent.revision)
+
+  new = sent.sentence()
   others = access.all_sentences(volunteer).where("id <> {id}")
-  check_is_new(edit tx, others, new.text, new.translation, new.links)
+  check_is_new(edit tx, others, new)
 
   sentence = row.required(tx.execute_one<Sentence>("""
     update {rows}

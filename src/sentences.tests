@@ -131,6 +131,16 @@ test "a revision is refused for its text, then its number, then as a duplicate, 
   })
 }
 
+test "a revision with two faults is refused for the one that comes first" {
+  with_small_course(team => {
+    expect_bad_field(team.volunteer.put("/sentences/3", `{"text":"?","revision":"one"}`), "text")
+    expect_bad_field(
+      team.volunteer.put("/sentences/3", `{"revision":"one","text":"?"}`),
+      "revision",
+    )
+  })
+}
+
 test "a revision needs its number, and a new sentence can't have one" {
   with_small_course(team => {
     before = team.volunteer.get("/sentences").body
