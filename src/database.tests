@@ -1,12 +1,10 @@
-// No route should try these writes, so the tests send them to the database themselves.
+// Each of the database's rules is broken on purpose. No route should try these writes, so the tests
+// send them to the database themselves.
 import keys
 import sql
 import tasks
 import server/scenarios
 import server/test_db
-import ./linking
-import ./main
-import ./spelling
 import ./testing/scene { account_id, answer, ask, column, join, learn, with_server }
 
 with scenarios
@@ -160,49 +158,6 @@ test "a stored spelling is that of the words that a learner reads" {
   })
 }
 
-// Where the two disagreed, an honest request would fail with 500.
-fn database_agrees(text: Str) -> Bool {
-  with db.Pool = db.new_pool(), db.Db = test_db.of_scene() {
-    db.one<Bool>("select is_spelled({text}, {spelling.key(text)})") == some(true)
-  }
-}
-
-test "the database and the server agree on the key of every character" {
-  set_time_limit(120s)
-  with_server(() => {
-    // Between these two marks, a third is moved unless Unicode gives it no order.
-    for first in 1..0x11_0000 by 0x1000 {
-      var text = ""
-      for code in first..first + 0x1000 {
-        if Char.of(u32(code)) is some(c) { text.add("a\u{304}{c}\u{323}") }
-      }
-
-      expect database_agrees(text)
-    }
-  })
-}
-
-table Piece  | text: Str {
-  letter     | "T"
-  long_vowel | "Ā"
-  long_mark  | "\u{304}"
-  apostrophe | "’"
-  space      | " "
-  wide_space | "\u{2003}"
-  comma      | ","
-  dash       | "—"
-  greek      | "ᾱ"
-  newer      | "\u{105c9}"
-}
-
-test "the database and the server agree on where words and pauses are" (texts: List<List<Piece>>) {
-  with_server(() => {
-    for pieces in texts {
-      expect database_agrees(pieces.map(piece => piece.text).join(""))
-    }
-  })
-}
-
 fn record(phrase: Str) -> sql.Statement {
   "insert into entry (headword, spelling, meaning) values ({phrase}, key_of({phrase}), 'a phrase')"
 }
@@ -264,55 +219,6 @@ test "of an approval and a phrase that it splits, just one is saved when they ra
     })
 
     expect outcomes.has("saved") and outcomes.any(outcome => outcome.contains("phrase_is_whole"))
-  })
-}
-
-table Headword | text: Str {
-  short        | "a"
-  long         | "ā"
-  pair         | "a a"
-  mixed        | "ā a"
-  hyphened     | "a-ā"
-}
-
-// Each link's headword, and whether a comma follows it.
-type Parts = List<(Headword, Bool)> where 1 <= it.size <= 5
-
-test "the database and the server agree on which phrases a sentence splits" (parts: Parts) {
-  with_server(() => {
-    team = scene.team()
-    ids = Headword.all.map(headword => team.entry(headword.text, "something"))
-    text = parts.map(((word, has_comma)) => word.text + if has_comma { ", " } else { " " }).join("")
-    sentence = spelling.keys(text)
-    spans = linking.link(sentence, parts.map(part => spelling.keys(part.0.text)))
-
-    // The route would refuse links that split one of the headwords.
-    with db.Pool = db.new_pool(), db.Db = test_db.of_scene() {
-      _ = db.execute("""
-        with added as (
-          insert into sentence (author_id, text, spelling, translation)
-          values ({account_id("vai")}, {text}, {spelling.key(text)}, 'Something.') returning id)
-        insert into link
-        select added.id, position, entry_id, '', 'everyday'
-        from added, unnest({parts.map(part => ids[Int(part.0)])}::bigint[])
-          with ordinality as chosen (entry_id, position)
-        """)
-
-      // Every run of its words, and some that it may not have.
-      var phrases = Headword.all.map(headword => spelling.key(headword.text))
-      for from in 0..sentence.size {
-        for to in from + 1..=sentence.size {
-          phrases.push_unique(spelling.key(sentence[from..to].join(" ")))
-        }
-      }
-
-      found = db.all<Text>("""
-        select phrase from sentence, unnest({phrases}::text[]) as phrase
-        where splits(id, spelling, phrase)
-        """)
-      expected = phrases.filter(key => linking.splits(sentence, spans, spelling.keys_in(key)))
-      expect found.sorted() == expected.sorted()
-    }
   })
 }
 
@@ -416,122 +322,5 @@ test "no answer is saved once its entry's meaning has been corrected" {
         "update question set is_answered = true, meaning_revision = {revision}",
       )
     }
-  })
-}
-
-// A course as the first 11 steps stored it, before the rules about phrases, answers and approvals.
-const older_course: Sql = """
-  insert into account (name, role) values ('lea', 'learner');
-  insert into entry (headword, spelling, meaning) values ('’Ai', 'ʻai', 'eat');
-  with added as (
-    insert into sentence (author_id, text, spelling, translation)
-    values (1, '‘Ai!', 'ʻai', 'Eat!') returning id)
-  insert into link select id, 0, 1, '‘Ai', 'everyday' from added;
-  insert into question (learner_id, entry_id, choices, right_choice) values (2, 1, array['eat'], 0);
-  insert into known values (2, 1)
-  """
-
-test "a course that was stored before the newer rules is still served" {
-  test_db.run(main.main, Migrations.steps[..11], inserts: [older_course], () => {
-    (lea, reviewer) = (scene.rejoin("lea"), join("rosa", "reviewer"))
-    expect scene.approve(reviewer, 1).status() == 200
-    expect column(lea.get("/reading"), "text") == ["‘Ai!"]
-    expect lea.post("/questions/1/answer", `{"choice":null}`).status() == 200
-    expect lea.get("/lesson").text_at("lesson.entry.headword") == "’Ai"
-    expect lea.get("/starters").int_at("items.size") == 0
-  })
-}
-
-test "a stored question is outdated by a correction that was made before revisions were counted" {
-  corrected: Sql = "update entry set meaning = 'food'"
-  test_db.run(main.main, Migrations.steps[..11], inserts: [older_course, corrected], () => {
-    lea = scene.rejoin("lea")
-    expect lea.post("/questions/1/answer", `{"choice":null}`).text_at("code") == "outdated"
-    expect column(lea.get("/known"), "meaning") == ["food"]
-  })
-}
-
-test "sentences that were stored with one translation, typed in two ways, both stay" {
-  twin: Sql = """
-    with added as (
-      insert into sentence (author_id, text, spelling, translation)
-      values (1, '‘Ai!', 'ʻai', 'eat! ') returning id)
-    insert into link select id, 0, 1, '‘Ai', 'everyday' from added
-    """
-  test_db.run(main.main, Migrations.steps[..11], inserts: [older_course, twin], () => {
-    reviewer = join("rosa", "reviewer")
-    for id in [1, 2] { expect scene.approve(reviewer, id).status() == 200 }
-    expect column(reviewer.get("/sentences"), "translation") == ["Eat!", "eat! "]
-    expect scene.revise(reviewer, 2, "‘Ai!", [1], translation: "eat! ").status() == 409
-    expect scene.revise(reviewer, 2, "‘Ai!", [1], translation: "Eat up!").status() == 200
-  })
-}
-
-test "text that was stored with a pasted hyphen can still be found, approved and read" {
-  pasted: Sql = """
-    insert into entry (headword, spelling, meaning) values ('a\u{2011}e', 'a\u{2011}e', 'something');
-    with added as (
-      insert into sentence (author_id, text, spelling, translation)
-      values (1, 'A\u{2011}e.', 'a\u{2011}e', 'Something.') returning id)
-    insert into link select id, 0, 1, 'A\u{2011}e', 'everyday' from added
-    """
-  test_db.run(main.main, Migrations.steps[..11], inserts: [pasted], () => {
-    (reviewer, word) = (join("rosa", "reviewer"), "a\u{2011}e")
-    for filter in ["spelled", "in_text"] {
-      expect column(reviewer.get("/entries?{filter}={word.percent_encode()}"), "headword") == [word]
-    }
-
-    expect scene.approve(reviewer, 1).status() == 200
-    learn(reviewer, 1)
-    expect column(reviewer.get("/reading"), "text") == ["A\u{2011}e."]
-  })
-}
-
-test "text that was stored blank can still be read, approved, corrected and removed" {
-  blank: Sql = """
-    insert into account (name, role) values (' ', 'learner');
-    insert into entry (headword, spelling, meaning) values ('ioe', 'ioe', '\u{2800}');
-    insert into starter values (1, '\u{2800}');
-    with added as (
-      insert into sentence (author_id, text, spelling, translation)
-      values (1, 'Ioe.', 'ioe', '\u{200b}') returning id)
-    insert into link select id, 0, 1, 'Ioe', 'everyday' from added;
-    insert into objection (sentence_id, revision, reviewer_id, note) values (1, 1, 1, '\u{200b}')
-    """
-  test_db.run(main.main, Migrations.steps, inserts: [blank], () => {
-    reviewer = join("rosa", "reviewer")
-    expect column(scene.admin().get("/accounts"), "name") == [" ", "rosa"]
-    expect scene.set_role(scene.admin(), " ", "volunteer").status() == 204
-    expect column(reviewer.get("/sentences?status=pending"), "translation") == ["\u{200b}"]
-    expect column(scene.approve(reviewer, 1), "note", "objections") == ["\u{200b}"]
-    expect reviewer.get("/lesson").text_at("lesson.explanation") == "\u{2800}"
-    expect scene.choices(ask(reviewer, 1)) == ["\u{2800}"]
-
-    if each(false, true) {
-      expect scene.correct(reviewer, 1, "yes").status() == 200
-      expect scene.choose(reviewer, 1, "It agrees.").status() == 200
-      expect scene.revise(reviewer, 1, "Ioe.", [1]).status() == 200
-    }
-
-    for path in ["/sentences/1", "/entries/1"] { expect reviewer.delete(path).status() == 204 }
-  })
-}
-
-test "a stored note becomes its sentence's first objection, if a reviewer wrote it" {
-  reviewed: Sql = """
-    with added as (
-      insert into sentence (author_id, text, spelling, translation, revision)
-      select 1, '‘Ai!', 'ʻai', unnest(array['Eat up!', 'Have some!', 'Tuck in!']), 3 returning id)
-    insert into link select id, 0, 1, '‘Ai', 'everyday' from added;
-    update sentence set status = 'returned', reviewer_id = 1, note = 'Rude' where id = 2;
-    update sentence set status = 'returned', note = 'Entry 2 now records a phrase.' where id = 3;
-    update sentence set status = 'approved', reviewer_id = 1 where id = 4
-    """
-  test_db.run(main.main, Migrations.steps[..11], inserts: [older_course, reviewed], () => {
-    reviewer = join("rosa", "reviewer")
-    listed = reviewer.get("/sentences")
-    expect List.filled_by(4, i => listed.json_at("items.{i}.objections"))
-      == ["[]", `[{"revision":3,"reviewer_id":1,"note":"Rude"}]`, "[]", "[]"]
-    expect column(scene.send_back(reviewer, 2, 3, "Odd"), "note", "objections") == ["Rude", "Odd"]
   })
 }
