@@ -200,7 +200,9 @@ test "no sentence is approved while it splits a recorded phrase" {
   })
 }
 
-test "of an approval and a phrase that it splits, just one is saved when they race" {
+// These are serializable and take no turns, as in the builds before turns.stet. The server's writes
+// are read committed now, and turns.tests has their race.
+test "of a serializable approval and a phrase that it splits, just one is saved when they race" {
   with_server(() => {
     team = scene.team()
     _ = team.pending("Fale ʻaiga.", [team.entry("fale", "house"), team.entry("ʻaiga", "meal")])

@@ -51,6 +51,36 @@ test "a question that races a change to the dictionary is asked wholly before it
   })
 }
 
+// The first is held up once it has written the sentence's row, and the second is sent meanwhile.
+// It's the turns that get the second its answer, so this fails if `lock_course` does nothing.
+test "of an approval and a phrase that it splits, the second waits and is refused for the first" {
+  with_gates(() => {
+    (team, first) = (scene.team(), each(Gate.approval, :phrase))
+    id = team.pending("Fale ʻaiga.", [team.entry("fale", "house"), team.entry("ʻaiga", "meal")])
+    (_, approval, phrase) = tasks.all(
+      () => first.close_for(2s),
+      () => {
+        scenarios.wait(if first == :approval { 100ms } else { 400ms })
+        scene.approve(team.reviewer, id)
+      },
+      () => {
+        scenarios.wait(250ms)
+        scene.post_entry(team.reviewer, "fale ʻaiga", "restaurant")
+      },
+    )
+
+    status = team.volunteer.get("/sentences/{id}").text_at("status")
+    is_recorded = column(team.volunteer.get("/entries"), "headword").has("fale ʻaiga")
+    if first == :approval {
+      expect approval.status() == 200 and status == "approved" and not is_recorded
+      expect phrase.status() == 409 and phrase.text_at("code") == "splits_approved"
+    } else {
+      expect phrase.status() == 201 and status == "returned" and is_recorded
+      expect approval.status() == 409 and approval.text_at("code") == "returned"
+    }
+  })
+}
+
 // ## Beside a slow phrase
 
 // Records "ʻo le", which one sentence splits. It has found that sentence when it's held up for five

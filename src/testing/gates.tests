@@ -9,7 +9,8 @@ import ../main
 
 // Each row that's written passes through one gate. Those are for tasi's account, for a sentence
 // that a phrase returns, and for any other. The table `passed` has a row for each that's saved.
-pub type Gate = tasi | phrase | others
+// A sentence that's approved first passes through `approval` too.
+pub type Gate = tasi | phrase | others | approval
 
 const gates: Sql = """
   create function pass_gate() returns trigger language plpgsql as $$
@@ -19,6 +20,9 @@ const gates: Sql = """
       when to_jsonb(new) @> '\{"status": "returned", "reviewer_id": null}' then 'phrase'
       else 'others' end;
   begin
+    if to_jsonb(new) @> '\{"status": "approved"}' then
+      perform pg_advisory_xact_lock_shared(hashtext('approval'));
+    end if;
     perform pg_advisory_xact_lock_shared(hashtext(gate));
     insert into passed values (gate);
     return null;
