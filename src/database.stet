@@ -1,11 +1,60 @@
-// The tables, and the rules that the database keeps whichever route writes to them.
+// The tables, and the rules that the database keeps whichever route writes to them. This comment
+// says what the steps below add up to today, and a test checks its columns and its rules' names.
+//
+// ## Tables
+//
+//     account: id, name, role, token_hash
+//     entry: id, headword, spelling, first_word, meaning, meaning_revision
+//     starter: entry_id, explanation
+//     sentence: id, author_id, text, spelling, translation, status, revision, reviewer_id, note
+//     link: sentence_id, position, entry_id, text, usage
+//     objection: id, sentence_id, revision, reviewer_id, note
+//     question: id, learner_id, entry_id, choices, right_choice, is_answered, choice, meaning_revision
+//     known: learner_id, entry_id
+//
+// A `spelling` is the `spelling.key` of a headword or a text. Accounts differ by name, entries by
+// spelling or meaning, and a learner has one question about an entry. Removing a sentence removes
+// its links and objections. An entry can't be removed while it has a link, and takes its starter,
+// its questions and its rows of `known` with it.
+//
+// ## Rules
+//
+// Entries
+// - headword_is_spelled: its spelling is its headword's.
+// - headword_is_final: neither of those changes.
+//
+// Sentences and links
+// - text_is_spelled: its spelling is its text's.
+// - links_spell_sentence: its links' entries spell all of it.
+// - sentence_is_new: no two that are pending or approved have the same spelling and translation. A
+//   returned one is left out, which `create_sentence` below didn't do.
+// - changed_sentence_is_pending: a new text or translation makes a new revision, which is pending.
+// - new_link_is_pending, link_is_final: links are only added to a pending one, and never updated.
+// - phrase_is_whole: no approved one splits a recorded phrase.
+//
+// Reviews
+// - approved_by_someone, approved_by_reviewer: an approval names an account that's a reviewer's.
+// - objection_stands: a returned sentence stays returned until it's revised.
+// - return_is_recorded: a reviewer's return has its objection.
+// - objection_is_new: a reviewer gives one note on one revision once.
+// - objection_is_final, objection_is_kept: an objection never changes, and goes with its sentence.
+//
+// Learning
+// - new_question_is_open, question_is_answered_once: a question is answered once, as it was asked.
+// - question_is_current: it's only answered at the `meaning_revision` that it was asked at.
+// - answer_decides: an answer leaves its entry known just when it's right.
+// - learned_by_answer, forgotten_by_answer, known_is_final: only an answer changes what's known,
+//   or the entry's removal.
 import server/db
 import server/db_rules
 
 pub type Migrations {}
 
 // At startup the server runs any of these that it hasn't run before. To change a table, add a step
-// at the end, and never edit one that has run.
+// at the end, bring the comment above up to date, and never edit a step that has run.
+//
+// `.ignorable()` marks a step that an older build works correctly without knowing of, so that a
+// deploy may be rolled back past it. Nothing checks that, and this build runs the step either way.
 pub Migrations is db.Schema {
   steps = [
     db.app_id("94c1d0a3b00b9562"),

@@ -212,6 +212,7 @@ test "of a serializable approval and a phrase that it splits, just one is saved 
         db.transaction(tx => {
           // Each takes its snapshot before the other commits.
           _ = tx.one<Int>("select count(*) from account")
+          expect tx.one<Text>("select current_setting('transaction_isolation')") == "serializable"
           tx.execute(writes[i])
           "saved"
         }) catch e {
@@ -324,5 +325,40 @@ test "no answer is saved once its entry's meaning has been corrected" {
         "update question set is_answered = true, meaning_revision = {revision}",
       )
     }
+  })
+}
+
+const source: Str = embed "database.stet"
+
+fn first_column(query: Sql) -> List<Text> { test_db.rows(query).map(row => copy (row[0] else "")) }
+
+test "the comment at the top of database.stet has each table's columns, and names each rule" {
+  summary = source.cut_text("\nimport ").0
+  with_server(() => {
+    tables = first_column("""
+      select table_name || ': ' || string_agg(column_name, ', ' order by ordinal_position)
+      from information_schema.columns
+      where table_schema = 'public' and table_name !~ '^st_' group by table_name
+      """)
+    listed = summary.lines().filter(line => line.starts_with("//     "))
+    expect listed.map(line => copy line.trim_chars(ascii_set("/ "))).sorted() == tables.sorted()
+
+    // Postgres names the plain keys and checks itself, and the library's own begin with st_.
+    rules = first_column("""
+      select distinct name from (
+        select regexp_replace(tgname, '^st_rule_(.*)_[0-9]+$', '\\1') as name
+          from pg_trigger where not tgisinternal
+        union select conname from pg_constraint
+          where contype = 'c' and connamespace = 'public'::regnamespace
+        union select indexname from pg_indexes where schemaname = 'public' and indexdef ~ 'UNIQUE') _
+      where name !~ '^st_|_(pkey|key|check)$'
+      """)
+    var named = List<Text>()
+    for line in summary.lines() {
+      names = line.cut(':').0.strip_prefix("// - ") else continue
+      for name in names.split_text(", ") { named.push(name) }
+    }
+
+    expect named.sorted() == rules.sorted()
   })
 }
