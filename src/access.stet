@@ -112,7 +112,7 @@ pub Admin is verbs.Caller<Login> {
 
   fn admit(take by: Staff<Login>, _given: (), edit tx: Tx) -> Admin {
     turns.lock_course(edit tx)
-    turns.pause_learners(edit tx)
+    _ = turns.pause_learners(edit tx)
     if current_role(edit tx, http.caller_of_staff(by)) != :admin { fail error.forbidden() }
     Admin { staff: by }
   }
@@ -139,10 +139,9 @@ pub fn entries() -> sql.Rows<Entries> { Entries.rows().read_only() }
 
 pub fn entries_to_add(_: Volunteer) -> sql.Writable<Entries, sql.Everyone> { Entries.rows() }
 
-// Approved sentences show an entry's meaning, so changing one takes a reviewer. Questions and
-// answers go by it too.
-pub fn entries_to_correct(edit tx: Tx, _: Reviewer) -> sql.Writable<Entries, sql.Everyone> {
-  turns.pause_learners(edit tx)
+// Approved sentences show an entry's meaning, so correcting or removing one takes a reviewer.
+// Questions and answers go by it too, so learners have to be paused.
+pub fn entries_to_change(_: Reviewer, _: turns.Paused) -> sql.Writable<Entries, sql.Everyone> {
   Entries.rows()
 }
 

@@ -89,8 +89,9 @@ data NewMeaning is Json { meaning: Meaning }
 
 // A new `meaning_revision` ends the entry's unanswered questions.
 fn correct_meaning(reviewer: Reviewer, edit tx: Tx, id: Int, new: NewMeaning) -> Entry {
-  rows = access.entries_to_correct(edit tx, reviewer)
-  before = error.found(tx.find_for_update<Entry>(rows, id))
+  paused = turns.pause_learners(edit tx)
+  rows = access.entries_to_change(reviewer, paused)
+  before = error.found(tx.find<Entry>(rows, id))
   step = if english.is_same(before.meaning, new.meaning) { 0 } else { 1 }
   entry = row.required(tx.execute_one<Entry>("""
     update {rows}
@@ -107,6 +108,7 @@ fn remove_entry(reviewer: Reviewer, edit tx: Tx, id: Int) {
     fail error.conflict("a sentence is linked to this entry", code: "in_use")
   }
 
-  rows = access.entries_to_correct(edit tx, reviewer)
+  paused = turns.pause_learners(edit tx)
+  rows = access.entries_to_change(reviewer, paused)
   tx.must_change("delete from {rows} where id = {id}")
 }

@@ -29,7 +29,11 @@ fn add_routes(edit router: http.Router<access.Login>) {
   reviews.add_routes(edit router)
   starters.add_routes(edit router)
 
-  // These go over the whole course, the whole dictionary, or every translation of some words.
+  // This raises the limit on CPU time from the usual 250 ms, and has nothing to do with waiting.
+  // These routes need it, and the others of their modules just share it:
+  // - GET /lesson, /gaps, /reachable and /starters/suggested go over the whole course.
+  // - POST /questions goes over the whole dictionary.
+  // - POST /sentences and PUT /sentences/:id go over every translation of their words.
   router.with(http.Options { cpu: 2s }, group => {
     sentences.add_routes(edit group)
     questions.add_routes(edit group)

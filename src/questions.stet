@@ -76,7 +76,7 @@ data Marked is Json { is_right: Bool, right_choice: Int }
 fn answer_question(learner: Learner, edit tx: Tx, id: Int, answer: Answer) -> Marked {
   choice = error.check_field("choice", answer.choice, "is needed")
   questions = access.own_questions(learner)
-  question = error.found(tx.find_for_update<Question>(questions, id))
+  question = error.found(tx.find<Question>(questions, id))
   if not question.is_answered and question.is_outdated(edit tx) {
     fail error.conflict("the entry's meaning was corrected, so ask again", code: "outdated")
   }

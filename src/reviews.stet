@@ -21,7 +21,7 @@ data Approval is Json { revision: Int }
 
 fn approve_sentence(reviewer: Reviewer, edit tx: Tx, id: Int, approval: Approval) -> Linked {
   rows = access.sentences_to_review(reviewer)
-  sentence = error.found(tx.find_for_update<Sentence>(rows, id))
+  sentence = error.found(tx.find<Sentence>(rows, id))
   sentence.check_revision(approval.revision)
 
   // Otherwise one reviewer could overrule another's objection without having seen it.
@@ -39,7 +39,7 @@ data NewObjection is Json { revision: Int, note: Prose }
 // This also takes back an approval.
 fn return_sentence(reviewer: Reviewer, edit tx: Tx, id: Int, objection: NewObjection) -> Linked {
   rows = access.sentences_to_review(reviewer)
-  sentence = error.found(tx.find_for_update<Sentence>(rows, id))
+  sentence = error.found(tx.find<Sentence>(rows, id))
   sentence.check_revision(objection.revision)
 
   returned = Sentence {

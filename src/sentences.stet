@@ -137,7 +137,7 @@ fn Revision.sentence(self) -> NewSentence {
 // Any change sends the sentence back for review.
 fn revise_sentence(volunteer: Volunteer, edit tx: Tx, id: Int, sent: Revision) -> Linked {
   rows = access.sentences_to_write(volunteer)
-  error.found(tx.find_for_update<Sentence>(rows, id)).check_revision(sent.revision)
+  error.found(tx.find<Sentence>(rows, id)).check_revision(sent.revision)
 
   new = sent.sentence()
   others = access.all_sentences(volunteer).where("id <> {id}")
