@@ -24,9 +24,9 @@ data Window is http.Query { offset: Size = 0, limit: Limit = 100 }
 
 fn Window.of<T>(self, items: [T]) -> [T] { items[min(@offset, items.size)..].first_items(@limit) }
 
-data NearestSentence { id: Int, is_approved: Bool, blockers: List<Entry> }
-data Gap { entry: Entry, opens: Int, need: Need, nearest: NearestSentence? }
-data Gaps is Json { total: Int, items: List<Gap> }
+data ShownNearest { id: Int, is_approved: Bool, blockers: List<Entry> }
+data ShownGap { entry: Entry, opens: Int, need: Need, nearest: ShownNearest? }
+data Gaps is Json { total: Int, items: List<ShownGap> }
 
 fn list_gaps(volunteer: Volunteer, edit tx: Tx, window: Window) -> Gaps {
   sentences = outlines(edit tx, volunteer)
@@ -40,12 +40,12 @@ fn list_gaps(volunteer: Volunteer, edit tx: Tx, window: Window) -> Gaps {
   Gaps { total: gaps.size, items: shown.map(advice => describe(advice, entries)) }
 }
 
-fn describe(advice: Advice, entries: dictionary.ById) -> Gap {
-  Gap {
+fn describe(advice: Advice, entries: dictionary.ById) -> ShownGap {
+  ShownGap {
     entry: entries.of(advice.gap.entry),
     opens: advice.gap.opens,
     need: advice.need,
-    nearest: advice.nearest.map(found => NearestSentence {
+    nearest: advice.nearest.map(found => ShownNearest {
       id: found.sentence,
       is_approved: found.is_approved,
       blockers: found.blockers.map(id => entries.of(id)),
@@ -63,15 +63,15 @@ fn list_reachable(volunteer: Volunteer, edit tx: Tx, window: Window) -> Reachabl
   Reachable { total: reached.size, items: ids.map(id => entries.of(id)) }
 }
 
-data Suggestion { entry: Entry, uses: Int, reaches: Int }
-data Suggested is Json { items: List<Suggestion> }
+data ShownSuggestion { entry: Entry, uses: Int, reaches: Int }
+data Suggested is Json { items: List<ShownSuggestion> }
 
 fn suggest_starters(volunteer: Volunteer, edit tx: Tx) -> Suggested {
   sentences = outlines(edit tx, volunteer)
   found = suggestions.suggest(sentences, starters.load_ids(edit tx))
   entries = dictionary.load(edit tx, found.map(each => each.entry))
   Suggested {
-    items: found.map(each => Suggestion {
+    items: found.map(each => ShownSuggestion {
       entry: entries.of(each.entry),
       uses: each.uses,
       reaches: each.reaches,

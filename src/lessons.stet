@@ -36,10 +36,10 @@ data Next { lesson: Lesson? }
 Next is Json { writes_null = true }
 
 // `skip` has the ids of the entries to put off, as in "1,7".
-data PutOff is http.Query { skip: Text? = none }
+data LessonQuery is http.Query { skip: Text? = none }
 
 // It's none unless there are up to 100 ids, each of 1 to 18 digits.
-fn PutOff.ids(self) -> Set<Int>? {
+fn LessonQuery.put_off(self) -> Set<Int>? {
   listed = @skip else return Set<Int>()
   parts = listed.split(',').list()
   if parts.size > 100 { return none }
@@ -54,10 +54,10 @@ fn PutOff.ids(self) -> Set<Int>? {
 }
 
 // Nothing is stored ahead, so a lesson always follows the latest answers and reviews.
-fn next_lesson(learner: Learner, edit tx: Tx, put_off: PutOff) -> Next {
-  skipped = error.check_field(
+fn next_lesson(learner: Learner, edit tx: Tx, query: LessonQuery) -> Next {
+  put_off = error.check_field(
     "skip",
-    put_off.ids(),
+    query.put_off(),
     "must be up to 100 ids of 1 to 18 digits, separated by commas",
   )
   known = Set.of(tx.all<Int>("select entry_id from {access.known(learner)}"))
@@ -66,7 +66,7 @@ fn next_lesson(learner: Learner, edit tx: Tx, put_off: PutOff) -> Next {
     from {access.approved_sentences()} join {access.links()} on link.sentence_id = sentence.id
     group by id, status
     """)
-  plan = teaching.plan_lesson(outlines, starters.load_ids(edit tx), known, skipped)
+  plan = teaching.plan_lesson(outlines, starters.load_ids(edit tx), known, put_off)
     else return Next { lesson: none }
 
   ids = plan.sentences.map(sentence => sentence.id)

@@ -241,19 +241,19 @@ fn Model.uses(self, word: Word, status: Status = :approved) -> Int {
 }
 
 // Those that aren't put off, or all of them if that leaves none.
-fn wanted(words: [Word], skipped: [Word]) -> List<Word> {
-  others = words.filter(word => not skipped.has(word))
+fn wanted(words: [Word], put_off: [Word]) -> List<Word> {
+  others = words.filter(word => not put_off.has(word))
   if others.is_empty() { copy words } else { others }
 }
 
-fn Model.next_word(self, known: [Word], skipped: [Word] = []) -> Word? {
+fn Model.next_word(self, known: [Word], put_off: [Word] = []) -> Word? {
   teachable = Word.all.filter(word => not @teaching(word, known).is_empty())
   if not teachable.is_empty() {
-    return wanted(teachable, skipped).sorted_by(word => -@opens(word, known)).first()
+    return wanted(teachable, put_off).sorted_by(word => -@opens(word, known)).first()
   }
 
   in_use = Word.all.filter(word => @starters.has(word) and @uses(word) > 0)
-  wanted(in_use.filter(word => not known.has(word)), skipped)
+  wanted(in_use.filter(word => not known.has(word)), put_off)
     .sorted_by(word => (-@opens(word, known), -@uses(word)))
     .first()
 }
@@ -270,17 +270,17 @@ fn Model.check_learner(self, learner: Learner) {
   readable = @with_status(:approved).filter(each => each.new_words(known).is_empty())
   expect column(client.get("/reading"), "text") == readable.map(each => copy each.wording.text)
 
-  skipped = Word.all.filter(word => @put_off.has((learner, word)))
-  if not skipped.is_empty() {
-    listed = skipped.map(word => "{@ids[word]}").join(",")
-    @check_lesson(client.get("/lesson?skip={listed}"), known, skipped)
+  put_off = Word.all.filter(word => @put_off.has((learner, word)))
+  if not put_off.is_empty() {
+    listed = put_off.map(word => "{@ids[word]}").join(",")
+    @check_lesson(client.get("/lesson?skip={listed}"), known, put_off)
   }
 
-  @check_lesson(client.get("/lesson"), known, skipped: [])
+  @check_lesson(client.get("/lesson"), known, put_off: [])
 }
 
-fn Model.check_lesson(self, reply: Reply, known: [Word], skipped: [Word]) {
-  word = @next_word(known, skipped) else {
+fn Model.check_lesson(self, reply: Reply, known: [Word], put_off: [Word]) {
+  word = @next_word(known, put_off) else {
     expect reply.body == `{"lesson":null}`
     return
   }

@@ -65,15 +65,15 @@ pub fn follow_sentences(
 }
 
 // A beginner never leaves the reachable entries, and has them all once the lessons run out,
-// whatever they skip.
+// whatever they put off.
 pub proof fn lessons_lead_to_reachable(
   sentences: [Outline],
   starters: [Int],
   known: Set<Int>,
-  skipped: Set<Int>,
+  put_off: Set<Int>,
 ) {
   claim if reachable(sentences, starters) returns reached {
-    if teaching.plan_lesson(sentences, starters, known, skipped) returns lesson {
+    if teaching.plan_lesson(sentences, starters, known, put_off) returns lesson {
       if reached.has_all(known) {
         match lesson {
           some(plan) => reached.has(plan.entry) and not known.has(plan.entry)
@@ -91,7 +91,7 @@ pub proof fn lessons_lead_to_reachable(
     }
   }
 
-  prove if teaching.plan_lesson(sentences, starters, known, skipped) returns lesson {
+  prove if teaching.plan_lesson(sentences, starters, known, put_off) returns lesson {
     if lesson is some(plan) and not plan.sentences.is_empty() {
       sentences.has(plan.sentences[0]) and teaches(plan.sentences[0], known, plan.entry)
     }

@@ -32,12 +32,12 @@ test "the nearest sentence is the first with the fewest blockers" {
 test "a beginner who takes every lesson learns just what's reachable" (
   drawn: List<Drawn>,
   chosen: Chosen,
-  put_off: Chosen,
+  hard: Chosen,
 ) {
   (sentences, starters) = (drawn_course(drawn), none_or(chosen))
-  skipped = Set.of(none_or(put_off))
+  put_off = Set.of(none_or(hard))
   var known = Set<Int>()
-  while teaching.plan_lesson(sentences, starters, known, skipped) is some(plan) {
+  while teaching.plan_lesson(sentences, starters, known, put_off) is some(plan) {
     expect known.add(plan.entry)
   }
 

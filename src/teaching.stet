@@ -158,14 +158,14 @@ pub data Plan { entry: Int, opens: Int, sentences: List<Outline> }
 const sentences_per_lesson = 5
 
 // Picks the entry that opens the most reading, or the oldest if several do, and its shortest
-// sentences. If no sentence teaches anything, it introduces a starter. Either way, skipped entries
-// come last. They aren't left out, since skipping them all mustn't cost a learner their sentences,
-// or make the course seem to be over.
+// sentences. If no sentence teaches anything, it introduces a starter. Either way, entries that are
+// put off come last. They aren't left out, since putting them all off mustn't cost a learner their
+// sentences, or make the course seem to be over.
 pub fn plan_lesson(
   sentences: [Outline],
   starters: [Int],
   known: Set<Int>,
-  skipped: Set<Int>,
+  put_off: Set<Int>,
 ) -> Plan? {
   claim if result is some(plan) {
     every sentence in plan.sentences {
@@ -184,14 +184,14 @@ pub fn plan_lesson(
     }
   }
 
-  // If a sentence can teach anything there's a lesson. It's only about a skipped entry if they all
-  // are, and only a skipped entry can open more reading.
+  // If a sentence can teach anything there's a lesson. Its entry is only one that's put off if they
+  // all are, and only one that's put off can open more reading.
   claim every sentence in sentences {
     every entry: Int {
       if teaches(sentence, known, entry) {
         result is some(plan)
-          and if skipped.has(entry) != skipped.has(plan.entry) {
-            skipped.has(entry)
+          and if put_off.has(entry) != put_off.has(plan.entry) {
+            put_off.has(entry)
           } else {
             reading_opened(sentences, known, entry) <= plan.opens
           }
@@ -204,8 +204,8 @@ pub fn plan_lesson(
     if can_introduce(sentences, starters, known, entry) {
       result is some(plan)
         and if plan.sentences.is_empty() {
-          if skipped.has(entry) != skipped.has(plan.entry) {
-            skipped.has(entry)
+          if put_off.has(entry) != put_off.has(plan.entry) {
+            put_off.has(entry)
           } else {
             reading_opened(sentences, known, entry) < plan.opens
               or (reading_opened(sentences, known, entry) == plan.opens
@@ -219,9 +219,9 @@ pub fn plan_lesson(
 
   counts = count_opened(sentences, known)
   teachable = sentences.filter_map(sentence => sentence.taught(known))
-  entry = teachable.min_by(each => (skipped.has(each), -(counts.get(each) else 0), each)) else {
+  entry = teachable.min_by(each => (put_off.has(each), -(counts.get(each) else 0), each)) else {
     unknown = starters.filter(each => not known.has(each))
-    return plan_introduction(sentences, unknown, skipped, counts)
+    return plan_introduction(sentences, unknown, put_off, counts)
   }
 
   var chosen = sentences.filter(sentence => sentence.taught(known) == some(entry))
@@ -231,30 +231,30 @@ pub fn plan_lesson(
 }
 
 // Of the starters in use, picks the one that opens the most, then the most used, then the oldest.
-// Those that are skipped come last.
+// Those that are put off come last.
 fn plan_introduction(
   sentences: [Outline],
   unknown: [Int],
-  skipped: Set<Int>,
+  put_off: Set<Int>,
   opened: Map<Int, Int>,
 ) -> Plan? {
   uses = count_uses(sentences)
   entry = try unknown
     .filter(each => uses.has(each))
-    .min_by(each => (skipped.has(each), -(opened.get(each) else 0), -uses[each], each))
+    .min_by(each => (put_off.has(each), -(opened.get(each) else 0), -uses[each], each))
   Plan { entry, opens: opened.get(entry) else 0, sentences: [] }
 }
 
-// Whatever a learner skips, they aren't left without a lesson, or without sentences, that they'd
+// Whatever a learner puts off, they aren't left without a lesson, or without sentences, that they'd
 // have had otherwise.
-pub proof fn skipping_costs_no_lesson(
+pub proof fn putting_off_costs_no_lesson(
   sentences: [Outline],
   starters: [Int],
   known: Set<Int>,
-  skipped: Set<Int>,
+  put_off: Set<Int>,
 ) {
   claim if plan_lesson(sentences, starters, known, Set()) returns usual {
-    if plan_lesson(sentences, starters, known, skipped) returns lesson {
+    if plan_lesson(sentences, starters, known, put_off) returns lesson {
       match usual {
         some(plan) =>
           lesson is some(other) and other.sentences.is_empty() == plan.sentences.is_empty()

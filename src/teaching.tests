@@ -4,9 +4,9 @@ fn planned(
   sentences: [Outline],
   known: [Int],
   starters: [Int] = [],
-  skipped: [Int] = [],
+  put_off: [Int] = [],
 ) -> (Int, Int, List<Int>)? {
-  plan = try plan_lesson(sentences, starters, Set.of(known), Set.of(skipped))
+  plan = try plan_lesson(sentences, starters, Set.of(known), Set.of(put_off))
   (plan.entry, plan.opens, plan.sentences.map(sentence => sentence.id))
 }
 
@@ -60,30 +60,30 @@ test "nobody is introduced to a starter that they know, or that no approved sent
   expect planned(course([[1, 2, 3]]) + [pending], [1], starters: [1, 4, 6]) is none
 }
 
-test "skipping an entry gives the next in the usual order, with its usual lesson" {
+test "putting off an entry gives the next in the usual order, with its usual lesson" {
   // 4 opens three sentences and 3 opens two, one of which they share. 1 and 2 tie.
   sentences = course([[2], [1], [3], [4], [3, 4], [4, 5]])
-  expect planned(sentences, [], skipped: [3]) == (4, 3, [3])
-  expect planned(sentences, [], skipped: [4]) == (3, 2, [2])
-  expect planned(sentences, [], skipped: [4, 3]) == (1, 1, [1])
-  expect planned(sentences, [], skipped: [4, 3, 1]) == (2, 1, [0])
+  expect planned(sentences, [], put_off: [3]) == (4, 3, [3])
+  expect planned(sentences, [], put_off: [4]) == (3, 2, [2])
+  expect planned(sentences, [], put_off: [4, 3]) == (1, 1, [1])
+  expect planned(sentences, [], put_off: [4, 3, 1]) == (2, 1, [0])
 }
 
-test "skipping a starter gives the next in the usual order" {
+test "putting off a starter gives the next in the usual order" {
   sentences = course([[5, 9], [4, 7, 8], [4, 8, 7], [3, 10, 11], [2, 12, 13]])
   starters = [3, 2, 4, 5]
-  expect planned(sentences, [], starters, skipped: [5]) == (4, 0, [])
-  expect planned(sentences, [], starters, skipped: [5, 4]) == (2, 0, [])
+  expect planned(sentences, [], starters, put_off: [5]) == (4, 0, [])
+  expect planned(sentences, [], starters, put_off: [5, 4]) == (2, 0, [])
 }
 
-test "skipping all that sentences can teach gives the usual lesson, even if a starter waits" {
+test "putting off all that sentences can teach gives the usual lesson, even if a starter waits" {
   sentences = course([[1], [2], [2, 3], [4, 5]])
-  expect planned(sentences, [], starters: [], skipped: [1, 2]) == (2, 2, [1])
-  expect planned(sentences, [], starters: [4], skipped: [1, 2]) == (2, 2, [1])
+  expect planned(sentences, [], starters: [], put_off: [1, 2]) == (2, 2, [1])
+  expect planned(sentences, [], starters: [4], put_off: [1, 2]) == (2, 2, [1])
 }
 
-test "skipping every starter that's left gives the usual introduction" {
+test "putting off every starter that's left gives the usual introduction" {
   // 6 isn't in use, and 7 is known.
   sentences = course([[1, 2, 3, 7], [4, 5]])
-  expect planned(sentences, [7], starters: [1, 4, 6, 7], skipped: [1, 4]) == (4, 1, [])
+  expect planned(sentences, [7], starters: [1, 4, 6, 7], put_off: [1, 4]) == (4, 1, [])
 }

@@ -20,7 +20,7 @@ pub fn drawn_course(drawn: [Drawn]) -> List<Outline> {
 
 pub type Chosen = List<SmallEntry> where it.size <= 3
 
-// Each course is tried without its starters too, and each learner without skipping.
+// Each course is tried without its starters too, and each learner without putting any off.
 pub fn none_or(chosen: Chosen) -> List<Int> {
   if each(false, true) { chosen.map(entry => entry) } else { [] }
 }
