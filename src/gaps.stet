@@ -5,8 +5,9 @@ import server/db { Tx }
 import server/http
 import server/verbs { Verbs }
 import ./access { Volunteer }
+import ./advice { Advice, Need }
 import ./dictionary { Entry }
-import ./reach { Advice, Need }
+import ./reach
 import ./starters
 import ./suggestions
 import ./teaching { Outline }
@@ -32,20 +33,20 @@ fn list_gaps(volunteer: Volunteer, edit tx: Tx, window: Window) -> Gaps {
   sentences = outlines(edit tx, volunteer)
   starter_ids = starters.load_ids(edit tx)
   reached = reach.reachable(sentences, starter_ids)
-  gaps = reach.gaps(tx.all<Int>("select id from {access.entries()}"), sentences, reached)
+  gaps = advice.gaps(tx.all<Int>("select id from {access.entries()}"), sentences, reached)
 
-  shown = reach.advise(window.of(gaps), sentences, starter_ids, reached)
-  blockers = shown.filter_map(advice => advice.nearest).flat_map(near => near.blockers)
-  entries = dictionary.load(edit tx, shown.map(advice => advice.gap.entry) + blockers)
-  Gaps { total: gaps.size, items: shown.map(advice => describe(advice, entries)) }
+  shown = advice.advise(window.of(gaps), sentences, starter_ids, reached)
+  blockers = shown.filter_map(each => each.nearest).flat_map(near => near.blockers)
+  entries = dictionary.load(edit tx, shown.map(each => each.gap.entry) + blockers)
+  Gaps { total: gaps.size, items: shown.map(each => describe(each, entries)) }
 }
 
-fn describe(advice: Advice, entries: dictionary.ById) -> ShownGap {
+fn describe(advised: Advice, entries: dictionary.ById) -> ShownGap {
   ShownGap {
-    entry: entries.of(advice.gap.entry),
-    opens: advice.gap.opens,
-    need: advice.need,
-    nearest: advice.nearest.map(found => ShownNearest {
+    entry: entries.of(advised.gap.entry),
+    opens: advised.gap.opens,
+    need: advised.need,
+    nearest: advised.nearest.map(found => ShownNearest {
       id: found.sentence,
       is_approved: found.is_approved,
       blockers: found.blockers.map(id => entries.of(id)),

@@ -1,3 +1,4 @@
+import ./advice
 import ./testing/outlines { Chosen, Drawn, course, drawn_course, none_or }
 
 fn suggested(sentences: [Outline], starters: [Int]) -> List<(Int, Int, Int)> {
@@ -29,10 +30,10 @@ test "taking the first few suggestions closes as many gaps as they reach" (
 ) {
   (sentences, dictionary) = (drawn_course(drawn), List.filled_by(8, i => i))
   var starters = none_or(chosen)
-  var left = reach.gaps(dictionary, sentences, reach.reachable(sentences, starters)).size
+  var left = advice.gaps(dictionary, sentences, reach.reachable(sentences, starters)).size
   for suggestion in suggest(sentences, starters) {
     starters.push(suggestion.entry)
     left -= suggestion.reaches
-    expect reach.gaps(dictionary, sentences, reach.reachable(sentences, starters)).size == left
+    expect advice.gaps(dictionary, sentences, reach.reachable(sentences, starters)).size == left
   }
 }
