@@ -8,10 +8,11 @@ import os
 import pathlib
 import sys
 
-sys.dont_write_bytecode = True  # Or the imports would leave a cache in test/.
+sys.dont_write_bytecode = True  # Or the imports would leave a cache in test/helpers/.
 sys.path.insert(0, str(pathlib.Path(__file__).parent.parent / "test"))
-from course import add_sentence, approve, call, choose, join, learn, send, with_server
-from phrase import AGREED, PHRASE, statuses, store_course
+from helpers.courses import add_sentence, approve, choose, learn
+from helpers.server import call, join, send, with_server
+from helpers.stored import AGREED, PHRASE, statuses, store_course
 
 SENTENCES = int(os.environ.get("SENTENCES", 40_000))
 WORDS = int(os.environ.get("WORDS", 120))  # That about fills a sentence's 1,000 characters.

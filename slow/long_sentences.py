@@ -3,10 +3,10 @@
 import pathlib
 import sys
 
-sys.dont_write_bytecode = True  # Or the imports would leave a cache in test/.
+sys.dont_write_bytecode = True  # Or the imports would leave a cache in test/helpers/.
 sys.path.insert(0, str(pathlib.Path(__file__).parent.parent / "test"))
-from course import call, send, with_server
-from phrase import AGREED, PHRASE, is_recorded, statuses, store_course
+from helpers.server import call, send, with_server
+from helpers.stored import AGREED, PHRASE, is_recorded, statuses, store_course
 
 
 def check_long_sentences(volunteer, reviewer):

@@ -5,114 +5,15 @@ gaps and suggestions against a plain model.
 For a larger course, set ENTRIES and SENTENCES.
 """
 import collections
-import http.client
-import json
-import os
 import random
-import subprocess
-import tempfile
-import threading
-import time
+import sys
 import urllib.parse
-from concurrent.futures import ThreadPoolExecutor
 
-ENTRIES = int(os.environ.get("ENTRIES", 500))
-SENTENCES = int(os.environ.get("SENTENCES", 1500))
-ADMIN = "the-admin-token-for-this-script"
-
-local = threading.local()
-slowest = collections.defaultdict(float)
-
-
-def send(token, method, path, body=None):
-    """Returns the reply's status and body."""
-    if not hasattr(local, "connection"):
-        local.connection = http.client.HTTPConnection("127.0.0.1", int(os.environ["PORT"]))
-    headers = {"authorization": f"Bearer {token}", "content-type": "application/json"}
-    data = None if body is None else json.dumps(body, ensure_ascii=False).encode()
-    began = time.monotonic()
-    local.connection.request(method, path, data, headers)
-    response = local.connection.getresponse()
-    text = response.read()
-    route = method + " " + "/".join(":id" if p.isdigit() else p for p in path.split("?")[0].split("/"))
-    slowest[route] = max(slowest[route], time.monotonic() - began)
-    return response.status, json.loads(text) if text else None
-
-
-def call(token, method, path, body=None):
-    status, reply = send(token, method, path, body)
-    assert status < 300, (method, path[:80], status, reply)
-    return reply
-
-
-def wait_until_up(server):
-    for _ in range(600):
-        assert server.poll() is None, "the server ended"
-        try:
-            return call(ADMIN, "GET", "/accounts")
-        except ConnectionError:
-            del local.connection
-            time.sleep(0.1)
-    raise AssertionError("the server didn't start")
-
-
-def join(name, role):
-    return call(ADMIN, "POST", "/accounts", {"name": name, "role": role})["token"]
-
-
-def at_once(action, items):
-    local.connection.close()  # It could sit idle for longer than the server keeps it open.
-    with ThreadPoolExecutor(4) as pool:
-        return list(pool.map(action, items))
-
-
-def word(number):
-    """Neighboring numbers give words that differ only by a mark."""
-    syllables = [c + v for c in "flmnpstv" for v in "aeiou"]
-    text, number = ["a", "ā", "ʻa", "ʻā"][number % 4], number // 4
-    while number:
-        text, number = text + syllables[number % 40], number // 40
-    return text
-
-
-def add_entry(volunteer, headword, meaning, **more):
-    body = {"headword": headword, "meaning": meaning, **more}
-    return call(volunteer, "POST", "/entries", body)["id"]
-
-
-def add_sentence(volunteer, text, translation, entries):
-    links = [{"entry_id": entry, "usage": "respectful"} for entry in entries]
-    body = {"text": text, "translation": translation, "links": links}
-    return call(volunteer, "POST", "/sentences", body)["id"]
-
-
-def approve(reviewer, sentence):
-    call(reviewer, "POST", f"/sentences/{sentence}/approve", {"revision": 1})
-
-
-def learn(learner, entry):
-    meaning = call(learner, "GET", f"/entries/{entry}")["meaning"]
-    question = call(learner, "POST", "/questions", {"entry_id": entry})
-    answer = {"choice": question["choices"].index(meaning)}
-    assert call(learner, "POST", f"/questions/{question['id']}/answer", answer)["is_right"]
-
-
-def build_course(volunteer, reviewer):
-    """Returns the entries' ids, and the set of entries in each approved sentence."""
-    rng = random.Random(1)
-    ids = at_once(lambda n: add_entry(volunteer, word(n), f"meaning {n}"), range(ENTRIES))
-    weights = [1 / (n + 1) for n in range(ENTRIES)]
-    drafts = [rng.choices(range(ENTRIES), weights, k=rng.randint(1, 12)) for _ in range(SENTENCES)]
-
-    def contribute(at):
-        entries = [ids[n] for n in drafts[at]]
-        sentence = add_sentence(volunteer, " ".join(map(word, drafts[at])), f"No. {at}", entries)
-        if at % 10 == 0:
-            return None
-        approve(reviewer, sentence)
-        return sentence, set(entries)
-
-    return ids, dict(filter(None, at_once(contribute, range(SENTENCES))))
+sys.dont_write_bytecode = True  # Or the imports would leave a cache in test/helpers/.
+from helpers.courses import (
+    ENTRIES, add_entry, add_sentence, approve, build_course, choose, learn, word
+)
+from helpers.server import at_once, call, join, with_server
 
 
 def teachable(approved, known):
@@ -166,10 +67,6 @@ def check_gaps(volunteer, ids, reached):
         listed += [gap["entry"]["id"] for gap in page]
     assert listed and sorted(listed) == sorted(set(ids) - reached)
     assert call(volunteer, "GET", "/reachable")["total"] == len(reached)
-
-
-def choose(reviewer, entry, explanation):
-    return call(reviewer, "PUT", f"/entries/{entry}/starter", {"explanation": explanation})
 
 
 def take_suggestions(reviewer, approved, reached):
@@ -234,21 +131,4 @@ def check_course(volunteer, reviewer):
     check_starters(volunteer, reviewer, ids, approved, reached)
 
 
-def with_server(play):
-    log = tempfile.TemporaryFile("w+")
-    settings = {**os.environ, "ADMIN_TOKEN": ADMIN}
-    server = subprocess.Popen([os.environ["PROGRAM"]], env=settings, stderr=log)
-    try:
-        wait_until_up(server)
-        play(join("vai", "volunteer"), join("rosa", "reviewer"))
-    finally:
-        server.terminate()
-        server.wait()
-        log.seek(0)
-        print("".join(line for line in log if " audit: " not in line), end="")
-        for route, seconds in slowest.items():
-            print(f"{route}: at most {seconds * 1000:.0f} ms")
-
-
-if __name__ == "__main__":
-    with_server(check_course)
+with_server(check_course)

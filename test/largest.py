@@ -6,10 +6,9 @@ For a larger course, set ENTRIES and SENTENCES.
 import sys
 import urllib.parse
 
-sys.dont_write_bytecode = True  # Or the import would leave a cache in test/.
-from course import (
-    add_entry, add_sentence, approve, at_once, build_course, call, choose, join, learn, with_server
-)
+sys.dont_write_bytecode = True  # Or the imports would leave a cache in test/helpers/.
+from helpers.courses import add_entry, add_sentence, approve, build_course, choose, learn
+from helpers.server import at_once, call, join, with_server
 
 
 def send_largest(volunteer, reviewer):

@@ -2,71 +2,15 @@
 """Records a common phrase in a large course, while other people use it."""
 import os
 import shutil
-import subprocess
 import sys
 import threading
 import time
 from concurrent.futures import ThreadPoolExecutor
 
-sys.dont_write_bytecode = True  # Or the import would leave a cache in test/.
-from course import ADMIN, add_sentence, call, join, learn, send, with_server
-
-PHRASE = {"headword": "ʻo le", "meaning": "it is the"}
-AGREED = {**PHRASE, "return_approved": True}
-
-
-def sql(statements):
-    command = ["psql", os.environ["DATABASE_URL"], "-qAtX", "-v", "ON_ERROR_STOP=1", "-c", statements]
-    return subprocess.run(command, check=True, stdout=subprocess.PIPE, text=True).stdout.split()
-
-
-def unchecked(statements):
-    """Runs them without the rules about sentences and links, which would take minutes."""
-    sql(f"""
-        alter table sentence disable trigger user;
-        alter table link disable trigger user,
-          drop constraint link_sentence_id_fkey, drop constraint link_entry_id_fkey;
-        {statements};
-        alter table sentence enable trigger user;
-        alter table link enable trigger user,
-          add foreign key (sentence_id) references sentence on delete cascade,
-          add foreign key (entry_id) references entry""")
-
-
-def store_course(sentences, split, fewest_words, most_words):
-    """Stores 10,000 entries and the approved sentences, of which the first `split` begin "ʻO le"."""
-    sql("""
-        insert into entry (headword, spelling, meaning)
-        select word, word, 'meaning ' || n from generate_series(1, 10000) n,
-          lateral (select case n when 1 then 'ʻo' when 2 then 'le' else 'upu' || n end as word) _
-        order by n""")
-    unchecked(f"""
-        create temporary table draft on commit drop as
-        select n, position, case
-            when n <= {split} and position < 2 then position + 1
-            else 3 + (n * 31 + position * 97) % 9998 end as entry_id
-        from generate_series(1, {sentences}) n,
-          generate_series(0, {fewest_words - 1} + n % {most_words - fewest_words + 1}) position;
-        analyze entry, draft;
-        insert into sentence (author_id, text, spelling, translation, status, reviewer_id)
-        select 2, regexp_replace(words, '^ʻo', 'ʻO') || '.', words, 'No. ' || n, 'approved', 3
-        from (
-          select n, string_agg(headword, ' ' order by position) as words
-          from draft join entry on entry.id = entry_id group by n) _
-        order by n;
-        insert into link
-        select n, position, entry_id, headword, 'everyday'
-        from draft join entry on entry.id = entry_id order by n, position""")
-    sql("analyze entry, sentence, link")
-
-
-def statuses():
-    """Each status, with how many sentences have it and the least and the greatest of their ids."""
-    return sql("select status, count(*), min(id), max(id) from sentence group by 1 order by 1")
-
-
-def is_recorded(volunteer):
-    return bool(call(volunteer, "GET", "/entries?spelled=%CA%BBo%20le")["items"])
+sys.dont_write_bytecode = True  # Or the imports would leave a cache in test/helpers/.
+from helpers.courses import add_sentence, learn
+from helpers.server import ADMIN, call, join, send, with_server
+from helpers.stored import AGREED, REVIEWER, is_recorded, sql, statuses, store_course, unchecked
 
 
 def work_beside_phrase(volunteer, reviewer):
@@ -120,8 +64,8 @@ def shut_out_during_phrase(volunteer, loss):
 
 def undo_phrase():
     sql("delete from sentence where id > 50000; delete from entry where id > 10000")
-    unchecked("""
-        update sentence set status = 'approved', reviewer_id = 3, note = null
+    unchecked(f"""
+        update sentence set status = 'approved', reviewer_id = {REVIEWER}, note = null
         where status = 'returned'""")
 
 
@@ -133,9 +77,8 @@ def check_phrase(volunteer, reviewer):
         shut_out_during_phrase(volunteer, loss)
 
 
-if __name__ == "__main__":
-    if shutil.which("psql"):
-        with_server(check_phrase)
-    else:
-        with open(os.environ["SKIP_FILE"], "w") as reason:
-            reason.write("It needs psql, to store its course.")
+if shutil.which("psql"):
+    with_server(check_phrase)
+else:
+    with open(os.environ["SKIP_FILE"], "w") as reason:
+        reason.write("It needs psql, to store its course.")
