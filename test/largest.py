@@ -1,8 +1,12 @@
 #!/usr/bin/env python3
 """Sends the largest requests that the limits allow, to a server that has course.py's course.
 
-For a larger course, set ENTRIES and SENTENCES.
+Each trial is given a page of the longest sentences, and leaves the course as it found it. So any of
+them can be run alone, by its name in TRIALS. For a larger course, set ENTRIES and SENTENCES.
 """
+import collections
+import contextlib
+import os
 import sys
 import urllib.parse
 
@@ -10,56 +14,112 @@ sys.dont_write_bytecode = True  # Or the imports would leave a cache in test/hel
 from helpers.courses import add_entry, add_sentence, approve, build_course, choose, learn
 from helpers.server import at_once, call, join, with_server
 
+LETTERS = [chr(0x20000 + n) for n in range(500)]  # Each takes four bytes.
+TEXT = " ".join(LETTERS) + "."
 
-def send_largest(volunteer, reviewer):
-    """Fills a page with sentences of 500 words, whose entries have the longest meanings."""
-    build_course(volunteer, reviewer)
-    letters = [chr(0x20000 + n) for n in range(500)]  # Each takes four bytes.
-    ids = [add_entry(volunteer, letter, letter * 200) for letter in letters]
-    text = " ".join(letters) + "."
-    for letter in letters[:100]:
-        approve(reviewer, add_sentence(volunteer, text, letter * 2000, ids))
+Page = collections.namedtuple("Page", "entries sentences")
 
-    assert len(call(volunteer, "GET", f"/sentences?entry_id={ids[0]}")["items"]) == 100
-    links = [{"entry_id": entry, "usage": "everyday"} for entry in ids]
-    body = {"revision": 1, "text": text, "translation": letters[100] * 2000, "links": links}
-    extra = add_sentence(volunteer, text, letters[101] * 2000, ids)
+
+def remove(reviewer, kind, ids):
+    at_once(lambda id: call(reviewer, "DELETE", f"/{kind}/{id}"), ids)
+
+
+@contextlib.contextmanager
+def longest_page(volunteer, reviewer):
+    """100 approved sentences of 500 words, whose entries have the longest meanings."""
+    entries = [add_entry(volunteer, letter, letter * 200) for letter in LETTERS]
+    sentences = [add_sentence(volunteer, TEXT, letter * 2000, entries) for letter in LETTERS[:100]]
+    for sentence in sentences:
+        approve(reviewer, sentence)
+    yield Page(entries, sentences)
+    remove(reviewer, "sentences", sentences)
+    remove(reviewer, "entries", entries)
+
+
+def explain_all_but_one(reviewer, page):
+    at_once(lambda n: choose(reviewer, page.entries[n], LETTERS[n] * 2000), range(499))
+
+
+def count_gaps(volunteer):
+    return call(volunteer, "GET", "/gaps")["total"]
+
+
+def try_sentences(volunteer, reviewer, page):
+    assert len(call(volunteer, "GET", f"/sentences?entry_id={page.entries[0]}")["items"]) == 100
+    assert call(volunteer, "GET", "/entries?in_text=" + urllib.parse.quote(TEXT))["items"]
+
+    extra = add_sentence(volunteer, TEXT, LETTERS[101] * 2000, page.entries)
+    links = [{"entry_id": entry, "usage": "everyday"} for entry in page.entries]
+    body = {"revision": 1, "text": TEXT, "translation": LETTERS[100] * 2000, "links": links}
     call(volunteer, "PUT", f"/sentences/{extra}", body)
     call(volunteer, "DELETE", f"/sentences/{extra}")
-    assert call(volunteer, "GET", "/entries?in_text=" + urllib.parse.quote(text))["items"]
-    total = call(volunteer, "GET", "/gaps")["total"]
+
+
+def try_gaps(volunteer, reviewer, page):
+    total = count_gaps(volunteer)
     last = call(volunteer, "GET", f"/gaps?offset={total - 100}")["items"]
     assert [len(gap["nearest"]["blockers"]) for gap in last] == [499] * 100
-
     assert len(call(volunteer, "GET", "/starters/suggested")["items"]) == 20
-    at_once(lambda n: choose(reviewer, ids[n], letters[n] * 2000), range(499))
-    starters = call(volunteer, "GET", "/starters")["items"]
-    assert [each["explanation"] for each in starters] == [c * 2000 for c in letters[:100]]
-    assert call(volunteer, "GET", "/gaps")["total"] == total - 500
 
+    explain_all_but_one(reviewer, page)
+    starters = call(volunteer, "GET", "/starters")["items"]
+    assert [each["explanation"] for each in starters] == [c * 2000 for c in LETTERS[:100]]
+    assert count_gaps(volunteer) == total - 500
+
+
+def try_reading(volunteer, reviewer, page):
+    explain_all_but_one(reviewer, page)
     learner = join("patient", "learner")
-    for entry in ids[1:]:
+    for entry in page.entries[1:]:
         learn(learner, entry)
     assert call(learner, "GET", "/lesson")["lesson"]
-    learn(learner, ids[0])
+    learn(learner, page.entries[0])
     assert len(call(learner, "GET", "/reading")["items"]) == 100
 
-    add_entry(volunteer, "".join(letters[:100]), "".join(letters[:200]))
-    add_entry(reviewer, " ".join(letters[:50]), "a long phrase", return_approved=True)
+
+def try_headwords(volunteer, reviewer, page):
+    word = add_entry(volunteer, "".join(LETTERS[:100]), "".join(LETTERS[:200]))
+    phrase = add_entry(reviewer, " ".join(LETTERS[:50]), "a long phrase", return_approved=True)
     returned = call(volunteer, "GET", "/sentences?status=returned")["items"]
-    assert len(returned) == 100
-
-    for sentence in returned:
-        for letter in letters[:3]:
-            body = {"revision": 1, "note": letter * 2000}
-            call(reviewer, "POST", f"/sentences/{sentence['id']}/return", body)
-    for sentence in call(volunteer, "GET", "/sentences?status=returned")["items"]:
-        assert [each["note"] for each in sentence["objections"]] == [c * 2000 for c in letters[:3]]
-
-    # A spelling with many senses, each of which has as many words as fit.
-    wordy = [add_entry(volunteer, "upu", " ".join(letters[n : n + 100])) for n in range(100)]
-    call(reviewer, "PUT", f"/entries/{wordy[0]}/meaning", {"meaning": " ".join(letters[400:])})
-    assert len(call(learner, "POST", "/questions", {"entry_id": wordy[0]})["choices"]) == 4
+    assert [sentence["id"] for sentence in returned] == page.sentences
+    remove(reviewer, "entries", [word, phrase])
 
 
-with_server(send_largest)
+def try_objections(volunteer, reviewer, page):
+    notes = [letter * 2000 for letter in LETTERS[:3]]
+    for sentence in page.sentences:
+        for note in notes:
+            call(reviewer, "POST", f"/sentences/{sentence}/return", {"revision": 1, "note": note})
+    returned = call(volunteer, "GET", "/sentences?status=returned")["items"]
+    assert [[each["note"] for each in one["objections"]] for one in returned] == [notes] * 100
+
+
+def try_senses(volunteer, reviewer, page):
+    """A spelling with many senses, each of which has as many words as fit."""
+    senses = [add_entry(volunteer, "upu", " ".join(LETTERS[n : n + 100])) for n in range(100)]
+    call(reviewer, "PUT", f"/entries/{senses[0]}/meaning", {"meaning": " ".join(LETTERS[400:])})
+    question = call(join("curious", "learner"), "POST", "/questions", {"entry_id": senses[0]})
+    assert len(question["choices"]) == 4
+    remove(reviewer, "entries", senses)
+
+
+TRIALS = {
+    "sentences": try_sentences,
+    "gaps": try_gaps,
+    "reading": try_reading,
+    "headwords": try_headwords,
+    "objections": try_objections,
+    "senses": try_senses,
+}
+
+
+def run_trials(volunteer, reviewer):
+    build_course(volunteer, reviewer)
+    gaps = count_gaps(volunteer)
+    for name in os.environ.get("TRIALS", "").split() or TRIALS:
+        with longest_page(volunteer, reviewer) as page:
+            TRIALS[name](volunteer, reviewer, page)
+        assert count_gaps(volunteer) == gaps, f"the trial of {name} left something behind"
+
+
+with_server(run_trials)
