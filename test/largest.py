@@ -1,8 +1,8 @@
 #!/usr/bin/env python3
 """Sends the largest requests that the limits allow, to a server that has course.py's course.
 
-Each trial is given a page of the longest sentences, and leaves the course as it found it. So any of
-them can be run alone, by its name in TRIALS. For a larger course, set ENTRIES and SENTENCES.
+A page of the longest sentences is added to that. Each trial leaves the course as it found it, so any
+can be run alone, by its name in TRIALS. For a larger course, set ENTRIES and SENTENCES.
 """
 import collections
 import contextlib
@@ -24,20 +24,19 @@ def remove(reviewer, kind, ids):
     at_once(lambda id: call(reviewer, "DELETE", f"/{kind}/{id}"), ids)
 
 
-@contextlib.contextmanager
-def longest_page(volunteer, reviewer):
-    """100 approved sentences of 500 words, whose entries have the longest meanings."""
-    entries = [add_entry(volunteer, letter, letter * 200) for letter in LETTERS]
-    sentences = [add_sentence(volunteer, TEXT, letter * 2000, entries) for letter in LETTERS[:100]]
-    for sentence in sentences:
+def fill_page(volunteer, reviewer, page):
+    """Gives it 100 approved sentences of 500 words, in place of any that it had."""
+    remove(reviewer, "sentences", page.sentences)
+    page.sentences[:] = [add_sentence(volunteer, TEXT, c * 2000, page.entries) for c in LETTERS[:100]]
+    for sentence in page.sentences:
         approve(reviewer, sentence)
-    yield Page(entries, sentences)
-    remove(reviewer, "sentences", sentences)
-    remove(reviewer, "entries", entries)
 
 
-def explain_all_but_one(reviewer, page):
+@contextlib.contextmanager
+def all_but_one_explained(reviewer, page):
     at_once(lambda n: choose(reviewer, page.entries[n], LETTERS[n] * 2000), range(499))
+    yield
+    at_once(lambda id: call(reviewer, "DELETE", f"/entries/{id}/starter"), page.entries[:499])
 
 
 def count_gaps(volunteer):
@@ -61,20 +60,20 @@ def try_gaps(volunteer, reviewer, page):
     assert [len(gap["nearest"]["blockers"]) for gap in last] == [499] * 100
     assert len(call(volunteer, "GET", "/starters/suggested")["items"]) == 20
 
-    explain_all_but_one(reviewer, page)
-    starters = call(volunteer, "GET", "/starters")["items"]
-    assert [each["explanation"] for each in starters] == [c * 2000 for c in LETTERS[:100]]
-    assert count_gaps(volunteer) == total - 500
+    with all_but_one_explained(reviewer, page):
+        starters = call(volunteer, "GET", "/starters")["items"]
+        assert [each["explanation"] for each in starters] == [c * 2000 for c in LETTERS[:100]]
+        assert count_gaps(volunteer) == total - 500
 
 
 def try_reading(volunteer, reviewer, page):
-    explain_all_but_one(reviewer, page)
-    learner = join("patient", "learner")
-    for entry in page.entries[1:]:
-        learn(learner, entry)
-    assert call(learner, "GET", "/lesson")["lesson"]
-    learn(learner, page.entries[0])
-    assert len(call(learner, "GET", "/reading")["items"]) == 100
+    with all_but_one_explained(reviewer, page):
+        learner = join("patient", "learner")
+        for entry in page.entries[1:]:
+            learn(learner, entry)
+        assert call(learner, "GET", "/lesson")["lesson"]
+        learn(learner, page.entries[0])
+        assert len(call(learner, "GET", "/reading")["items"]) == 100
 
 
 def try_headwords(volunteer, reviewer, page):
@@ -83,6 +82,7 @@ def try_headwords(volunteer, reviewer, page):
     returned = call(volunteer, "GET", "/sentences?status=returned")["items"]
     assert [sentence["id"] for sentence in returned] == page.sentences
     remove(reviewer, "entries", [word, phrase])
+    fill_page(volunteer, reviewer, page)
 
 
 def try_objections(volunteer, reviewer, page):
@@ -92,6 +92,7 @@ def try_objections(volunteer, reviewer, page):
             call(reviewer, "POST", f"/sentences/{sentence}/return", {"revision": 1, "note": note})
     returned = call(volunteer, "GET", "/sentences?status=returned")["items"]
     assert [[each["note"] for each in one["objections"]] for one in returned] == [notes] * 100
+    fill_page(volunteer, reviewer, page)
 
 
 def try_senses(volunteer, reviewer, page):
@@ -113,13 +114,20 @@ TRIALS = {
 }
 
 
+def outline(volunteer):
+    """What a trial could leave behind."""
+    lists = [call(volunteer, "GET", path) for path in ["/starters", "/sentences?status=returned"]]
+    return count_gaps(volunteer), lists
+
+
 def run_trials(volunteer, reviewer):
     build_course(volunteer, reviewer)
-    gaps = count_gaps(volunteer)
+    page = Page([add_entry(volunteer, letter, letter * 200) for letter in LETTERS], sentences=[])
+    fill_page(volunteer, reviewer, page)
+    before = outline(volunteer)
     for name in os.environ.get("TRIALS", "").split() or TRIALS:
-        with longest_page(volunteer, reviewer) as page:
-            TRIALS[name](volunteer, reviewer, page)
-        assert count_gaps(volunteer) == gaps, f"the trial of {name} left something behind"
+        TRIALS[name](volunteer, reviewer, page)
+        assert outline(volunteer) == before, f"the trial of {name} left something behind"
 
 
 with_server(run_trials)
